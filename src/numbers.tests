@@ -1,0 +1,57 @@
+fn exact(word: u64) -> Converted? { Converted { word, is_exact: true } }
+fn rounded(word: u64) -> Converted? { Converted { word, is_exact: false } }
+fn single(value: F32) -> u64 { value.bits() }
+fn double(value: F64) -> u64 { value.bits() }
+
+test "an integer keeps its value, or is refused" {
+  expect convert(0xff, :i8, :i32) == exact(0xffff_ffff)
+  expect convert(0xffff_8000, :i32, :i16) == exact(0x8000)
+  expect convert(0xffff_7fff, :i32, :i16) is none
+  expect convert(255, :u32, :u8) == exact(255)
+  expect convert(256, :u32, :u8) is none
+  expect convert(0xff, :i8, :u64) is none
+  expect convert(u64(1 << 63), :u64, :i64) is none
+}
+
+test "a float is rounded, but never made infinite" {
+  expect convert(single(1.5), :f32, :f64) == exact(double(1.5))
+  expect convert(double(1.5), :f64, :f32) == exact(single(1.5))
+  expect convert(double(0.1), :f64, :f32) == rounded(single(0.1))
+  expect convert(double(1e-60), :f64, :f32) == rounded(0)
+  expect convert(double(each(3.5e38, -3.5e38)), :f64, :f32) is none
+  expect convert(double(F64.infinity()), :f64, :f32) == exact(single(F32.infinity()))
+  nan = try convert(double(F64.nan()), :f64, :f32)
+  expect nan.is_exact and F32.from_bits(u32(nan.word)).is_nan()
+}
+
+test "a float becomes the nearest integer, if there's room for that" {
+  expect convert(double(-3.0), :f64, :i8) == exact(0xfd)
+  expect convert(double(2.5), :f64, :u8) == rounded(2)
+  expect convert(double(255.4), :f64, :u8) == rounded(255)
+  expect convert(double(each(255.5, -0.6)), :f64, :u8) is none
+  expect convert(double(18446744073709549568.0), :f64, :u64) == exact(0xffff_ffff_ffff_f800)
+  expect convert(double(18446744073709551616.0), :f64, :u64) is none
+  expect convert(double(each(F64.nan(), F64.infinity(), -1e300)), :f64, :i64) is none
+}
+
+test "an integer becomes the nearest float" {
+  expect convert(0xfffe, :i16, :f32) == exact(single(-2.0))
+  expect convert(16_777_217, :u32, :f32) == rounded(single(16_777_216.0))
+  expect convert(u64.max_value(), :u64, :f64) == rounded(double(18446744073709551616.0))
+
+  // This is just above a tie between two f32s, and is a tie once it has been rounded to an f64.
+  expect convert(0x1000_0010_0000_0001, :u64, :f32) == rounded(0x5d80_0001)
+}
+
+test "what converts exactly converts back" (bits: u64, source: Number, target: Number) {
+  word = bits & source.width.largest
+  there = convert(word, source, target) else return
+  expect there.word <= target.width.largest
+  if not there.is_exact { return }
+  back = try convert(there.word, target, source)
+  is_same_float = source.encoding == :float
+    and (source.float(back.word) == source.float(word) or source.float(word).is_nan())
+  expect back.is_exact and (back.word == word or is_same_float)
+}
+
+expect Number.i16.show(0xfffe) == "-2" and Number.f32.show(single(0.1)) == "0.1"
