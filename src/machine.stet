@@ -9,6 +9,12 @@ pub table Width | bytes: Size | largest: u64 {
   eight         | 8           | 0xffff_ffff_ffff_ffff
 }
 
+pub type PointerWidth = Width where it is :four | :eight
+pub type Alignment = Int where it == 1 or it == 2 or it == 4 or it == 8
+
+// A number or a pointer is aligned to its own size, or to `max_alignment` if that's less.
+pub data Machine { pointer: PointerWidth, order: Order, max_alignment: Alignment = 8 }
+
 pub fn Order.load(self, memory: [u8], at: Size, width: Width) -> u64 {
   require at + width.bytes <= memory.size
 
