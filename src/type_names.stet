@@ -29,6 +29,10 @@ const word_characters = ascii_set_where(c => c is 'a'..='z' | 'A'..='Z' | '0'..=
 
 pub fn parse_word(edit input: scan.Scanner) -> Str { input.eat_word(word_characters) }
 
+pub fn eat_keyword(edit input: scan.Scanner, keyword: Str) -> Bool {
+  input.eat_keyword(keyword, word_characters)
+}
+
 // Reads an identifier, as in C. `what` is for the error, as in "a field's name".
 pub fn parse_identifier(edit input: scan.Scanner, what: Str) -> Text {
   word = parse_word(edit input)
