@@ -8,7 +8,7 @@ import ./type_names { TypeName, parse_identifier, parse_number, parse_word }
 pub type Catalog { pub readonly machine: Machine, structs: Map<Text, Frozen<Shape>> }
 
 // A type that a pointer may name, but that no value can have in this build.
-pub type NoLayout { reason: Text }
+pub data NoLayout { reason: Text }
 
 pub fn Catalog.shape_of(self, name: TypeName) -> Frozen<Shape> {
   match name {

@@ -1,0 +1,150 @@
+// The scene file: a catalog, and then blocks of raw memory. README.md has the format.
+import cursor
+import scan
+import ./addresses { AddressMap, Span }
+import ./catalog { Catalog, NoLayout }
+import ./machine { Machine, Width }
+import ./shapes { Shape }
+import ./type_names
+
+pub const signature = "SDSCENE1"
+
+// One allocation, as it was in the editor's memory. It holds one or more elements of one type.
+pub data Block { address: u64, element: Frozen<Shape>, bytes: [u8] }
+
+pub fn Block.count(self) -> Size { @bytes.size / @element.size }
+
+pub type Scene {
+  pub readonly catalog: Catalog,
+  pub readonly blocks: List<Block>,
+  pub readonly addresses: AddressMap,
+}
+
+pub data Malformed { reason: Text }
+
+pub fn decode(file: [u8]) -> Scene {
+  if not file.starts_with(signature) { fail Malformed { reason: "it isn't a scene file" } }
+  decode_contents(file[signature.size..]) catch cursor.Error(_) {
+    fail Malformed { reason: "the scene is cut short" }
+  }
+}
+
+fn decode_contents(contents: [u8]) -> Scene {
+  var input = cursor.new(contents)
+  own_catalog = catalog.parse(read_text(edit input, "its catalog")) catch scan.ParseError(e) {
+    fail Malformed { reason: "line {e.line} of its catalog: {e.message}" }
+  }
+
+  var blocks = List<Block>(), known_shapes = Map<Text, Frozen<Shape>>()
+  block_count = read_word(edit input, own_catalog.machine)
+  while blocks.size < block_count {
+    block = read_block(edit input, own_catalog, edit known_shapes) catch Malformed(e) {
+      fail Malformed { reason: "block #{blocks.size}: {e.reason}" }
+    }
+
+    blocks.push(block)
+  }
+
+  if not input.is_at_end() {
+    fail Malformed { reason: "there are bytes after the last block" }
+  }
+
+  Scene { addresses: map_addresses(blocks), catalog: own_catalog, blocks }
+}
+
+fn read_block(
+  edit input: cursor.Cursor,
+  own_catalog: Catalog,
+  edit known_shapes: Map<Text, Frozen<Shape>>,
+) -> Block {
+  from input
+
+  spelling = read_text(edit input, "its type")
+  element = copy known_shapes.get_or_insert_by(spelling, () => element_shape(spelling, own_catalog))
+  address = read_word(edit input, own_catalog.machine)
+  count = read_word(edit input, own_catalog.machine)
+  if address == 0 { fail Malformed { reason: "its address is null" } }
+  if count == 0 { fail Malformed { reason: "it has no elements" } }
+
+  size = i128(count) * element.size
+  if address + size - 1 > own_catalog.machine.pointer.largest {
+    fail Malformed { reason: "it runs past the end of memory" }
+  }
+
+  if size > input.remaining() {
+    fail Malformed { reason: "it runs past the end of the file" }
+  }
+
+  Block { address, element, bytes: input.bytes(Int(size)) }
+}
+
+fn element_shape(spelling: Str, own_catalog: Catalog) -> Frozen<Shape> {
+  own_catalog.shape_of(type_names.of_text(spelling)) catch failure {
+    match failure {
+      scan.ParseError(e) => fail Malformed { reason: "in its type, {e.message}" }
+      NoLayout(e) => fail Malformed { reason: e.reason }
+    }
+  }
+}
+
+fn map_addresses(blocks: [Block]) -> AddressMap {
+  spans = List.filled_by(blocks.size, index => {
+    first = blocks[index].address
+    Span { block: index, first, last: first + u64(blocks[index].bytes.size - 1) }
+  })
+
+  AddressMap(spans) catch e {
+    fail Malformed { reason: "blocks #{e.one} and #{e.other} overlap" }
+  }
+}
+
+fn read_word(edit input: cursor.Cursor, writer: Machine) -> u64 {
+  writer.order.load(input.bytes(writer.pointer.bytes), 0, writer.pointer)
+}
+
+fn read_text(edit input: cursor.Cursor, what: Str) -> Str {
+  from input
+
+  size = input.be32()
+  input.bytes(size).utf8() else fail Malformed { reason: "{what} isn't UTF-8" }
+}
+
+// Builds a scene file. The caller adds as many blocks as it announced.
+pub type Writer { machine: Machine, bytes: List<u8> }
+
+pub fn Writer.new(own_catalog: Catalog, block_count: Size) -> Writer {
+  var writer = Writer { machine: own_catalog.machine, bytes: copy signature.bytes }
+  writer.put_text(own_catalog.spelling())
+  writer.put_word(u64(block_count))
+  writer
+}
+
+// `fill` is given the block's memory, which starts as zeros.
+pub fn Writer.add_block<E>(
+  edit self,
+  address: u64,
+  element: Shape,
+  count: Size,
+  fill: fn(edit [u8]) fails E,
+) {
+  @put_text(element.name.spelling())
+  @put_word(address)
+  @put_word(u64(count))
+
+  start = @bytes.size
+  @bytes.grow_by(count * element.size, 0)
+  fill(edit @bytes[start..])
+}
+
+pub fn Writer.finish(take self) -> List<u8> { @bytes }
+
+fn Writer.put_word(edit self, word: u64) {
+  start = @bytes.size
+  @bytes.grow_by(@machine.pointer.bytes, 0)
+  @machine.order.store(edit @bytes, start, @machine.pointer, word)
+}
+
+fn Writer.put_text(edit self, text: Str) {
+  @bytes.put_be32(u32(text.size))
+  @bytes.extend(text)
+}
