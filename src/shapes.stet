@@ -116,3 +116,14 @@ pub fn Record.field_named(self, name: Str) -> read Field? {
 
   @fields[try @positions.get(name)]
 }
+
+// Returns the field that holds the byte at `offset`, or none if that's padding.
+pub fn Record.field_at(self, offset: Size) -> read Field? {
+  claim if result is some(found) { @fields.has(found) and found.offset <= offset < found.end() }
+  claim if result is none {
+    every field in @fields { not field.offset <= offset < field.end() }
+  }
+
+  field = try @fields.get(@fields.partition_point(each => each.end() <= offset))
+  if field.offset <= offset { field } else { none }
+}
