@@ -19,6 +19,21 @@ pub type Scene {
   pub readonly blocks: List<Block>,
   pub readonly addresses: AddressMap,
 }
+  // The address map has every block, and nothing else.
+  claim maps_exactly(@addresses, @blocks)
+
+spec fn maps_exactly(map: AddressMap, blocks: [Block]) -> Bool {
+  (every span in map.spans {
+    span.block < blocks.size and covers(span, blocks[span.block])
+  })
+    and every index in 0..blocks.size {
+      any span in map.spans { span.block == index }
+    }
+}
+
+spec fn covers(span: Span, block: Block) -> Bool {
+  span.first == block.address and span.last + 1 == block.address + block.bytes.size
+}
 
 pub data Malformed { reason: Text }
 
@@ -88,6 +103,8 @@ fn element_shape(spelling: Str, own_catalog: Catalog) -> Frozen<Shape> {
 }
 
 fn map_addresses(blocks: [Block]) -> AddressMap {
+  claim if succeeds { maps_exactly(result, blocks) }
+
   spans = List.filled_by(blocks.size, index => {
     first = blocks[index].address
     Span { block: index, first, last: first + u64(blocks[index].bytes.size - 1) }
