@@ -80,4 +80,4 @@ pub fn allocate(sizes: [BlockSize], pointer: PointerWidth) -> List<Size>? {
 }
 
 // A count of elements times an element's size.
-pub type BlockSize = i128 where 1 <= it <= 1 << 96
+pub type BlockSize = i128 where 0 <= it <= 1 << 96

@@ -11,6 +11,7 @@ pub type Miss = nothing_saved | no_element
 // Returns the address of a reference's element in the editor that saved the scene.
 pub spec fn old_address(saved: Scene, reference: Reference) -> Int? {
   block = try saved.blocks.get(reference.block)
+  if reference.index * block.element.size >= block.bytes.size { return none }
   inside = try offset_along(block.element, reference.route)
   block.address + reference.index * block.element.size + inside
 }

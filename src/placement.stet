@@ -1,0 +1,40 @@
+// The type and the address that each block has in the target.
+import ./addresses { BlockSize }
+import ./catalog { Catalog }
+import ./scene { Scene }
+import ./shapes { Shape }
+
+pub data NewBlock { address: Size, count: Size, element: Frozen<Shape> }
+
+pub spec fn NewBlock.end(self) -> Int { @address + @count * @element.size }
+
+// It has an entry for each saved block, which is none if the target has no type for that block.
+pub type Placement { pub readonly blocks: List<NewBlock?> }
+  // No block is at null, and no two share an address.
+  claim every entry in @blocks {
+    if entry is some(block) { block.address > 0 }
+  }
+  claim every i in 0..@blocks.size, j in 0..i {
+    if @blocks[j] is some(earlier) and @blocks[i] is some(later) { earlier.end() < later.address }
+  }
+
+pub type OutOfAddresses {}
+
+pub fn Placement.new(saved: Scene, target: Catalog) -> Placement {
+  claim if succeeds {
+    every entry in result.blocks {
+      if entry is some(block) { block.end() <= target.machine.pointer.largest }
+    }
+  }
+
+  elements = saved.blocks.map(block => some(target.shape_of(block.element.name)) catch _ { none })
+  counts = saved.blocks.map(block => block.count())
+  sizes =
+    List.filled_by(elements.size, i => BlockSize(i128(counts[i]) * (elements[i]?.size else 0)))
+  starts = addresses.allocate(sizes, target.machine.pointer) else fail OutOfAddresses {}
+  Placement {
+    blocks: List.filled_by(elements.size, i => {
+      some(NewBlock { address: starts[i], count: counts[i], element: try elements[i] })
+    }),
+  }
+}
