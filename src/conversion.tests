@@ -1,0 +1,94 @@
+import ./catalog
+import ./dumps { Dump, dump, scene_file }
+
+// Converts from a 32-bit big-endian build to a 64-bit little-endian one.
+fn converted(structs: Str, new_structs: Str, blocks: [Dump]) -> Converted {
+  file = scene_file("pointer 4 order big {structs}", blocks)
+  convert(scene.decode(file), catalog.parse("pointer 8 order little {new_structs}"))
+}
+
+fn Converted.blocks(self) -> List<Dump> {
+  scene.decode(@file).blocks.map(block => Dump {
+    type_name: block.element.name.spelling(),
+    address: block.address,
+    count: u64(block.count()),
+    bytes: block.bytes,
+  })
+}
+
+test "fields pair by name, and padding and new fields are zero" {
+  result = converted(`struct A { a: u8  b: i16 }`, `struct A { b: i32  new: u8  a: u16 }`, [
+    dump("A", 8, 2, "01 ee fffe  02 ee 0304"),
+  ])
+
+  expect result.blocks() == [dump("A", 0x1000, 2, "feffffff 00 00 0100  04030000 00 00 0200")]
+  expect result.losses == []
+}
+
+test "a cycle stays a cycle, a shared node stays shared, and a stray pointer is reported" {
+  node = `struct Node { next: *Node }`
+  result = converted(node, node, [
+    dump("Node", 0x20, 3, "00000010 00000010 00000014"),
+    dump("Node", 0x10, 1, "00000024"),
+  ])
+
+  expect result.blocks() == [
+    dump("Node", 0x1000, 3, "2010000000000000 2010000000000000 0000000000000000"),
+    dump("Node", 0x1020, 1, "0810000000000000"),
+  ]
+  expect result.losses == ["#0[2].next: now null, as 0x14 points to nothing saved"]
+}
+
+test "all that the target can't hold is reported" {
+  result = converted(
+    `struct Old { a: u8 }  struct A { gone: u8  kind: u8  list: [2]u8  real: f32  old: *Old }`,
+    `struct A { kind: [1]u8  list: [1]u8  real: u8  old: *Old }`,
+    [
+      dump("Old", 0x40, 3, "01 02 03"),
+      dump("A", 8, 2, "01 02 0304 40000000 00000000  05 06 0708 3fa00000 00000041"),
+    ],
+  )
+
+  expect result.blocks() == [
+    dump(
+      "A",
+      0x1010,
+      2,
+      "00 03 02 0000000000 0000000000000000  00 07 01 0000000000 0000000000000000",
+    ),
+  ]
+  expect result.losses == [
+    "Old: dropped, as the target can't lay out this type (#0[0] and 2 more)",
+    "A.gone: dropped, as the target has no such field (#1[0].gone and 1 more)",
+    "A.kind: dropped, as the target's field is of another kind (#1[0].kind and 1 more)",
+    "A.list: lost the items past the end of the target's array (#1[0].list and 1 more)",
+    "A.real: rounded to the nearest number that the target can hold (#1[1].real)",
+    "#1[1].old: now null, as 0x41 points to an element that the target doesn't have",
+  ]
+}
+
+test "each dimension of an array keeps its indexes" {
+  result = converted(`struct A { m: [2][2]u8 }`, `struct A { m: [3][3]u8 }`, [
+    dump("A", 8, 1, "0102 0304"),
+  ])
+
+  expect result.blocks() == [dump("A", 0x1000, 1, "010200 030400 000000")] and result.losses == []
+}
+
+test "a text is only cut if it doesn't fit, and then ends at a whole character" {
+  result = converted(`struct A { name: [5]char }`, `struct A { name: [3]char }`, [
+    dump("A", 8, 3, "616200eeee 6162630000 61c3a90000"),
+  ])
+
+  expect result.blocks() == [dump("A", 0x1000, 3, "616200 616200 610000")]
+  expect result.losses == ["A.name: cut short to fit the target's text (#0[1].name and 1 more)"]
+}
+
+test "a number that's too large stops the conversion, and is named" {
+  blocks: List<Dump> = [dump("A", 8, 2, "0001 007f  ff80 0080")]
+  expect converted(`struct A { n: [2]i16 }`, `struct A { n: [2]i8 }`, blocks) fails NumberTooLarge {
+    place: "#0[1].n[1]",
+    value: "128",
+    target: :i8,
+  }
+}
