@@ -2,18 +2,37 @@
 import cli
 import io
 import system
+import ./catalog { Catalog }
+import ./conversion { NumberTooLarge }
 import ./listing
+import ./placement { OutOfAddresses }
 import ./scene { Scene }
 
 // Converts scenes that were saved as raw memory, so that another build can load them.
 data Options { command: Command }
 
 type Command =
-  | show(scene: cli.File)  // print a scene's catalog and values
+  | convert(scene: cli.File, Destination)  // rewrite a scene for another build
+  | show(scene: cli.File)                  // print a scene's catalog and values
+
+data Destination {
+  target: cli.File,  // the other build's catalog, or any scene that it saved
+  out: cli.File,     // where to save the converted scene
+}
 
 Options is cli.Cli { command as "COMMAND" }
+Destination is cli.Cli { target as "--to CATALOG", out as "-o --out FILE" }
 
+const exit_with_losses = 1
 const exit_trouble = 2
+const exit_too_large = 3
+
+// Nothing is ever saved but the whole of a conversion that succeeded.
+claim before save(_, contents) {
+  any conversion.convert(_, _) returned converted { converted.file == contents }
+}
+
+claim never uses files except [files.read, save]
 
 // The command can't go on, for a reason that the user can act on.
 type Stop { exit_code: u8, message: Text }
@@ -26,6 +45,40 @@ fn decode_scene(file: cli.File, contents: [u8]) -> Scene {
   scene.decode(contents) catch e { fail trouble("{file}: {e.reason}") }
 }
 
+fn read_target(file: cli.File) -> Catalog {
+  contents = io.read(file.path())
+  if contents.starts_with(scene.signature) { return decode_scene(file, contents).catalog }
+  text = contents.utf8() else fail trouble("{file}: it's neither a catalog nor a scene file")
+  catalog.parse(text) catch e { fail trouble("{file}:{e.line}:{e.column}: {e.message}") }
+}
+
+fn save(out: Path, contents: [u8]) { io.save_or_print(out, add => add(contents)) }
+
+fn convert(file: cli.File, destination: Destination) -> u8 {
+  out = destination.out.path()
+  if io.is_same_file(out, file.path()) or io.is_same_file(out, destination.target.path()) {
+    fail trouble("{destination.out}: the output can't be one of the inputs")
+  }
+
+  target = read_target(destination.target)
+  contents = io.read(file.path())
+  saved = decode_scene(file, contents)
+  converted = conversion.convert(saved, target) catch failure {
+    message = match failure {
+      NumberTooLarge(e) =>
+        "{e.place} is {e.value}, which doesn't fit in the target's {e.target.name}"
+      OutOfAddresses(_) => "the scene doesn't fit in the target's address space"
+    }
+
+    fail Stop { exit_code: exit_too_large, message: "{file}: {message}" }
+  }
+
+  save(out, converted.file)
+  if converted.losses.is_empty() { return 0 }
+  io.print_error(converted.losses.join("\n"))
+  exit_with_losses
+}
+
 fn show(file: cli.File) -> u8 {
   contents = io.read(file.path())
   saved = decode_scene(file, contents)
@@ -35,6 +88,7 @@ fn show(file: cli.File) -> u8 {
 
 fn run(command: Command) -> u8 {
   match command {
+    :convert(file, destination) => convert(file, destination)
     :show(file) => show(file)
   }
 }

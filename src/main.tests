@@ -1,12 +1,17 @@
 // These tests run the real main on a simulated machine.
-import server/scenarios { CommandResult, run_command, write_file }
+import server/scenarios {
+  CommandResult, check_all_or_nothing, check_concurrent, read_file, read_file_bytes, run_command,
+  write_file,
+}
 import ./dumps { dump, scene_file }
 
 const room: [u8] = embed "../examples/room.scene"
+const new_catalog: Str = embed "../examples/new.catalog"
 
 fn with_tool(steps: fn()) {
   scenarios.run(main, autostart: false, () => {
     write_file("room.scene", room)
+    write_file("new.catalog", new_catalog)
     steps()
   })
 }
@@ -64,4 +69,106 @@ test "a scene that can't be read is refused" with scenarios {
     expect run_command("show missing") == refusal(2, "missing: no such file or folder")
     expect run_command("").exit_code == 2
   })
+}
+
+const convert_room = "convert room.scene --to new.catalog -o out"
+
+const room_losses = `
+  Vertex.flags: dropped, as the target has no such field (#2[0].flags and 2 more)
+  #1[0].gpu_buffer: now null, as 0xdead00 points to nothing saved
+
+  `
+
+const new_room_values = `
+  #0: 2 of Object
+    [0] { parent: null, mesh: &#1[0], animated: null, layer: 1, name: "table" }
+    [1] { parent: &#0[0], mesh: &#1[0], animated: &#2[1].position[2], layer: 300, name: "lamp" }
+
+  #1: 1 of Mesh
+    [0] { vertices: &#2[0], pivot: &#2[2], indices: &#3[0], gpu_buffer: null }
+
+  #2: 3 of Vertex
+    [0] { weight: 0, position: [0, 0, 0] }
+    [1] { weight: 0, position: [1, 0, 0.5] }
+    [2] { weight: 0, position: [0, -1, 0] }
+
+  #3: 3 of u16
+    [0] 0
+    [1] 2
+    [2] 1
+
+  `
+
+test "the sample is converted, and its losses are reported" with scenarios {
+  with_tool(() => {
+    expect run_command(convert_room) == CommandResult { exit_code: 1, stderr: room_losses }
+    expect values_in("out") == new_room_values
+    expect read_file_bytes("room.scene") == room
+  })
+}
+
+test "a scene can be the target, and converting to its own build changes nothing" with scenarios {
+  with_tool(() => {
+    _ = run_command(convert_room)
+    expect run_command("convert out --to out -o again") == CommandResult {}
+    expect read_file_bytes("again") == read_file_bytes("out")
+  })
+}
+
+test "a number that's too large stops the command, and the old output stays" with scenarios {
+  with_tool(() => {
+    write_file("new.catalog", new_catalog.replace("layer: i16", "layer: u8"))
+    write_file("out", "earlier")
+    expect run_command(convert_room)
+      == refusal(3, "room.scene: #0[1].layer is 300, which doesn't fit in the target's u8")
+    expect read_file("out") == "earlier"
+  })
+}
+
+test "a scene that outgrows the target's memory stops the command" with scenarios {
+  with_tool(() => {
+    write_file("new.catalog", `pointer 4 order big  struct Vertex size 2000000000 { a: u8 }`)
+    expect run_command(convert_room)
+      == refusal(3, "room.scene: the scene doesn't fit in the target's address space")
+    expect read_file("out") is none
+  })
+}
+
+test "a bad target is refused" with scenarios {
+  with_tool(() => {
+    write_file("new.catalog", "pointer 8 order big\nstruct A \{ a: B }")
+    expect run_command(convert_room) == refusal(2, "new.catalog:2:12: B hasn't been defined")
+    write_file("new.catalog", [0xff])
+    expect run_command(convert_room)
+      == refusal(2, "new.catalog: it's neither a catalog nor a scene file")
+  })
+}
+
+test "an input is never overwritten" with scenarios {
+  with_tool(() => {
+    out = each("room.scene", "./room.scene", "new.catalog")
+    expect run_command("convert room.scene --to new.catalog -o {out}")
+      == refusal(2, "{out}: the output can't be one of the inputs")
+    expect read_file_bytes("room.scene") == room and read_file("new.catalog") == new_catalog
+  })
+}
+
+// Leaves a scene in `clean` that converts with no losses, and a different one in `out`.
+fn with_clean_scene(steps: fn()) {
+  with_tool(() => {
+    _ = run_command(convert_room)
+    _ = run_command("convert out --to room.scene -o clean")
+    write_file("out", room)
+    steps()
+  })
+}
+
+const convert_clean = "convert clean --to clean -o out"
+
+test "whatever fails, the output is the old file or the new one" with scenarios {
+  with_clean_scene(() => check_all_or_nothing(convert_clean))
+}
+
+test "two commands at once act as if one ran after the other" with scenarios {
+  with_clean_scene(() => check_concurrent(convert_clean, each("show out", convert_room)))
 }
