@@ -10,7 +10,7 @@ struct Vertex {
 struct Mesh {
   vertices: *Vertex
   pivot: *Vertex
-  indices: *u16
+  indices: *u32
   gpu_buffer: *void
 }
 

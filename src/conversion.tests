@@ -92,3 +92,26 @@ test "a number that's too large stops the conversion, and is named" {
     target: :i8,
   }
 }
+
+test "a loose block is converted to the type that its pointer now has" {
+  blocks: List<Dump> = [dump("A", 8, 1, "00000022"), dump("u16", 0x20, 2, "0001 0102")]
+  result = converted(`struct A { p: *u16 }`, `struct A { p: *u32 }`, blocks)
+  expect result.blocks()
+    == [dump("A", 0x1000, 1, "1410000000000000"), dump("u32", 0x1010, 2, "01000000 02010000")]
+  expect result.losses == []
+
+  expect converted(`struct A { p: *u16 }`, `struct A { p: *u8 }`, blocks) fails NumberTooLarge {
+    place: "#1[1]",
+    value: "258",
+    target: :u8,
+  }
+}
+
+test "if two pointers now disagree about a loose block, the second is reported" {
+  blocks: List<Dump> = [dump("A", 8, 1, "00000020 00000020"), dump("u8", 0x20, 1, "07")]
+  result = converted(`struct A { p: *u8  q: *u8 }`, `struct A { p: *u16  q: *u8 }`, blocks)
+  expect result.blocks()[1] == dump("u16", 0x1020, 1, "0700")
+  expect result.losses == [
+    "#0[0].q: now null, as 0x20 points to an element whose type the target's pointer doesn't allow",
+  ]
+}

@@ -92,7 +92,7 @@ const new_room_values = `
     [1] { weight: 0, position: [1, 0, 0.5] }
     [2] { weight: 0, position: [0, -1, 0] }
 
-  #3: 3 of u16
+  #3: 3 of u32
     [0] 0
     [1] 2
     [2] 1

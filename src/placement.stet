@@ -1,6 +1,7 @@
 // The type and the address that each block has in the target.
 import ./addresses { BlockSize }
 import ./catalog { Catalog }
+import ./retyping
 import ./scene { Scene }
 import ./shapes { Shape }
 
@@ -27,7 +28,8 @@ pub fn Placement.new(saved: Scene, target: Catalog) -> Placement {
     }
   }
 
-  elements = saved.blocks.map(block => some(target.shape_of(block.element.name)) catch _ { none })
+  types = retyping.element_types(saved, target)
+  elements = types.map(name => some(target.shape_of(name)) catch _ { none })
   counts = saved.blocks.map(block => block.count())
   sizes =
     List.filled_by(elements.size, i => BlockSize(i128(counts[i]) * (elements[i]?.size else 0)))

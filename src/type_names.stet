@@ -25,6 +25,13 @@ pub fn TypeName.spelling(self) -> Text {
   }
 }
 
+pub fn TypeName.depth(self) -> Int {
+  match self {
+    :pointer(inner) | :array(_, inner) => 1 + inner.depth()
+    :void | :number(_) | :record(_) => 1
+  }
+}
+
 // Whether a value of this type has a meaning as a `target`. It may still lose some of its parts.
 pub fn TypeName.converts_to(self, target: TypeName) -> Bool {
   match (self, target) {

@@ -1,0 +1,45 @@
+import ./catalog
+import ./dumps { Dump, dump, scene_file }
+import ./scene
+
+// Returns the new types of some loose blocks, given a struct whose one field points to 0x20.
+fn types_after(field: Str, new_field: Str, loose: [Dump]) -> List<Text> {
+  blocks = loose + [dump("A", 8, 1, "00000020")]
+  file = scene_file("pointer 4 order big  struct A \{ {field} }", blocks)
+  target = catalog.parse("pointer 8 order little  struct A \{ {new_field} }")
+  element_types(scene.decode(file), target)[..loose.size].map(name => name.spelling())
+}
+
+test "a loose block follows a pointer that names its type" {
+  bytes: List<Dump> = [dump("u8", 0x20, 1, "00"), dump("u8", 0x30, 1, "00")]
+  expect types_after("p: *u8", "p: *f32", bytes) == ["f32", "u8"]
+  expect types_after("p: [1]*u8", "p: [2]*f32", bytes) == ["f32", "u8"]
+}
+
+test "a pointer that's dropped, untyped, cast or of another kind changes nothing" {
+  (field, new_field) = each(
+    ("p: *u8", "q: *u16"),
+    ("p: *u8", "p: *void"),
+    ("p: *void", "p: *u16"),
+    ("p: *i8", "p: *u16"),
+    ("p: *u8", "p: *A"),
+  )
+
+  expect types_after(field, new_field, [dump("u8", 0x20, 1, "00")]) == ["u8"]
+}
+
+test "a pointer into a row changes the type of every row's items" {
+  rows: List<Dump> = [dump("[2]u8", 0x1d, 2, "0000 0000")]
+  expect types_after("p: *u8", "p: *u16", rows) == ["[2]u16"]
+}
+
+test "a change passes through a block of pointers, whatever the order of the blocks" {
+  loose: List<Dump> = [dump("u8", 0x30, 1, "00"), dump("*u8", 0x20, 2, "00000000 00000030")]
+  expect types_after("p: **u8", "p: **u16", loose) == ["u16", "*u16"]
+}
+
+test "a block isn't given a type that's too deep to read back" {
+  rows: List<Dump> = [dump("[1][1]*u8", 0x20, 1, "00000000")]
+  deep = "*".repeat(254)
+  expect types_after("p: **u8", "p: *{deep}u8", rows) == ["[1][1]*u8"]
+}
