@@ -1,0 +1,93 @@
+#!/usr/bin/env python3
+"""Runs the built program, $PROGRAM, on large scenes, and checks every byte that it writes."""
+import os
+import struct
+import subprocess
+import sys
+
+NODES = int(sys.argv[1]) if len(sys.argv) > 1 else 200_000
+VERTICES = 5 * NODES
+
+OLD = b"""pointer 4 order big
+struct Vertex { position: [3]f32  id: u32 }
+struct Node { next: *Node  height: *f32  indices: *u16 }"""
+
+NEW = b"""pointer 8 order little
+struct Vertex { id: i64  position: [3]f64 }
+struct Node { indices: *u32  height: *f64  next: *Node }"""
+
+
+def text(value):
+    return struct.pack(">I", len(value)) + value
+
+
+def write_scene(path, catalog, blocks):
+    """Writes a scene for a 32-bit, big-endian build."""
+    with open(path, "wb") as file:
+        file.write(b"SDSCENE1" + text(catalog) + struct.pack(">I", len(blocks)))
+        for type_name, address, count, memory in blocks:
+            file.write(text(type_name) + struct.pack(">II", address, count) + memory)
+
+
+def convert(catalog):
+    """Returns the (type, address, count, memory) of each block, for a 64-bit, little-endian build."""
+    with open("target", "wb") as file:
+        file.write(catalog)
+    subprocess.run([os.environ["PROGRAM"], "convert", "in", "--to", "target", "-o", "out"], check=True)
+
+    sizes = {b"Vertex": 32, b"Node": 24, b"u32": 4, b"S255": 8, b"Wide": 100_000}
+    with open("out", "rb") as file:
+        assert file.read(8) == b"SDSCENE1"
+        file.read(int.from_bytes(file.read(4), "big"))
+        blocks = []
+        for _ in range(int.from_bytes(file.read(8), "little")):
+            type_name = file.read(int.from_bytes(file.read(4), "big"))
+            address, count = struct.unpack("<QQ", file.read(16))
+            blocks.append((type_name, address, count, file.read(count * sizes[type_name])))
+        assert file.read() == b""
+    return blocks
+
+
+def many_blocks():
+    """A ring of nodes at scattered addresses, each pointing into the middle of two arrays."""
+    def node_address(i):
+        return 0x8000_0000 + 16 * (i * 7919 % NODES)
+
+    vertices = b"".join(struct.pack(">3fI", 0.5, i, -1, i) for i in range(VERTICES))
+    indices = b"".join(struct.pack(">H", i % 65536) for i in range(NODES))
+    blocks = [(b"Vertex", 0x1000_0000, VERTICES, vertices), (b"u16", 0x100, NODES, indices)]
+    for i in range(NODES):
+        node = struct.pack(">3I", node_address(i + 1), 0x1000_0000 + 16 * 5 * i + 4, 0x100 + 2 * i)
+        blocks.append((b"Node", node_address(i), 1, node))
+    write_scene("in", OLD, blocks)
+
+    vertices, indices, *nodes = convert(NEW)
+    assert vertices[3] == b"".join(struct.pack("<q3d", i, 0.5, i, -1) for i in range(VERTICES))
+    assert indices[3] == b"".join(struct.pack("<I", i % 65536) for i in range(NODES))
+    assert len(nodes) == NODES
+    for i, node in enumerate(nodes):
+        expected = (indices[1] + 4 * i, vertices[1] + 32 * 5 * i + 16, nodes[(i + 1) % NODES][1])
+        assert struct.unpack("<3Q", node[3]) == expected, i
+
+
+def deepest_struct():
+    structs = b"struct S1 { p: **void }" + b"".join(
+        b" struct S%d { inner: S%d }" % (i + 1, i) for i in range(1, 255))
+    write_scene("in", b"pointer 4 order big " + structs, [(b"S255", 8, 1, struct.pack(">I", 8))])
+    [(_, address, _, memory)] = convert(b"pointer 8 order little " + structs)
+    assert memory == struct.pack("<Q", address)
+
+
+def widest_struct():
+    def wide(numbers):
+        return b"struct Wide { " + b" ".join(b"f%d: u8" % i for i in numbers) + b" }"
+
+    memory = bytes(i % 251 for i in range(100_000))
+    write_scene("in", b"pointer 4 order big " + wide(range(100_000)), [(b"Wide", 8, 1, memory)])
+    [block] = convert(b"pointer 8 order little " + wide(reversed(range(100_000))))
+    assert block[3] == memory[::-1]
+
+
+deepest_struct()
+widest_struct()
+many_blocks()
