@@ -22,3 +22,21 @@ SPEC.md leaves these open. Each has the answer that the program gives today.
 5. A number too large for its new field stops the conversion. It's never wrapped or clamped.
 6. Nothing that the target can't hold is lost without my being told.
 7. My original is never harmed, and a conversion that stops leaves no new or half-written file.
+
+## Other rules
+- A pointer that was cast, so that no element of its type starts at its address, means the outermost
+  element that does. It's kept if it becomes a `*void` or a pointer to that element's type, or if
+  neither its type nor the element's has changed.
+- A `*void` that the target gives a type means the element of that type, if one starts there.
+- A pointer into padding, or into the middle of a number or a pointer, becomes null and is reported.
+- If pointers to one loose block disagree about its new type, the first decides, and the others
+  become null and are reported. Pointers in structs come first, in the file's order. A `*void` or a
+  cast pointer never decides.
+- A block that nothing points to is kept.
+- A dropped field or array item is reported even if it held only zeros. A number that's dropped
+  can't stop the conversion, and a pointer that's dropped has no line of its own.
+- A float that's halfway between two integers goes to the even one.
+- A block of `char` is copied whole. A lone `char` converts as a `u8` does.
+- Blocks keep their order. Their new addresses start at 0x1000, are multiples of 16, and leave at
+  least one byte between blocks. A 64-bit target has 47 bits of addresses.
+- Only the first number that's too large is named, and no losses are reported with it.
