@@ -69,7 +69,6 @@ pub fn allocate(sizes: [BlockSize], pointer: PointerWidth) -> List<Size>? {
   for index, size in sizes {
     invariant next <= first_address + sizes[..index].sum() + block_alignment * index
 
-    prove sizes[..index].sum() + size <= sizes.sum()
     end = next + size
     if end >= space_size(pointer) { return none }
     starts.push(next)
