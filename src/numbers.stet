@@ -32,6 +32,7 @@ pub fn convert(word: u64, source: Number, target: Number) -> Converted? {
   claim if source.encoding != :float and target.encoding != :float {
     match result {
       some(converted) => converted.is_exact
+        and has_room(target, value_of(word, source))
         and converted.word <= target.width.largest
         and value_of(converted.word, target) == value_of(word, source)
       none => not has_room(target, value_of(word, source))
