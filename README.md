@@ -24,6 +24,7 @@ block 2. `convert` reports on standard error what it couldn't keep:
 | 3 | A number is too large for its new field, or the scene for the target's addresses | not saved |
 
 Both scenes are held in memory. One of 330 MB, with three million blocks, takes about 7 s and 1.2 GB.
+If memory runs out, the exit code is 102 and nothing is saved.
 
 ## What converts to what
 - **Structs and fields** pair by name. A new field is zero. A field or a struct that the target
@@ -77,7 +78,7 @@ Proved, for every input:
   no room for it. A number that keeps its type keeps every bit.
 - A struct's fields are inside it and don't overlap. A word that's stored reads back, and changes no
   other byte.
-- The only thing that's ever saved is the result of a conversion that succeeded.
+- One function writes files, and it's only ever given the result of a conversion that succeeded.
 
 Only tested:
 - Choosing among elements that share an address, and the other reasons for a null.
