@@ -1,8 +1,9 @@
 // Translates one pointer from the saved scene's addresses to the target's.
 import ./placement { Placement }
-import ./references { Miss, Reference, is_saved, old_address }
-import ./routes { offset_along }
+import ./references { Miss, Reference, is_saved, means, old_address, old_shape }
+import ./routes { offset_along, shape_along }
 import ./scene { Scene }
+import ./shapes { Shape }
 import ./type_names { TypeName }
 
 // Why a pointer has to become null.
@@ -20,6 +21,17 @@ spec fn new_address(placed: Placement, reference: Reference) -> Int? {
   block.address + reference.index * block.element.size + inside
 }
 
+spec fn new_shape(placed: Placement, reference: Reference) -> Shape? {
+  shape_along((try try placed.blocks.get(reference.block)).element, reference.route)
+}
+
+// Whether the target still has an element, as the same kind of value.
+spec fn survives(saved: Scene, placed: Placement, reference: Reference) -> Bool {
+  old_shape(saved, reference) is some(shape)
+    and new_shape(placed, reference) is some(new)
+    and shape.name.converts_to(new.name)
+}
+
 // `pointee` is the type that the saved pointer was declared to point to, and `new_pointee` is the
 // one that the target declares.
 pub fn translate(
@@ -29,16 +41,38 @@ pub fn translate(
   pointee: TypeName,
   new_pointee: TypeName,
 ) -> u64 {
-  // The old address and the new one are of the same block, index and fields.
+  spec wanted = if pointee is :void { new_pointee } else { pointee }
+
+  // The new address is that of the very element that the pointer meant, and not of another that
+  // shared its old address.
   claim if succeeds and address != 0 {
     any reference: Reference {
-      old_address(saved, reference) == address and new_address(placed, reference) == result
+      means(saved, address, wanted, reference) and new_address(placed, reference) == result
+    }
+  }
+
+  // A pointer whose element survives is kept, unless the target would read it as another type.
+  claim every reference: Reference {
+    if address != 0 and means(saved, address, wanted, reference) {
+      new_type = new_shape(placed, reference)?.name
+      is_as_before = new_pointee == pointee and new_type == old_shape(saved, reference)?.name
+      if not survives(saved, placed, reference) {
+        fails Dangling.element_dropped
+      } else if new_pointee is :void or new_type == new_pointee or is_as_before {
+        succeeds and new_address(placed, reference) == result
+      } else {
+        fails Dangling.wrong_type
+      }
     }
   }
 
   // Null stays null, and no other pointer becomes null unless the caller is told.
   claim if address == 0 { succeeds and result == 0 } else if succeeds { result != 0 }
   claim (fails Dangling.nothing_saved) == (address != 0 and not is_saved(saved, address))
+  claim (fails Dangling.no_element)
+    == (address != 0
+      and is_saved(saved, address)
+      and every reference: Reference { old_address(saved, reference) != address })
 
   if address == 0 { return 0 }
 
@@ -49,6 +83,12 @@ pub fn translate(
       :nothing_saved => fail Dangling.nothing_saved
       :no_element => fail Dangling.no_element
     }
+  }
+
+  prove every other: Reference {
+    if means(saved, address, meant, other) { other == reference }
+  } by {
+    references.meaning_is_unique(saved, address, meant, other, reference)
   }
 
   part = routes.follow(saved.blocks[reference.block].element, reference.route)

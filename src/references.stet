@@ -1,6 +1,7 @@
 // What a saved pointer means: an element of the scene, named without any address.
-import ./routes { Route, offset_along }
+import ./routes { Route, offset_along, shape_along }
 import ./scene { Scene }
+import ./shapes { Shape }
 import ./type_names { TypeName }
 
 // The part that `route` leads to, in element `index` of a block.
@@ -10,10 +11,54 @@ pub type Miss = nothing_saved | no_element
 
 // Returns the address of a reference's element in the editor that saved the scene.
 pub spec fn old_address(saved: Scene, reference: Reference) -> Int? {
+  claim if result is some(address) and saved.blocks.get(reference.block) is some(home) {
+    home.address <= address < home.address + home.bytes.size
+  }
+
   block = try saved.blocks.get(reference.block)
-  if reference.index * block.element.size >= block.bytes.size { return none }
+  if reference.index >= block.count() { return none }
   inside = try offset_along(block.element, reference.route)
+  shapes.items_are_apart(reference.index, block.count(), block.element.size)
   block.address + reference.index * block.element.size + inside
+}
+
+pub spec fn old_shape(saved: Scene, reference: Reference) -> Shape? {
+  shape_along((try saved.blocks.get(reference.block)).element, reference.route)
+}
+
+// Whether `inner` is this element, or is a part of it.
+pub spec fn Reference.contains(self, inner: Reference) -> Bool {
+  @block == inner.block and @index == inner.index and @route.contains(inner.route)
+}
+
+// Whether `reference` is the element that a pointer means. Of all those that start at its address,
+// that's the outermost one of type `pointee`, or the outermost of all if none has that type.
+pub spec fn means(saved: Scene, address: u64, pointee: TypeName, reference: Reference) -> Bool {
+  has_type = old_shape(saved, reference)?.name == pointee
+  old_address(saved, reference) == address and every other: Reference {
+    if old_address(saved, other) == address {
+      if old_shape(saved, other)?.name == pointee {
+        has_type and reference.contains(other)
+      } else {
+        has_type or reference.contains(other)
+      }
+    }
+  }
+}
+
+// A pointer never means two elements.
+pub proof fn meaning_is_unique(
+  saved: Scene,
+  address: u64,
+  pointee: TypeName,
+  one: Reference,
+  other: Reference,
+) {
+  require means(saved, address, pointee, one), means(saved, address, pointee, other)
+
+  claim one == other
+
+  routes.only_equals_contain_each_other(one.route, other.route)
 }
 
 pub spec fn is_saved(saved: Scene, address: u64) -> Bool {
@@ -26,11 +71,28 @@ pub fn resolve(saved: Scene, address: u64, pointee: TypeName) -> Reference {
   from saved
 
   claim if succeeds { old_address(saved, result) == address }
+  claim if succeeds { means(saved, address, pointee, result) }
+  claim if fails {
+    every other: Reference { old_address(saved, other) != address }
+  }
+
   claim (fails Miss.nothing_saved) == not is_saved(saved, address)
 
   spot = saved.addresses.find(address) else fail Miss.nothing_saved
   element = saved.blocks[spot.block].element
   (index, offset) = (Size(spot.offset) / element.size, Size(spot.offset) % element.size)
+  prove every other: Reference {
+    if old_address(saved, other) == address { other.block == spot.block }
+  }
+
+  prove every other: Reference {
+    if old_address(saved, other) == address {
+      other.index == index and offset_along(element, other.route) == offset
+    }
+  } by {
+    shapes.items_are_apart(index, other.index, element.size)
+  }
+
   route = routes.locate(element, offset, :of_type(pointee))
     else routes.locate(element, offset, :anything)
     else fail Miss.no_element

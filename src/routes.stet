@@ -13,6 +13,8 @@ pub data Part { offset: Size, shape: read Shape }
 
 // What a route means in a build: how far into a value it leads, or none if there's no such part.
 pub spec fn offset_along(shape: Shape, route: Route) -> Int? {
+  claim if result is some(offset) { 0 <= offset < shape.size }
+
   match (route, shape.parts) {
     (:here, _) => 0
     (:item(index, rest), :array(length, item)) if index < length =>
@@ -25,11 +27,56 @@ pub spec fn offset_along(shape: Shape, route: Route) -> Int? {
   }
 }
 
+// The part that a route leads to in a build, or none if there's no such part.
+pub spec fn shape_along(shape: Shape, route: Route) -> Shape? {
+  claim (result is none) == (offset_along(shape, route) is none)
+
+  // A part is inside the whole.
+  claim if result is some(part) and offset_along(shape, route) is some(offset) {
+    0 <= offset and offset + part.size <= shape.size
+  }
+
+  match (route, shape.parts) {
+    (:here, _) => shape
+    (:item(index, rest), :array(length, item)) if index < length => shape_along(item, rest)
+    (:field(record_name, name, rest), :record(record)) if record.name == record_name =>
+      shape_along((try record.field_named(name)).shape, rest)
+    else => none
+  }
+}
+
+// Whether `inner` leads to this route's part, or on to something inside it.
+pub spec fn Route.contains(self, inner: Route) -> Bool {
+  match (self, inner) {
+    (:here, _) => true
+    (:item(index, rest), :item(inner_index, inner_rest)) =>
+      index == inner_index and rest.contains(inner_rest)
+    (:field(record, name, rest), :field(inner_record, inner_name, inner_rest)) =>
+      record == inner_record and name == inner_name and rest.contains(inner_rest)
+    else => false
+  }
+}
+
+pub proof fn only_equals_contain_each_other(one: Route, other: Route) {
+  claim (one.contains(other) and other.contains(one)) == (one == other)
+}
+
+pub spec fn starts_at(shape: Shape, route: Route, offset: Int, wanted: Wanted) -> Bool {
+  offset_along(shape, route) == offset
+    and shape_along(shape, route) is some(part)
+    and wanted.accepts(part)
+}
+
 // Returns the route to the outermost wanted part that starts exactly at `offset`.
 pub fn locate(shape: Shape, offset: Size, wanted: Wanted) -> Route? {
   from shape
 
-  claim if result is some(route) { offset_along(shape, route) == offset }
+  claim if result is some(route) { starts_at(shape, route, offset, wanted) }
+
+  // No wanted part is missed, and any other that starts there is inside the one that's found.
+  claim every other: Route {
+    if starts_at(shape, other, offset, wanted) { result is some(route) and route.contains(other) }
+  }
 
   if offset == 0 and wanted.accepts(shape) { return :here }
   match shape.parts {
@@ -51,6 +98,7 @@ pub fn follow(shape: Shape, route: Route) -> Part? {
 
   claim result?.offset == offset_along(shape, route)
   claim if result is some(part) { part.offset + part.shape.size <= shape.size }
+  claim result?.shape.name == shape_along(shape, route)?.name
 
   match (route, shape.parts) {
     (:here, _) => Part { offset: 0, shape }

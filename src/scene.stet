@@ -11,8 +11,13 @@ pub const signature = "SDSCENE1"
 
 // One allocation, as it was in the editor's memory. It holds one or more elements of one type.
 pub data Block { address: u64, element: Frozen<Shape>, bytes: [u8] }
+  where bytes.size % element.size == 0
 
-pub fn Block.count(self) -> Size { @bytes.size / @element.size }
+pub fn Block.count(self) -> Size {
+  claim result * @element.size == @bytes.size
+
+  @bytes.size / @element.size
+}
 
 pub type Scene {
   pub readonly catalog: Catalog,

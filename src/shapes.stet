@@ -127,3 +127,11 @@ pub fn Record.field_at(self, offset: Size) -> read Field? {
   field = try @fields.get(@fields.partition_point(each => each.end() <= offset))
   if field.offset <= offset { field } else { none }
 }
+
+// In a row of items of one size, each ends before any later one starts.
+pub proof fn items_are_apart(one: Int, other: Int, size: Int) {
+  require size >= 0
+
+  claim if one < other { one * size + size <= other * size }
+  claim if other < one { other * size + size <= one * size }
+}
