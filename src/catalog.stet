@@ -6,11 +6,18 @@ import ./shapes { LayoutError, Record, Shape }
 import ./type_names { TypeName, parse_identifier, parse_number, parse_word }
 
 pub type Catalog { pub readonly machine: Machine, structs: Map<Text, Frozen<Shape>> }
+  claim every name, shape in @structs { shape.name is :record(own) and own == name }
 
 // A type that a pointer may name, but that no value can have in this build.
 pub data NoLayout { reason: Text }
 
 pub fn Catalog.shape_of(self, name: TypeName) -> Frozen<Shape> {
+  claim if succeeds { result.name == name }
+
+  // Every build has the numbers and the pointers, and each struct that its catalog defines.
+  claim if name is :number(_) | :pointer(_) { succeeds }
+  claim if name is :record(tag) { succeeds == @structs.has(tag) }
+
   match name {
     :void => fail NoLayout { reason: "void can only be pointed to" }
     :number(number) => Frozen.of(shapes.of_number(number, @machine))

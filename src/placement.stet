@@ -19,9 +19,30 @@ pub type Placement { pub readonly blocks: List<NewBlock?> }
     if @blocks[j] is some(earlier) and @blocks[i] is some(later) { earlier.end() < later.address }
   }
 
+// Whether each block that's kept has as many elements as it had, of the same kind.
+pub spec fn Placement.is_of(self, saved: Scene) -> Bool {
+  @blocks.size == saved.blocks.size and every i, block in saved.blocks {
+    if @blocks[i] is some(new) {
+      new.count == block.count() and retyping.may_become(block.element.name, new.element.name)
+    }
+  }
+}
+
 pub type OutOfAddresses {}
 
 pub fn Placement.new(saved: Scene, target: Catalog) -> Placement {
+  claim if succeeds { result.is_of(saved) }
+
+  // A block is kept, in the target's layout, exactly when the target has a layout for its type.
+  claim if succeeds {
+    every i, name in retyping.element_types(saved, target) {
+      match result.blocks[i] {
+        some(block) => target.shape_of(name) returns shape and identical(block.element, shape)
+        none => target.shape_of(name) fails
+      }
+    }
+  }
+
   claim if succeeds {
     every entry in result.blocks {
       if entry is some(block) { block.end() <= target.machine.pointer.largest }

@@ -12,6 +12,9 @@ import ./type_names { TypeName, max_nesting }
 
 // A loose block follows the first pointer that names its type, and keeps its type if none does.
 pub fn element_types(saved: Scene, target: Catalog) -> List<TypeName> {
+  claim result.size == saved.blocks.size
+  claim every i, block in saved.blocks { may_become(block.element.name, result[i]) }
+
   var types = saved.blocks.map(block => block.element.name)
   var is_open = types.map(name => is_loose(name))
   var open_count = is_open.count(each => each)
@@ -23,6 +26,12 @@ pub fn element_types(saved: Scene, target: Catalog) -> List<TypeName> {
   }
 
   while open_count > 0 and queue.pop_front() is some(number) {
+    invariant types.size == saved.blocks.size and is_open.size == types.size
+    invariant every i, block in saved.blocks { may_become(block.element.name, types[i]) }
+    invariant every i, block in saved.blocks {
+      if is_open[i] { types[i] == block.element.name and is_loose(types[i]) }
+    }
+
     new_element = target.shape_of(types[number]) catch _ { continue }  // The block is dropped.
     for pointer in kept_pointers(saved, number, new_element) {
       reference = references.resolve(saved, pointer.address, pointer.pointee) catch _ { continue }
@@ -38,7 +47,18 @@ pub fn element_types(saved: Scene, target: Catalog) -> List<TypeName> {
   types
 }
 
+// A block of structs keeps its type, and any other stays the same kind of value.
+pub spec fn may_become(name: TypeName, new: TypeName) -> Bool {
+  new == name or (not holds_structs(name) and name.converts_to(new))
+}
+
+pub spec fn holds_structs(name: TypeName) -> Bool {
+  if name is :array(_, item) { holds_structs(item) } else { name is :record(_) }
+}
+
 fn is_loose(name: TypeName) -> Bool {
+  claim result == not holds_structs(name)
+
   match name {
     :array(_, item) => is_loose(item)
     :record(_) => false
@@ -51,6 +71,8 @@ data Pointer { address: u64, pointee: read TypeName, new_pointee: read TypeName 
 // Returns `name` with the part at the end of `route` changed as the pointer's own type changed, or
 // none if the pointer says nothing about that part.
 fn retyped(name: TypeName, route: Route, pointer: Pointer, depth: Size = 0) -> TypeName? {
+  claim if result is some(new) { name.converts_to(new) }
+
   if route is :item(_, rest) and name is :array(length, item) {
     return :array(length, try retyped(item, rest, pointer, depth + 1))
   }
