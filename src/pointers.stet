@@ -66,6 +66,19 @@ pub fn translate(
     }
   }
 
+  // The whole of the element that it points to is inside that element's new block.
+  claim every reference: Reference {
+    if succeeds
+        and address != 0
+        and placed.is_of(saved)
+        and means(saved, address, wanted, reference) {
+      placed.blocks[reference.block] is some(home)
+        and new_shape(placed, reference) is some(shape)
+        and home.address <= result
+        and result + shape.size <= home.end()
+    }
+  }
+
   // Null stays null, and no other pointer becomes null unless the caller is told.
   claim if address == 0 { succeeds and result == 0 } else if succeeds { result != 0 }
   claim (fails Dangling.nothing_saved) == (address != 0 and not is_saved(saved, address))
@@ -103,5 +116,35 @@ pub fn translate(
     fail Dangling.wrong_type
   }
 
+  proof shapes.items_are_apart(reference.index, block.count, block.element.size)
   u64(block.address + reference.index * block.element.size + new_part.offset)
+}
+
+// Two elements share no byte in the target, unless one was a part of the other all along. What was
+// shared needs no such proof, since an element has only one `new_address`.
+pub proof fn separate_elements_stay_separate(
+  saved: Scene,
+  placed: Placement,
+  one: Reference,
+  other: Reference,
+) {
+  require placed.is_of(saved)
+  require old_address(saved, one) is not none, old_address(saved, other) is not none
+  require not one.contains(other), not other.contains(one)
+
+  claim if new_address(placed, one) is some(start)
+      and new_shape(placed, one) is some(shape)
+      and new_address(placed, other) is some(other_start)
+      and new_shape(placed, other) is some(other_shape) {
+    start + shape.size <= other_start or other_start + other_shape.size <= start
+  }
+
+  if placed.blocks[one.block] is some(block) and placed.blocks[other.block] is some(other_block) {
+    shapes.items_are_apart(one.index, block.count, block.element.size)
+    shapes.items_are_apart(other.index, other_block.count, other_block.element.size)
+    shapes.items_are_apart(one.index, other.index, block.element.size)
+    if one.block == other.block and one.index == other.index {
+      routes.parts_are_apart(block.element, one.route, other.route)
+    }
+  }
 }

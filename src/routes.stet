@@ -61,6 +61,33 @@ pub proof fn only_equals_contain_each_other(one: Route, other: Route) {
   claim (one.contains(other) and other.contains(one)) == (one == other)
 }
 
+// Two parts share no byte, unless one is inside the other.
+pub proof fn parts_are_apart(shape: Shape, one: Route, other: Route) {
+  require not one.contains(other), not other.contains(one)
+
+  claim if offset_along(shape, one) is some(start)
+      and shape_along(shape, one) is some(part)
+      and offset_along(shape, other) is some(other_start)
+      and shape_along(shape, other) is some(other_part) {
+    start + part.size <= other_start or other_start + other_part.size <= start
+  }
+
+  if shape.parts is :array(_, item)
+      and one is :item(index, rest)
+      and other is :item(other_index, other_rest) {
+    shapes.items_are_apart(index, other_index, item.size)
+    if index == other_index { parts_are_apart(item, rest, other_rest) }
+  }
+
+  if shape.parts is :record(record)
+      and one is :field(owner, name, rest)
+      and other is :field(other_owner, other_name, other_rest) {
+    if owner == other_owner and name == other_name and record.field_named(name) is some(field) {
+      parts_are_apart(field.shape, rest, other_rest)
+    }
+  }
+}
+
 pub spec fn starts_at(shape: Shape, route: Route, offset: Int, wanted: Wanted) -> Bool {
   offset_along(shape, route) == offset
     and shape_along(shape, route) is some(part)
