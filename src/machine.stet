@@ -15,10 +15,16 @@ pub type Alignment = Int where it == 1 or it == 2 or it == 4 or it == 8
 // A number or a pointer is aligned to its own size, or to `max_alignment` if that's less.
 pub data Machine { pointer: PointerWidth, order: Order, max_alignment: Alignment = 8 }
 
+// The word that some bytes hold.
+pub spec fn Order.word_in(self, bytes: [u8]) -> Int {
+  if self == :big { big_endian(bytes) } else { little_endian(bytes) }
+}
+
 pub fn Order.load(self, memory: [u8], at: Size, width: Width) -> u64 {
   require at + width.bytes <= memory.size
 
   claim result <= width.largest
+  claim result == @word_in(memory[at..at + width.bytes])
 
   match (width, self) {
     (:one, _) => memory[at]
@@ -36,6 +42,7 @@ pub fn Order.store(self, edit memory: [u8], at: Size, width: Width, word: u64) {
 
   // The word reads back, and its neighbors are left alone.
   claim @load(memory, at, width) == word
+  claim @word_in(memory[at..at + width.bytes]) == word
   claim every i in 0..memory.size {
     if not at <= i < at + width.bytes { memory[i] == (old memory)[i] }
   }

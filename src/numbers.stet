@@ -39,6 +39,48 @@ pub fn convert(word: u64, source: Number, target: Number) -> Converted? {
     }
   }
 
+  claim if result is some(converted) { converted.word <= target.width.largest }
+
+  // An f64 is refused as an f32 exactly when it would become infinite. Otherwise it's the nearest.
+  claim if source == :f64 and target == :f32 {
+    value = F64.from_bits(word)
+    overflows = value.is_finite() and not F32(value).is_finite()
+    match result {
+      some(converted) => not overflows
+        and converted.word == F32(value).bits()
+        and converted.is_exact == (F64(F32(value)) == value or value.is_nan())
+      none => overflows
+    }
+  }
+
+  // That's from 2^128 - 2^103 up. The prover doesn't know where an f32 overflows.
+  tested claim if source == :f64 and target == :f32 {
+    value = F64.from_bits(word)
+    (result is none) == (value.is_finite() and value.abs() >= 3.4028235677973366e38)
+  }
+
+  // A float is refused as an integer exactly when the nearest whole number is out of range.
+  claim if source.encoding == :float and target.encoding != :float {
+    value = float_of(word, source)
+    nearest = value.round_half_even()
+    fits = nearest.abs() <= 1e20 and has_room(target, i128(nearest))
+    match result {
+      some(converted) => fits
+        and value_of(converted.word, target) == i128(nearest)
+        and converted.is_exact == (nearest == value)
+      none => not fits
+    }
+  }
+
+  // Nothing else is too large for a float.
+  claim if target == :f64 or (target == :f32 and source != :f64) { result is not none }
+  claim if source == :f32 and target == :f64 { result?.word == float_of(word, source).bits() }
+  claim if source.encoding != :float and target.encoding == :float and result is some(converted) {
+    value = i128(value_of(word, source))
+    converted.word == (if target == :f32 { u64(F32(value).bits()) } else { F64(value).bits() })
+      and converted.is_exact == (i128(float_of(converted.word, target)) == value)
+  }
+
   if source == target { return Converted { word, is_exact: true } }
   match (source.encoding, target.encoding) {
     (:float, :float) => float_to_float(source.float(word), target)
@@ -57,6 +99,10 @@ spec fn value_of(word: u64, number: Number) -> Int {
     :i64 => Int.wrap(word)
     else => word
   }
+}
+
+spec fn float_of(word: u64, number: Number) -> F64 {
+  if number == :f32 { F64(F32.from_bits(u32.wrap(word))) } else { F64.from_bits(word) }
 }
 
 spec fn has_room(number: Number, value: Int) -> Bool {

@@ -24,6 +24,14 @@ test "a float is rounded, but never made infinite" {
   expect nan.is_exact and F32.from_bits(u32(nan.word)).is_nan()
 }
 
+test "an f64 is too large for an f32 from halfway past the largest one" {
+  sign = each(u64(0), 1)
+  halfway: u64 = 0x47ef_ffff_f000_0000 | (sign << 63)
+  expect convert(halfway - 1, :f64, :f32) == rounded(0x7f7f_ffff | (sign << 31))
+  expect convert(halfway, :f64, :f32) is none
+  expect convert(double(F64.max_value()) | (sign << 63), :f64, :f32) is none
+}
+
 test "a float becomes the nearest integer, if there's room for that" {
   expect convert(double(-3.0), :f64, :i8) == exact(0xfd)
   expect convert(double(2.5), :f64, :u8) == rounded(2)
