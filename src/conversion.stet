@@ -1,14 +1,16 @@
 // Rewrites a whole scene for a target catalog.
 import ./catalog { Catalog }
 import ./losses { Loss, Report, Site }
-import ./machine { Machine }
+import ./machine { Machine, Width }
 import ./numbers { Number }
 import ./placement { Placement }
 import ./pointers
 import ./references
 import ./scene { Block, Scene }
-import ./shapes { Record, Shape }
+import ./shapes { Field, Record, Shape }
 import ./type_names { TypeName }
+
+part conversion_rules
 
 pub data Converted { file: List<u8>, losses: List<Text> }
 
@@ -21,7 +23,8 @@ pub fn convert(saved: Scene, target: Catalog) -> Converted {
   for number, block in saved.blocks {
     if placed.blocks[number] is some(new) {
       writer.add_block(u64(new.address), new.element, new.count, (edit memory) => {
-        converter.convert_block(block, new.element, edit memory)
+        first = Value { block, at: 0, shape: block.element, site: :elements(block.element.name) }
+        converter.convert_items(first, block.count(), new.element, edit memory)
       })
     } else {
       converter.report.add(:elements(block.element.name), :no_type, block.count(), () => {
@@ -38,19 +41,40 @@ type Converter { saved: read Scene, placed: read Placement, target: Machine, rep
 // A saved value, which starts `at` that many bytes into its block.
 data Value { block: read Block, at: Size, shape: read Shape, site: Site }
 
-fn Converter.convert_block(edit self, block: Block, new_element: Shape, edit memory: [u8]) {
-  from block
+// Converts `count` values that lie end to end, as in a block or an array.
+fn Converter.convert_items(edit self, first: Value, count: Size, new: Shape, edit memory: [u8]) {
+  from first
 
-  site = Site.elements(block.element.name)
-  for index in 0..block.count() {
-    value = Value { block, at: index * block.element.size, shape: block.element, site }
-    @convert_value(value, new_element, edit memory[index * new_element.size..])
+  spec job = (old self).job(first.block)
+  spec item = first.shape
+  proved require is_zero_from(memory, 0)
+
+  claim if succeeds { are_items_converted(job, first.at, item, count, new, memory) }
+  claim fails == has_too_large_item(job, first.at, item, count, new)
+
+  for index in 0..count {
+    invariant are_items_converted(job, first.at, item, index, new, memory)
+    invariant not has_too_large_item(job, first.at, item, index, new)
+
+    spec before = memory
+    value = Value { ..first, at: first.at + index * first.shape.size }
+    start = index * new.size
+    @convert_value(value, new, edit memory[start..start + new.size])
+    prove every i in 0..index { item_bytes(memory, i, new) == item_bytes(before, i, new) } by {
+      shapes.items_are_apart(i, index, new.size)
+    }
   }
 }
 
-// Writes the value at the start of `memory`, which holds zeros. What isn't written stays zero.
+// Writes the value in `memory`, which holds zeros. What isn't written stays zero.
 fn Converter.convert_value(edit self, value: Value, new: Shape, edit memory: [u8]) {
   from value
+
+  spec job = (old self).job(value.block)
+  proved require memory.size == new.size and is_zero_from(memory, 0)
+
+  claim if succeeds { is_converted(job, value.at, value.shape, new, memory) }
+  claim fails == is_too_large(job, value.at, value.shape, new)
 
   match (value.shape.parts, new.parts) {
     (:number(number), :number(new_number)) =>
@@ -59,15 +83,12 @@ fn Converter.convert_value(edit self, value: Value, new: Shape, edit memory: [u8
       @convert_pointer(value, pointee, new_pointee, edit memory)
     (:record(record), :record(new_record)) =>
       @convert_record(value, record, new_record, edit memory)
-    (:array(_, item), :array(new_length, new_item))
+    (:array(_, item), :array(_, new_item))
       if item.parts is :number(:char) and new_item.parts is :number(:char) =>
-        @convert_text(value, edit memory[..new_length])
+        @convert_text(value, edit memory)
     (:array(length, item), :array(new_length, new_item)) => {
       if new_length < length { @lose(value, :shortened) }
-      for index in 0..min(length, new_length) {
-        item_value = Value { ..value, at: value.at + index * item.size, shape: item }
-        @convert_value(item_value, new_item, edit memory[index * new_item.size..])
-      }
+      @convert_items(Value { ..value, shape: item }, min(length, new_length), new_item, edit memory)
     }
     else => panic("a value is only paired with a type that it converts to")
   }
@@ -82,7 +103,20 @@ fn Converter.convert_record(
 ) {
   from value, record
 
-  for field in record.fields {
+  spec job = (old self).job(value.block)
+  proved require is_zero_from(memory, 0)
+    and every partner in new.fields { partner.end() <= memory.size }
+
+  claim if succeeds {
+    are_fields_converted(job, value.at, record.fields, new, memory)
+  }
+
+  claim fails == has_too_large_field(job, value.at, record.fields, new)
+
+  for done, field in record.fields {
+    invariant are_fields_converted(job, value.at, record.fields[..done], new, memory)
+    invariant not has_too_large_field(job, value.at, record.fields[..done], new)
+
     site = Site.field(record.name, field.name)
     field_value = Value {
       block: value.block,
@@ -93,8 +127,14 @@ fn Converter.convert_record(
 
     match new.field_named(field.name) {
       none => @lose(field_value, :no_field)
-      some(partner) if field.shape.name.converts_to(partner.shape.name) =>
-        @convert_value(field_value, partner.shape, edit memory[partner.offset..])
+      some(partner) if field.shape.name.converts_to(partner.shape.name) => {
+        spec before = memory
+        prove is_zero_from(field_bytes(memory, partner), 0)
+        @convert_value(field_value, partner.shape, edit memory[partner.offset..partner.end()])
+        prove every other in new.fields {
+          if other.name != partner.name { field_bytes(memory, other) == field_bytes(before, other) }
+        }
+      }
       some(_) => @lose(field_value, :other_kind)
     }
   }
@@ -108,6 +148,12 @@ fn Converter.convert_number(
   edit memory: [u8],
 ) {
   from value
+
+  spec expected = (old self).job(value.block).number_at(value.at, number, new)
+  proved require memory.size == new.width.bytes
+
+  claim if succeeds { expected?.word == @target.order.word_in(memory) }
+  claim fails == (expected is none)
 
   word = @saved.catalog.machine.order.load(value.block.bytes, value.at, number.width)
   converted = numbers.convert(word, number, new) else fail NumberTooLarge {
@@ -127,10 +173,15 @@ fn Converter.convert_pointer(
   new_pointee: TypeName,
   edit memory: [u8],
 ) {
+  spec job = (old self).job(value.block)
+
+  claim pointer_in(memory, @target) == (job.pointer_at(value.at, pointee, new_pointee) else 0)
+
   source = @saved.catalog.machine
   address = source.order.load(value.block.bytes, value.at, source.pointer)
   new_address = pointers.translate(@saved, @placed, address, pointee, new_pointee) catch reason {
-    return @report.add_pointer(place_of(@saved, value), address, reason)
+    @report.add_pointer(place_of(@saved, value), address, reason)
+    0
   }
 
   @target.order.store(edit memory, 0, @target.pointer, new_address)
@@ -140,6 +191,10 @@ fn Converter.convert_pointer(
 fn Converter.convert_text(edit self, value: Value, edit memory: [u8]) {
   from value
 
+  proved require is_zero_from(memory, 0)
+
+  claim is_text_converted(bytes_at(value.block.bytes, value.at, value.shape.size), memory)
+
   text = value.block.bytes[value.at..value.at + value.shape.size]
   var kept = text.first_items(memory.size)
   if kept.size < text.size and not kept.has(0) {
@@ -148,6 +203,7 @@ fn Converter.convert_text(edit self, value: Value, edit memory: [u8]) {
   }
 
   memory[..kept.size].copy_from(kept)
+  prove holds_start(text, kept.size, memory)
 }
 
 fn Converter.lose(edit self, value: Value, loss: Loss) {

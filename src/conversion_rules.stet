@@ -1,0 +1,156 @@
+// What a conversion has to do, in the terms that its claims use. None of this is ever run.
+part of conversion
+
+// The conversion of one block.
+spec data Job { saved: Scene, placed: Placement, target: Machine, block: Block }
+
+spec fn Converter.job(self, block: Block) -> Job {
+  Job { saved: @saved, placed: @placed, target: @target, block }
+}
+
+// Whether `memory` holds the saved value that starts `at` that far into the block, as a `new`.
+spec fn is_converted(job: Job, at: Int, shape: Shape, new: Shape, memory: [u8]) -> Bool {
+  memory.size == new.size and match (shape.parts, new.parts) {
+    (:number(number), :number(new_number)) =>
+      job.number_at(at, number, new_number)?.word == job.target.order.word_in(memory)
+    (:pointer(pointee), :pointer(new_pointee)) =>
+      pointer_in(memory, job.target) == (job.pointer_at(at, pointee, new_pointee) else 0)
+    (:array(length, item), :array(new_length, new_item)) => if are_texts(item, new_item) {
+      is_text_converted(bytes_at(job.block.bytes, at, length), memory)
+    } else {
+      are_items_converted(job, at, item, min(length, new_length), new_item, memory)
+    }
+    (:record(record), :record(new_record)) =>
+      are_fields_converted(job, at, record.fields, new_record, memory)
+    else => false
+  }
+}
+
+// Each item keeps its index, and any that are new are zero.
+spec fn are_items_converted(
+  job: Job,
+  at: Int,
+  item: Shape,
+  count: Int,
+  new: Shape,
+  memory: [u8],
+) -> Bool {
+  is_zero_from(memory, count * new.size) and every i in 0..count {
+    is_converted(job, at + i * item.size, item, new, item_bytes(memory, i, new))
+  }
+}
+
+// Each of the target's fields holds the saved one of its name, or else is zero.
+spec fn are_fields_converted(
+  job: Job,
+  at: Int,
+  fields: [Field],
+  new: Record,
+  memory: [u8],
+) -> Bool {
+  (every field in fields, partner in new.fields {
+    if are_paired(field, partner) {
+      is_converted(job, at + field.offset, field.shape, partner.shape, field_bytes(memory, partner))
+    }
+  })
+    and every partner in new.fields {
+      is_zero_from(field_bytes(memory, partner), 0)
+        or any field in fields { are_paired(field, partner) }
+    }
+}
+
+// Whether the saved value has a number that's too large for its place in a `new`.
+spec fn is_too_large(job: Job, at: Int, shape: Shape, new: Shape) -> Bool {
+  match (shape.parts, new.parts) {
+    (:number(number), :number(new_number)) => job.number_at(at, number, new_number) is none
+    (:array(length, item), :array(new_length, new_item)) if not are_texts(item, new_item) =>
+      has_too_large_item(job, at, item, min(length, new_length), new_item)
+    (:record(record), :record(new_record)) =>
+      has_too_large_field(job, at, record.fields, new_record)
+    else => false
+  }
+}
+
+spec fn has_too_large_item(job: Job, at: Int, item: Shape, count: Int, new: Shape) -> Bool {
+  any i in 0..count { is_too_large(job, at + i * item.size, item, new) }
+}
+
+spec fn has_too_large_field(job: Job, at: Int, fields: [Field], new: Record) -> Bool {
+  any field in fields, partner in new.fields {
+    are_paired(field, partner) and is_too_large(job, at + field.offset, field.shape, partner.shape)
+  }
+}
+
+spec fn are_paired(field: Field, partner: Field) -> Bool {
+  field.name == partner.name and field.shape.name.converts_to(partner.shape.name)
+}
+
+// Whether arrays of these items are both texts.
+spec fn are_texts(item: Shape, new_item: Shape) -> Bool {
+  item.parts is :number(:char) and new_item.parts is :number(:char)
+}
+
+spec fn is_cut(text: [u8], room: Int) -> Bool { 0 < room < text.size and not text[..room].has(0) }
+
+// A text that's cut ends with a zero, and loses at most three more bytes, to end at a character.
+spec fn is_text_converted(text: [u8], memory: [u8]) -> Bool {
+  if is_cut(text, memory.size) {
+    any size in max(memory.size - 4, 0)..memory.size { holds_start(text, size, memory) }
+  } else {
+    holds_start(text, min(text.size, memory.size), memory)
+  }
+}
+
+spec fn holds_start(text: [u8], size: Int, memory: [u8]) -> Bool {
+  bytes_at(memory, 0, size) == bytes_at(text, 0, size) and is_zero_from(memory, size)
+}
+
+spec fn Job.word_at(self, at: Int, width: Width) -> u64 {
+  claim result <= width.largest
+
+  if not 0 <= at <= @block.bytes.size - width.bytes { return 0 }
+  @saved.catalog.machine.order.load(@block.bytes, at, width)
+}
+
+spec fn Job.address_at(self, at: Int) -> u64 { @word_at(at, @saved.catalog.machine.pointer) }
+
+spec fn Job.number_at(self, at: Int, number: Number, new: Number) -> numbers.Converted? {
+  opaque
+
+  word = @word_at(at, number.width)
+  if numbers.convert(word, number, new) returns _ {
+    numbers.convert(word, number, new)
+  } else {
+    none
+  }
+}
+
+// This is none if the pointer has to become null.
+spec fn Job.pointer_at(self, at: Int, pointee: TypeName, new: TypeName) -> u64? {
+  opaque
+
+  address = @address_at(at)
+  if not pointers.translate(@saved, @placed, address, pointee, new) returns _ { return none }
+  some(pointers.translate(@saved, @placed, address, pointee, new)) catch _ { none }
+}
+
+spec fn pointer_in(memory: [u8], target: Machine) -> Int {
+  target.order.word_in(bytes_at(memory, 0, target.pointer.bytes))
+}
+
+// This is empty unless all of the bytes are there.
+spec fn bytes_at(memory: [u8], at: Int, size: Int) -> [u8] {
+  if 0 <= at <= at + size <= memory.size { memory[at..at + size] } else { [] }
+}
+
+spec fn item_bytes(memory: [u8], index: Int, item: Shape) -> [u8] {
+  bytes_at(memory, index * item.size, item.size)
+}
+
+spec fn field_bytes(memory: [u8], field: Field) -> [u8] {
+  bytes_at(memory, field.offset, field.shape.size)
+}
+
+spec fn is_zero_from(memory: [u8], start: Int) -> Bool {
+  every i in max(start, 0)..memory.size { memory[i] == 0 }
+}
