@@ -1,11 +1,11 @@
 // Rewrites a whole scene for a target catalog.
 import ./catalog { Catalog }
-import ./losses { Loss, Report, Site }
+import ./losses { Loss, Notice, Nulled, Report, Site }
 import ./machine { Machine, Width }
 import ./numbers { Number }
 import ./placement { Placement }
 import ./pointers
-import ./references
+import ./references { Reference }
 import ./scene { Block, Scene }
 import ./shapes { Field, Record, Shape }
 import ./type_names { TypeName }
@@ -51,10 +51,22 @@ fn Converter.convert_items(edit self, first: Value, count: Size, new: Shape, edi
 
   claim if succeeds { are_items_converted(job, first.at, item, count, new, memory) }
   claim fails == has_too_large_item(job, first.at, item, count, new)
+  claim if succeeds {
+    every notice: Notice {
+      @report.has(notice)
+        == ((old @report).has(notice)
+          or items_owe(job, first.at, item, first.site, count, new, notice))
+    }
+  }
 
   for index in 0..count {
     invariant are_items_converted(job, first.at, item, index, new, memory)
     invariant not has_too_large_item(job, first.at, item, index, new)
+    invariant every notice: Notice {
+      @report.has(notice)
+        == ((old @report).has(notice)
+          or items_owe(job, first.at, item, first.site, index, new, notice))
+    }
 
     spec before = memory
     value = Value { ..first, at: first.at + index * first.shape.size }
@@ -75,6 +87,12 @@ fn Converter.convert_value(edit self, value: Value, new: Shape, edit memory: [u8
 
   claim if succeeds { is_converted(job, value.at, value.shape, new, memory) }
   claim fails == is_too_large(job, value.at, value.shape, new)
+  claim if succeeds {
+    every notice: Notice {
+      @report.has(notice)
+        == ((old @report).has(notice) or owes(job, value.at, value.shape, value.site, new, notice))
+    }
+  }
 
   match (value.shape.parts, new.parts) {
     (:number(number), :number(new_number)) =>
@@ -112,10 +130,22 @@ fn Converter.convert_record(
   }
 
   claim fails == has_too_large_field(job, value.at, record.fields, new)
+  claim if succeeds {
+    every notice: Notice {
+      @report.has(notice)
+        == ((old @report).has(notice)
+          or fields_owe(job, value.at, record.name, record.fields, new, notice))
+    }
+  }
 
   for done, field in record.fields {
     invariant are_fields_converted(job, value.at, record.fields[..done], new, memory)
     invariant not has_too_large_field(job, value.at, record.fields[..done], new)
+    invariant every notice: Notice {
+      @report.has(notice)
+        == ((old @report).has(notice)
+          or fields_owe(job, value.at, record.name, record.fields[..done], new, notice))
+    }
 
     site = Site.field(record.name, field.name)
     field_value = Value {
@@ -154,10 +184,15 @@ fn Converter.convert_number(
 
   claim if succeeds { expected?.word == @target.order.word_in(memory) }
   claim fails == (expected is none)
+  claim every notice: Notice {
+    @report.has(notice)
+      == ((old @report).has(notice)
+        or (expected?.is_exact == false and notice == :lost(value.site, :rounded)))
+  }
 
   word = @saved.catalog.machine.order.load(value.block.bytes, value.at, number.width)
   converted = numbers.convert(word, number, new) else fail NumberTooLarge {
-    place: place_of(@saved, value),
+    place: place_of(@saved, value).spelling(),
     value: number.show(word),
     target: new,
   }
@@ -174,13 +209,19 @@ fn Converter.convert_pointer(
   edit memory: [u8],
 ) {
   spec job = (old self).job(value.block)
+  proved require value.shape.name == :pointer(pointee)
 
   claim pointer_in(memory, @target) == (job.pointer_at(value.at, pointee, new_pointee) else 0)
+  claim every notice: Notice {
+    @report.has(notice)
+      == ((old @report).has(notice) or job.nulls(value.at, pointee, new_pointee, notice))
+  }
 
   source = @saved.catalog.machine
   address = source.order.load(value.block.bytes, value.at, source.pointer)
   new_address = pointers.translate(@saved, @placed, address, pointee, new_pointee) catch reason {
-    @report.add_pointer(place_of(@saved, value), address, reason)
+    place = place_of(@saved, value)
+    @report.add_pointer(Nulled { place, address, reason })
     0
   }
 
@@ -194,6 +235,12 @@ fn Converter.convert_text(edit self, value: Value, edit memory: [u8]) {
   proved require is_zero_from(memory, 0)
 
   claim is_text_converted(bytes_at(value.block.bytes, value.at, value.shape.size), memory)
+  claim every notice: Notice {
+    @report.has(notice)
+      == ((old @report).has(notice)
+        or (is_cut(bytes_at(value.block.bytes, value.at, value.shape.size), memory.size)
+          and notice == :lost(value.site, :text_cut)))
+  }
 
   text = value.block.bytes[value.at..value.at + value.shape.size]
   var kept = text.first_items(memory.size)
@@ -209,15 +256,15 @@ fn Converter.convert_text(edit self, value: Value, edit memory: [u8]) {
 fn Converter.lose(edit self, value: Value, loss: Loss) {
   from value
 
-  @report.add(value.site, loss, 1, () => place_of(@saved, value))
+  @report.add(value.site, loss, 1, () => place_of(@saved, value).spelling())
 }
 
 // Names a value as `show` does, as in `#2[1].position[0]`.
-fn place_of(saved: Scene, value: Value) -> Text {
+fn place_of(saved: Scene, value: Value) -> Reference {
+  from saved
+
   address = value.block.address + u64(value.at)
-  reference = references.resolve(saved, address, value.shape.name) catch _ {
+  references.resolve(saved, address, value.shape.name) catch _ {
     panic("a saved value is at its own address")
   }
-
-  reference.spelling()
 }

@@ -81,6 +81,55 @@ spec fn has_too_large_field(job: Job, at: Int, fields: [Field], new: Record) -> 
   }
 }
 
+// Whether the user has to be given this notice when the saved value becomes a `new`.
+spec fn owes(job: Job, at: Int, shape: Shape, site: Site, new: Shape, notice: Notice) -> Bool {
+  match (shape.parts, new.parts) {
+    (:number(number), :number(new_number)) =>
+      job.number_at(at, number, new_number)?.is_exact == false and notice == :lost(site, :rounded)
+    (:pointer(pointee), :pointer(new_pointee)) => job.nulls(at, pointee, new_pointee, notice)
+    (:array(length, item), :array(new_length, new_item)) => if are_texts(item, new_item) {
+      is_cut(bytes_at(job.block.bytes, at, length), new_length) and notice == :lost(site, :text_cut)
+    } else {
+      (new_length < length and notice == :lost(site, :shortened))
+        or items_owe(job, at, item, site, min(length, new_length), new_item, notice)
+    }
+    (:record(record), :record(new_record)) =>
+      fields_owe(job, at, record.name, record.fields, new_record, notice)
+    else => false
+  }
+}
+
+spec fn items_owe(
+  job: Job,
+  at: Int,
+  item: Shape,
+  site: Site,
+  count: Int,
+  new: Shape,
+  notice: Notice,
+) -> Bool {
+  any i in 0..count { owes(job, at + i * item.size, item, site, new, notice) }
+}
+
+spec fn fields_owe(
+  job: Job,
+  at: Int,
+  owner: Str,
+  fields: [Field],
+  new: Record,
+  notice: Notice,
+) -> Bool {
+  any field in fields {
+    site = Site.field(owner, field.name)
+    match new.field_named(field.name) {
+      none => notice == :lost(site, :no_field)
+      some(partner) if are_paired(field, partner) =>
+        owes(job, at + field.offset, field.shape, site, partner.shape, notice)
+      some(_) => notice == :lost(site, :other_kind)
+    }
+  }
+}
+
 spec fn are_paired(field: Field, partner: Field) -> Bool {
   field.name == partner.name and field.shape.name.converts_to(partner.shape.name)
 }
@@ -132,6 +181,19 @@ spec fn Job.pointer_at(self, at: Int, pointee: TypeName, new: TypeName) -> u64? 
   address = @address_at(at)
   if not pointers.translate(@saved, @placed, address, pointee, new) returns _ { return none }
   some(pointers.translate(@saved, @placed, address, pointee, new)) catch _ { none }
+}
+
+// Whether the pointer has to become null, and the notice has its place, its address and the reason.
+spec fn Job.nulls(self, at: Int, pointee: TypeName, new: TypeName, notice: Notice) -> Bool {
+  opaque
+
+  :nulled(nulled) = notice else return false
+  @pointer_at(at, pointee, new) is none
+    and references.means(@saved, u64.wrap(@block.address + at), :pointer(pointee), nulled.place)
+    and nulled.address == @address_at(at)
+    and if pointers.translate(@saved, @placed, @address_at(at), pointee, new) fails reason {
+      nulled.reason == reason
+    }
 }
 
 spec fn pointer_in(memory: [u8], target: Machine) -> Int {

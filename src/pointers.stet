@@ -98,12 +98,6 @@ pub fn translate(
     }
   }
 
-  prove every other: Reference {
-    if means(saved, address, meant, other) { other == reference }
-  } by {
-    references.meaning_is_unique(saved, address, meant, other, reference)
-  }
-
   part = routes.follow(saved.blocks[reference.block].element, reference.route)
     else panic("a reference's route was found in its block's element")
   block = placed.blocks[reference.block] else fail Dangling.element_dropped

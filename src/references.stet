@@ -72,6 +72,12 @@ pub fn resolve(saved: Scene, address: u64, pointee: TypeName) -> Reference {
 
   claim if succeeds { old_address(saved, result) == address }
   claim if succeeds { means(saved, address, pointee, result) }
+  claim every other: Reference {
+    if succeeds and means(saved, address, pointee, other) { other == result }
+  } by {
+    meaning_is_unique(saved, address, pointee, other, result)
+  }
+
   claim if fails {
     every other: Reference { old_address(saved, other) != address }
   }

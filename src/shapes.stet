@@ -18,6 +18,15 @@ pub type Shape {
     :record(record) => every field in record.fields { field.end() <= @size }
   }
 
+  // Its name says what it's made of.
+  claim match (@parts, @name) {
+    (:number(number), :number(named)) => named == number
+    (:pointer(pointee), :pointer(named)) => named == pointee
+    (:array(length, item), :array(count, named)) => count == length and named == item.name
+    (:record(record), :record(named)) => named == record.name
+    else => false
+  }
+
 pub type Parts = number(Number) | pointer(TypeName) | array(Length, Frozen<Shape>) | record(Record)
 
 pub data Field { name: Text, offset: Size, shape: Frozen<Shape> } where offset <= 0xffff_ffff
