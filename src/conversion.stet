@@ -3,7 +3,7 @@ import ./catalog { Catalog }
 import ./losses { Loss, Notice, Nulled, Report, Site }
 import ./machine { Machine, Width }
 import ./numbers { Number }
-import ./placement { Placement }
+import ./placement { NewBlock, Placement }
 import ./pointers
 import ./references { Reference }
 import ./scene { Block, Scene }
@@ -17,15 +17,52 @@ pub data Converted { file: List<u8>, losses: List<Text> }
 pub data NumberTooLarge { place: Text, value: Text, target: Number }
 
 pub fn convert(saved: Scene, target: Catalog) -> Converted {
+  // The file has each block that's kept, and each of its values is in the field of the same name.
+  claim if succeeds and Placement(saved, target) returns plan {
+    holds_blocks(result.file, saved, plan, target, saved.blocks.size)
+  }
+
+  // A number that's too large stops the whole conversion. Once the blocks have been placed, nothing
+  // else does.
+  claim if Placement(saved, target) returns plan {
+    if has_too_large_block(saved, plan, target.machine, saved.blocks.size) {
+      fails NumberTooLarge
+    } else {
+      succeeds
+    }
+  }
+
+  // Each pointer that became null is reported, and so is each loss. With neither, nothing is.
+  claim if succeeds and Placement(saved, target) returns plan {
+    every notice: Notice {
+      if blocks_owe(saved, plan, target.machine, saved.blocks.size, notice) {
+        losses.tells(result.losses, notice)
+      }
+    }
+  }
+
+  claim if succeeds and Placement(saved, target) returns plan {
+    result.losses.is_empty() or any notice: Notice {
+      blocks_owe(saved, plan, target.machine, saved.blocks.size, notice)
+    }
+  }
+
   placed = Placement(saved, target)
   var converter = Converter { saved, placed, target: target.machine, report: Report() }
   var writer = scene.Writer(target, placed.blocks.count(entry => entry is not none))
   for number, block in saved.blocks {
+    invariant identical(converter.saved, saved) and identical(converter.placed, placed)
+    invariant converter.target == target.machine and writer.machine == target.machine
+    invariant holds_blocks(writer.bytes, saved, placed, target, number)
+    invariant not has_too_large_block(saved, placed, target.machine, number)
+    invariant every notice: Notice {
+      converter.report.has(notice) == blocks_owe(saved, placed, target.machine, number, notice)
+    }
+
     if placed.blocks[number] is some(new) {
-      writer.add_block(u64(new.address), new.element, new.count, (edit memory) => {
-        first = Value { block, at: 0, shape: block.element, site: :elements(block.element.name) }
-        converter.convert_items(first, block.count(), new.element, edit memory)
-      })
+      spec before = writer.bytes
+      converter.convert_block(block, new, edit writer)
+      prove writer.bytes[..before.size] == before
     } else {
       converter.report.add(:elements(block.element.name), :no_type, block.count(), () => {
         "#{number}[0]"
@@ -40,6 +77,34 @@ type Converter { saved: read Scene, placed: read Placement, target: Machine, rep
 
 // A saved value, which starts `at` that many bytes into its block.
 data Value { block: read Block, at: Size, shape: read Shape, site: Site }
+
+fn Converter.convert_block(edit self, block: Block, new: NewBlock, edit writer: scene.Writer) {
+  from block
+
+  spec job = (old self).job(block)
+  spec site = Site.elements(block.element.name)
+  proved require writer.machine == @target
+
+  claim if succeeds {
+    (old writer.bytes).is_prefix_of(writer.bytes)
+      and writer.bytes.size == old writer.bytes.size + size_in_file(new, job.target)
+      and is_block_converted(job, new, writer.bytes[old writer.bytes.size..])
+  }
+
+  claim fails == has_too_large_item(job, 0, block.element, block.count(), new.element)
+  claim if succeeds {
+    every notice: Notice {
+      @report.has(notice)
+        == ((old @report).has(notice)
+          or items_owe(job, 0, block.element, site, block.count(), new.element, notice))
+    }
+  }
+
+  first = Value { block, at: 0, shape: block.element, site: :elements(block.element.name) }
+  writer.add_block(u64(new.address), new.element, new.count, (edit memory) => {
+    @convert_items(first, block.count(), new.element, edit memory)
+  })
+}
 
 // Converts `count` values that lie end to end, as in a block or an array.
 fn Converter.convert_items(edit self, first: Value, count: Size, new: Shape, edit memory: [u8]) {

@@ -8,6 +8,86 @@ spec fn Converter.job(self, block: Block) -> Job {
   Job { saved: @saved, placed: @placed, target: @target, block }
 }
 
+// Whether `file` is the target's header, followed by those of the first `count` blocks that are
+// kept, in order, and by nothing else.
+spec fn holds_blocks(
+  file: [u8],
+  saved: Scene,
+  placed: Placement,
+  target: Catalog,
+  count: Int,
+) -> Bool {
+  decreases count
+
+  if count <= 0 {
+    kept = placed.blocks.count(entry => entry is not none)
+    return target.spelling() returns _
+      and scene.is_header(file, target.machine, target.spelling(), kept)
+  }
+
+  block = saved.blocks.get(count - 1) else return false
+  new = new_block(placed, count - 1)
+    else return holds_blocks(file, saved, placed, target, count - 1)
+  start = file.size - size_in_file(new, target.machine)
+  0 <= start <= file.size
+    and holds_blocks(file[..start], saved, placed, target, count - 1)
+    and is_block_converted(Job { saved, placed, target: target.machine, block }, new, file[start..])
+}
+
+spec fn is_block_converted(job: Job, new: NewBlock, bytes: [u8]) -> Bool {
+  opaque
+
+  start = scene.label_size(job.target, type_text(new))
+  start <= bytes.size
+    and scene.is_label(bytes[..start], job.target, type_text(new), new.address, new.count)
+    and are_items_converted(
+      job,
+      0,
+      job.block.element,
+      job.block.count(),
+      new.element,
+      bytes[start..],
+    )
+}
+
+spec fn size_in_file(new: NewBlock, target: Machine) -> Int {
+  scene.label_size(target, type_text(new)) + new.count * new.element.size
+}
+
+spec fn type_text(new: NewBlock) -> [u8] {
+  if new.element.name.spelling() returns _ { new.element.name.spelling() } else { [] }
+}
+
+spec fn has_too_large_block(saved: Scene, placed: Placement, target: Machine, count: Int) -> Bool {
+  any number, block in saved.blocks {
+    job = Job { saved, placed, target, block }
+    number < count
+      and new_block(placed, number) is some(new)
+      and has_too_large_item(job, 0, block.element, block.count(), new.element)
+  }
+}
+
+// Whether the user has to be given this notice for one of the first `count` blocks.
+spec fn blocks_owe(
+  saved: Scene,
+  placed: Placement,
+  target: Machine,
+  count: Int,
+  notice: Notice,
+) -> Bool {
+  decreases count
+
+  block = saved.blocks.get(count - 1) else return false
+  job = Job { saved, placed, target, block }
+  site = Site.elements(block.element.name)
+  blocks_owe(saved, placed, target, count - 1, notice) or match new_block(placed, count - 1) {
+    some(new) => items_owe(job, 0, block.element, site, block.count(), new.element, notice)
+    none => notice == :lost(site, :no_type)
+  }
+}
+
+spec fn new_block(placed: Placement, number: Int) -> NewBlock? { try placed.blocks.get(number) }
+
 // Whether `memory` holds the saved value that starts `at` that far into the block, as a `new`.
 spec fn is_converted(job: Job, at: Int, shape: Shape, new: Shape, memory: [u8]) -> Bool {
   memory.size == new.size and match (shape.parts, new.parts) {

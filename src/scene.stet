@@ -132,9 +132,45 @@ fn read_text(edit input: cursor.Cursor, what: Str) -> Str {
 }
 
 // Builds a scene file. The caller adds as many blocks as it announced.
-pub type Writer { machine: Machine, bytes: List<u8> }
+pub type Writer { pub readonly machine: Machine, pub readonly bytes: List<u8> }
+
+// Whether `bytes` are the start of a file, up to its first block.
+pub spec fn is_header(bytes: [u8], machine: Machine, catalog_text: [u8], block_count: Int) -> Bool {
+  count_at = signature.size + 4 + catalog_text.size
+  bytes.size == count_at + machine.pointer.bytes
+    and bytes[..signature.size] == signature
+    and is_text(bytes[signature.size..count_at], catalog_text)
+    and machine.order.word_in(bytes[count_at..]) == block_count
+}
+
+pub spec fn label_size(machine: Machine, type_text: [u8]) -> Int {
+  4 + type_text.size + 2 * machine.pointer.bytes
+}
+
+// Whether `bytes` are a block's label, which is what comes before its memory.
+pub spec fn is_label(
+  bytes: [u8],
+  machine: Machine,
+  type_text: [u8],
+  address: Int,
+  count: Int,
+) -> Bool {
+  address_at = 4 + type_text.size
+  count_at = address_at + machine.pointer.bytes
+  bytes.size == label_size(machine, type_text)
+    and is_text(bytes[..address_at], type_text)
+    and machine.order.word_in(bytes[address_at..count_at]) == address
+    and machine.order.word_in(bytes[count_at..]) == count
+}
+
+spec fn is_text(bytes: [u8], text: [u8]) -> Bool {
+  bytes.size >= 4 and big_endian(bytes[..4]) == text.size and bytes[4..] == text
+}
 
 pub fn Writer.new(own_catalog: Catalog, block_count: Size) -> Writer {
+  claim result.machine == own_catalog.machine
+  claim is_header(result.bytes, own_catalog.machine, own_catalog.spelling(), block_count)
+
   var writer = Writer { machine: own_catalog.machine, bytes: copy signature.bytes }
   writer.put_text(own_catalog.spelling())
   writer.put_word(u64(block_count))
@@ -149,9 +185,7 @@ pub fn Writer.add_block<E>(
   count: Size,
   fill: fn(edit [u8]) fails E,
 ) {
-  @put_text(element.name.spelling())
-  @put_word(address)
-  @put_word(u64(count))
+  @put_label(element.name.spelling(), address, count)
 
   start = @bytes.size
   @bytes.grow_by(count * element.size, 0)
@@ -160,13 +194,28 @@ pub fn Writer.add_block<E>(
 
 pub fn Writer.finish(take self) -> List<u8> { @bytes }
 
+fn Writer.put_label(edit self, type_text: Str, address: u64, count: Size) {
+  claim (old @bytes).is_prefix_of(@bytes)
+    and is_label(@bytes[old @bytes.size..], @machine, type_text, address, count)
+
+  @put_text(type_text)
+  @put_word(address)
+  @put_word(u64(count))
+}
+
 fn Writer.put_word(edit self, word: u64) {
+  claim @bytes.size == old @bytes.size + @machine.pointer.bytes
+  claim (old @bytes).is_prefix_of(@bytes)
+    and @machine.order.word_in(@bytes[old @bytes.size..]) == word
+
   start = @bytes.size
   @bytes.grow_by(@machine.pointer.bytes, 0)
   @machine.order.store(edit @bytes, start, @machine.pointer, word)
 }
 
 fn Writer.put_text(edit self, text: Str) {
+  claim (old @bytes).is_prefix_of(@bytes) and is_text(@bytes[old @bytes.size..], text)
+
   @bytes.put_be32(u32(text.size))
   @bytes.extend(text)
 }
