@@ -6,6 +6,7 @@ import ./numbers { Number }
 import ./placement { NewBlock, Placement }
 import ./pointers
 import ./references { Reference }
+import ./routes { Route, offset_along, shape_along }
 import ./scene { Block, Scene }
 import ./shapes { Field, Record, Shape }
 import ./type_names { TypeName }

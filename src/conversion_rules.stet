@@ -2,7 +2,7 @@
 part of conversion
 
 // The conversion of one block.
-spec data Job { saved: Scene, placed: Placement, target: Machine, block: Block }
+pub spec data Job { saved: Scene, placed: Placement, target: Machine, block: Block }
 
 spec fn Converter.job(self, block: Block) -> Job {
   Job { saved: @saved, placed: @placed, target: @target, block }
@@ -295,4 +295,48 @@ spec fn field_bytes(memory: [u8], field: Field) -> [u8] {
 
 spec fn is_zero_from(memory: [u8], start: Int) -> Bool {
   every i in max(start, 0)..memory.size { memory[i] == 0 }
+}
+
+// Values and pointers agree: where a route leads in the target, which is where a translated pointer
+// points, there's the converted value of the part that the same route led to in the saved scene.
+// A `char` is left out, since it may be in a text that was cut.
+pub proof fn each_part_is_converted(
+  job: Job,
+  at: Int,
+  shape: Shape,
+  new: Shape,
+  memory: [u8],
+  route: Route,
+) {
+  require is_converted(job, at, shape, new, memory)
+
+  claim if shape_along(shape, route) is some(part)
+      and shape_along(new, route) is some(new_part)
+      and offset_along(shape, route) is some(offset)
+      and offset_along(new, route) is some(new_offset)
+      and part.name.converts_to(new_part.name)
+      and not are_texts(part, new_part) {
+    is_converted(job, at + offset, part, new_part, bytes_at(memory, new_offset, new_part.size))
+  }
+
+  if route is :item(index, rest)
+      and shape.parts is :array(length, item)
+      and new.parts is :array(new_length, new_item) {
+    if index < min(length, new_length) and not are_texts(item, new_item) {
+      bytes = item_bytes(memory, index, new_item)
+      each_part_is_converted(job, at + index * item.size, item, new_item, bytes, rest)
+    }
+  }
+
+  if route is :field(_, name, rest)
+      and shape.parts is :record(record)
+      and new.parts is :record(new_record) {
+    if record.field_named(name) is some(field) and new_record.field_named(name) is some(partner) {
+      routes.whole_converts_if_part_does(field.shape, partner.shape, rest)
+      if are_paired(field, partner) {
+        bytes = field_bytes(memory, partner)
+        each_part_is_converted(job, at + field.offset, field.shape, partner.shape, bytes, rest)
+      }
+    }
+  }
 }

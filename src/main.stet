@@ -55,6 +55,21 @@ fn read_target(file: cli.File) -> Catalog {
 fn save(out: Path, contents: [u8]) { io.save_or_print(out, add => add(contents)) }
 
 fn convert(file: cli.File, destination: Destination) -> u8 {
+  // A conversion that stops saves nothing, and has exit code 3.
+  claim conversion.convert never failed or (save never called and fails Stop { exit_code: 3, .. })
+
+  // Otherwise it's saved, and the exit code is 0 only if the report is empty. If it isn't, all of
+  // it is printed.
+  claim if succeeds {
+    save returned _ and any conversion.convert(_, _) returned done {
+      if done.losses.is_empty() {
+        result == 0
+      } else {
+        result == 1 and any io.print_error(text) returned _ { text == done.losses.join("\n") }
+      }
+    }
+  }
+
   out = destination.out.path()
   if io.is_same_file(out, file.path()) or io.is_same_file(out, destination.target.path()) {
     fail trouble("{destination.out}: the output can't be one of the inputs")

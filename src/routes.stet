@@ -88,6 +88,15 @@ pub proof fn parts_are_apart(shape: Shape, one: Route, other: Route) {
   }
 }
 
+// A part that survives is never inside a field that was dropped for changing its kind.
+pub proof fn whole_converts_if_part_does(shape: Shape, new: Shape, route: Route) {
+  claim if shape_along(shape, route) is some(part)
+      and shape_along(new, route) is some(new_part)
+      and part.name.converts_to(new_part.name) {
+    shape.name.converts_to(new.name)
+  }
+}
+
 pub spec fn starts_at(shape: Shape, route: Route, offset: Int, wanted: Wanted) -> Bool {
   offset_along(shape, route) == offset
     and shape_along(shape, route) is some(part)
