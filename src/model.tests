@@ -1,262 +1,280 @@
 // Checks whole conversions against a plain model, on random pairs of builds and random scenes.
 //
 // The model lists every element of a scene under a path such as "#1[0].f2[1]", once for each build.
-// A conversion is right if each number and each pointer goes by those paths.
-import random { Rng }
+// Going by those paths, it works out every byte of the new file and every line of the report.
+import random
+import ./builds { Build, array_parts, is_loose, is_number, kind }
 import ./catalog
 import ./conversion { NumberTooLarge }
-import ./dumps { Dump, scene_file, word_bytes }
+import ./dumps { scene_file }
+import ./samples { Element, Sample, float_word, range_of }
 import ./scene
 
-table Integer | size: Int | low: Int             | high: Int {
-  u8          | 1         | 0                    | 255
-  i8          | 1         | -128                 | 127
-  u16         | 2         | 0                    | 65535
-  i32         | 4         | -2147483648          | 2147483647
-  i64         | 8         | -9223372036854775807 | 9223372036854775807
+data Model {
+  saved: Sample,
+  expected: Sample,
+  partners: Map<Text, Element>,           // The target's element, for each path that survives.
+  losses: Map<Text, List<Text>> = Map(),  // The paths that each line of the report stands for.
+  null_lines: List<Text> = [],
+  too_large: List<Element> = [],
+  seen: Set<Text> = Set(),  // The cases that came up.
 }
 
-// A `length` of 0 means that the field isn't an array.
-data Member { name: Text, item: Text, length: Int, offset: Int }
-data Struct { members: List<Member>, size: Int }
-data Build { pointer_size: Int, is_big: Bool, structs: Map<Text, Struct> }
-data Element { type_name: Text, block: Int, offset: Int }
+// `types` has the new type of each block.
+fn Model.new(saved: Sample, target: Build, types: [Text]) -> Model {
+  var new = Sample(target), partners = Map<Text, Element>()
+  for i, block in saved.blocks { new.add_block(types[i], Int(block.count), 0) }
 
-fn pick(edit rng: Rng, choices: [Text]) -> Text { choices[rng.below(choices.size)] }
-
-fn Build.size_of(self, item: Str) -> Int {
-  if Integer.from_name(item) is some(integer) { return integer.size }
-  @structs.get(item)?.size else @pointer_size
-}
-
-// A field's number decides its kind, so that it's the same in both builds. Only Outer has a
-// field 6.
-fn random_item(edit rng: Rng, field_number: Int) -> Text {
-  match field_number {
-    0 | 1 => pick(edit rng, ["u8", "u8", "i8", "u16", "i32", "i64"])
-    2 => pick(edit rng, ["*u8", "*u8", "*i32"])
-    3 => "*Inner"
-    4 => "*Outer"
-    5 => "*void"
-    else => "Inner"
+  by_path = Map.of(new.elements, element => (element.path, element))
+  for element in saved.elements {
+    partner = by_path.get(element.path) else continue
+    if element.parent is some(parent) and not partners.has(parent) { continue }
+    if kind(partner.type_name) == kind(element.type_name) { partners[element.path] = partner }
   }
+
+  Model { saved, expected: new, partners }
 }
 
-fn random_build(edit rng: Rng) -> Build {
-  var build = Build { pointer_size: 4 << rng.below(2), is_big: rng.below(2) == 0, structs: Map() }
-  for (name, field_count) in [("Inner", 6), ("Outer", 8)] {
-    var field_numbers = List.filled_by(field_count, i => i), members = List<Member>(), end = 0
-    rng.shuffle(edit field_numbers)
-    for number in field_numbers[rng.below(2)..] {
-      item = random_item(edit rng, number)
-      length = if number % 2 == 0 { 1 + rng.below(3) } else { 0 }
-      offset = end + rng.below(3)
-      members.push(Member { name: "f{number}", item, length, offset })
-      end = offset + build.size_of(item) * max(length, 1)
+// A loose block takes its type from the first pointer that names it. Those in structs come first.
+fn new_types(saved: Sample, target: Build) -> List<Text> {
+  var types = saved.blocks.map(block => block.type_name)
+  var settled = List.filled_by(types.size, i => Int(i)).filter(i => not is_loose(types[i]))
+  var partners = Model(saved, target, types).partners
+  for turn in 0..types.size {
+    block = settled.get(turn) else break
+    for element in saved.elements.filter(each => each.block == block) {
+      pointee = element.type_name.strip_prefix("*") else continue
+      new_pointee = Text((partners.get(element.path) else continue).type_name[1..])
+      referent = saved.referent(saved.word_of(element), pointee) else continue
+      if settled.has(referent.block) or referent.type_name != pointee { continue }
+      if kind(pointee) != kind(new_pointee) { continue }
+
+      types[referent.block] = types[referent.block].trim_suffix(pointee) + new_pointee
+      settled.push(referent.block)
+      partners = Model(saved, target, types).partners
+    }
+  }
+
+  types
+}
+
+fn Model.convert(edit self) {
+  for element in copy @saved.elements {
+    partner = copy @partners.get(element.path) else {
+      @drop(element)
+      continue
     }
 
-    build.structs[name] = Struct { members, size: end + rng.below(3) }
-  }
-
-  build
-}
-
-fn Member.type_name(self) -> Text {
-  if @length == 0 { @item } else { "[{@length}]{@item}" }
-}
-
-fn Build.catalog_text(self) -> Text {
-  var text = "pointer {@pointer_size} order {if @is_big { "big" } else { "little" }}\n"
-  for name, layout in @structs {
-    fields = layout.members.map(each => "{each.name}: {each.type_name()} @ {each.offset}")
-    text.add("struct {name} size {layout.size} \{ {fields.join("  ")} }\n")
-  }
-
-  text
-}
-
-// Each element is listed before its own parts.
-fn Build.add_elements(self, edit all: Map<Text, Element>, path: Str, element: Element) {
-  all[path] = element
-  layout = @structs.get(element.type_name) else return
-  for member in layout.members {
-    field = Element {
-      ..element,
-      type_name: member.type_name(),
-      offset: element.offset + member.offset,
-    }
-
-    @add_elements(edit all, "{path}.{member.name}", field)
-    for i in 0..member.length {
-      item = Element {
-        ..field,
-        type_name: member.item,
-        offset: field.offset + i * @size_of(member.item),
+    if @is_text(element.path) {
+      @convert_text(element, partner)
+    } else if array_parts(element.type_name) is some((length, item)) {
+      if not @partners.has("{element.path}[{length - 1}]") {
+        @lose(element, "lost the items past the end of the target's array")
+        if item.starts_with("[") { @seen.add("an array of arrays shrinks") }
       }
-
-      @add_elements(edit all, "{path}.{member.name}[{i}]", item)
+    } else if element.type_name.starts_with("*") {
+      @convert_pointer(element, partner)
+    } else if is_number(element.type_name)
+        and not (element.parent is some(path) and @is_text(path)) {
+      @convert_number(element, partner)
     }
   }
 }
 
-fn Build.elements(self, blocks: [Dump]) -> Map<Text, Element> {
-  var all = Map<Text, Element>()
-  for block, dump in blocks {
-    for i in 0..Int(dump.count) {
-      element = Element { type_name: dump.type_name, block, offset: i * @size_of(dump.type_name) }
-      @add_elements(edit all, "#{block}[{i}]", element)
+// Whether a path is that of an array of chars in both builds.
+fn Model.is_text(self, path: Str) -> Bool {
+  first = "{path}[0]"
+  @partners.get(first)?.type_name == "char"
+    and @saved.elements.any(element => element.path == first and element.type_name == "char")
+}
+
+fn Model.lose(edit self, element: Element, explanation: Str) {
+  @losses.get_or_insert("{element.site}: {explanation}", []).push(element.path)
+  @seen.add(explanation)
+}
+
+// Only the outermost element that's dropped is reported, and an array is reported for its items.
+fn Model.drop(edit self, element: Element) {
+  parent =
+    element.parent else return @lose(element, "dropped, as the target can't lay out this type")
+  if not @partners.has(parent) or element.path.ends_with("]") { return }
+  if @expected.elements.any(other => other.path == element.path) {
+    @lose(element, "dropped, as the target's field is of another kind")
+  } else {
+    @lose(element, "dropped, as the target has no such field")
+  }
+}
+
+fn Model.convert_text(edit self, element: Element, partner: Element) {
+  var text = copy @saved.bytes_of(element)
+  room = @expected.bytes_of(partner).size
+  if text.size > room and text.find_or_end(0) >= room {
+    while text.size >= room or text.utf8() is none { _ = text.pop() }
+    @lose(element, "cut short to fit the target's text")
+    if text.size < room - 1 { @seen.add("a cut would have split a character") }
+  }
+
+  @expected.put_bytes(partner, text.first_items(room))
+}
+
+// This and `from_float` return the new word and whether it's exact, or none if there's no room.
+fn from_integer(value: i128, target: Str) -> (u64, Bool)? {
+  if target == "f32" { return (F32(value).bits(), i128(F32(value)) == value) }
+  if target == "f64" { return (F64(value).bits(), i128(F64(value)) == value) }
+  (low, high) = range_of(target)
+  if low <= value <= high { (u64.wrap(value), true) } else { none }
+}
+
+fn from_float(value: F64, target: Str) -> (u64, Bool)? {
+  if target == "f64" or (target == "f32" and not value.is_finite()) {
+    return (float_word(value, target), true)
+  }
+
+  // No sample is close to either of these limits.
+  if not value.abs() < (if target == "f32" { 3.41e38 } else { 1e30 }) { return none }
+  if target == "f32" { return (float_word(value, target), F32(value) == value) }
+  (word, _) = try from_integer(i128(value.round_half_even()), target)
+  (word, value == value.floor())
+}
+
+fn Model.convert_number(edit self, element: Element, partner: Element) {
+  word = @saved.word_of(element)
+  converted = match element.type_name {
+    "f32" => from_float(F32.from_bits(u32(word)), partner.type_name)
+    "f64" => from_float(F64.from_bits(word), partner.type_name)
+    else => {
+      (low, high) = range_of(element.type_name)
+      from_integer(if word > high { word + 2 * low } else { word }, partner.type_name)
     }
   }
 
-  all
+  (new_word, is_exact) = converted else return @too_large.push(element)
+  if not is_exact {
+    @lose(element, "rounded to the nearest number that the target can hold")
+  }
+
+  @expected.put_word(partner, new_word)
 }
 
-fn Build.block(self, type_name: Str, address: u64, count: Int, filler: u8) -> Dump {
-  Dump {
-    type_name,
-    address,
-    count: u64(count),
-    bytes: List.filled(count * @size_of(type_name), filler),
+fn Model.convert_pointer(edit self, element: Element, partner: Element) {
+  address = @saved.word_of(element)
+  if address == 0 { return }
+  if not @saved.is_saved(address) { return @null(element, "points to nothing saved") }
+
+  (pointee, new_pointee) = (element.type_name[1..], partner.type_name[1..])
+  referent = @saved.referent(address, if pointee == "void" { new_pointee } else { pointee })
+    else return @null(element, "points into padding, or into the middle of a value")
+  moved = copy @partners.get(referent.path)
+    else return @null(element, "points to an element that the target doesn't have")
+  is_as_before = pointee == new_pointee and referent.type_name == moved.type_name
+  if new_pointee != "void" and new_pointee != moved.type_name and not is_as_before {
+    return @null(element, "points to an element whose type the target's pointer doesn't allow")
+  }
+
+  @expected.put_word(partner, @expected.address_of(moved))
+  @note_kept_pointer(pointee, referent, moved)
+}
+
+fn Model.null(edit self, element: Element, explanation: Str) {
+  address = @saved.word_of(element).hex(1)
+  @null_lines.push("{element.path}: now null, as 0x{address} {explanation}")
+  @seen.add(explanation)
+}
+
+fn Model.note_kept_pointer(edit self, pointee: Str, referent: Element, moved: Element) {
+  if pointee != referent.type_name {
+    @seen.add(if pointee == "void" { "a *void is kept" } else { "a cast pointer is kept" })
+    return
+  }
+
+  if pointee.starts_with("*") { @seen.add("a pointer to a pointer is kept") }
+  if pointee.starts_with("[") { @seen.add("a pointer to a whole array is kept") }
+  if referent.offset == 0 and moved.offset > 0 { @seen.add("a pointer follows a first field") }
+  if is_loose(@saved.blocks[referent.block].type_name) and moved.type_name != pointee {
+    @seen.add("a loose block of {kind(builds.innermost(pointee))}s changes type")
   }
 }
 
-fn Build.put(self, edit blocks: List<Dump>, element: Element, word: u64) {
-  bytes = word_bytes(word, @size_of(element.type_name), @is_big)
-  blocks[element.block].bytes[element.offset..element.offset + bytes.size].copy_from(bytes)
-}
-
-fn Element.address(self, blocks: [Dump]) -> u64 { blocks[@block].address + u64(@offset) }
-
-type Value = number(Int) | null | stray | pointer_to(Text)
-
-fn random_pointer(edit rng: Rng, pointee: Str, elements: Map<Text, Element>) -> Value {
-  // A `*void` can only mean the first element that's listed at its address.
-  var seen = Set<(Int, Int)>(), candidates = List<Text>()
-  for path, element in elements {
-    is_outermost = not seen.has((element.block, element.offset))
-    seen.add((element.block, element.offset))
-    if element.type_name == pointee or (pointee == "void" and is_outermost) {
-      candidates.push(path)
-    }
-  }
-
-  match rng.below(8) {
-    0 => :null
-    1 => :stray
-    else => if candidates.is_empty() { :null } else { :pointer_to(pick(edit rng, candidates)) }
-  }
-}
-
-// Numbers are mostly small, so that most conversions get to the end.
-fn random_number(edit rng: Rng, integer: Integer) -> Value {
-  :number(match rng.below(60) {
-    0 => integer.low
-    1 => integer.high
-    else => rng.below(128)
+fn Model.report(self) -> List<Text> {
+  loss_lines = @losses.map((start, paths) => {
+    others = if paths.size == 1 { "" } else { " and {paths.size - 1} more" }
+    "{start} ({paths[0]}{others})"
   })
+
+  loss_lines + @null_lines
 }
 
-fn random_blocks(edit rng: Rng, build: Build) -> List<Dump> {
-  var blocks = List<Dump>()
-  var address: u64 = if build.pointer_size == 4 { 0xf000_0000 } else { 1 << 63 }
-  for _ in 0..1 + rng.below(3) {
-    block = build.block(pick(edit rng, ["Inner", "Outer"]), address, 1 + rng.below(3), 0xee)
-    address += u64(block.bytes.size + rng.below(2))
-    blocks.push(block)
-  }
-
-  rng.shuffle(edit blocks)
-  blocks
-}
-
-type Outcome = converted | stopped
-
-fn check_conversion(seed: u64) -> Outcome {
+// Returns the cases that this conversion put to the test.
+fn check_conversion(seed: u64) -> List<Text> {
   var rng = random.new(seed)
-  (source, target) = (random_build(edit rng), random_build(edit rng))
-  var blocks = random_blocks(edit rng, source), values = Map<Text, Value>()
-  (elements, new_elements) = (source.elements(blocks), target.elements(blocks))
-  for path, element in elements {
-    if Integer.from_name(element.type_name) is some(integer) {
-      values[path] = random_number(edit rng, integer)
-    } else if element.type_name.strip_prefix("*") is some(pointee) {
-      values[path] = random_pointer(edit rng, pointee, elements)
-    }
-  }
+  saved = samples.random_sample(edit rng)
+  target = builds.random_release(edit rng, saved.build)
+  var model = Model(saved, target, new_types(saved, target))
 
-  for path, value in values {
-    word: u64 = match value {
-      :number(number) => u64.wrap(number)
-      :null => 0
-      :stray => 0x1000  // Nothing is here, though something will be after the conversion.
-      :pointer_to(referent) => elements[referent].address(blocks)
-    }
-
-    source.put(edit blocks, elements[path], word)
-  }
-
-  too_large = values.filter_map((path, value) => {
-    :number(number) = value else return none
-    integer = try Integer.from_name((try new_elements.get(path)).type_name)
-    if integer.low <= number <= integer.high { none } else { some(Text(path)) }
-  })
-
-  file = scene_file(source.catalog_text(), blocks)
+  file = saved.file()
   result = conversion.convert(
     scene.decode(file),
     catalog.parse(target.catalog_text()),
   ) catch NumberTooLarge(e) {
-    expect e.place == too_large.first()
-    return :stopped
+    model.convert()
+    expect e.place == model.too_large.first()?.path
+    expect e.target.name == model.partners[e.place].type_name
+    what = if model.too_large[0].type_name.starts_with("f") { "a float" } else { "an integer" }
+    return ["stopped", "{what} is too large"]
   }
 
-  expect too_large == []
-
   // The converter may choose any addresses. Every other byte has only one right value.
-  actual = scene.decode(result.file).blocks
-  expect actual.size == blocks.size
-  var expected = List.filled_by(blocks.size, i => {
-    target.block(blocks[i].type_name, actual[i].address, Int(blocks[i].count), 0)
-  })
-
-  var nulled = List<Text>()
-  for path, value in values {
-    element = new_elements.get(path) else continue
-    match value {
-      :number(number) => target.put(edit expected, element, u64.wrap(number))
-      :null => {}
-      :stray => nulled.push(path)
-      :pointer_to(referent) => {
-        if new_elements.get(referent) is some(new)
-            and (element.type_name == "*void" or element.type_name == "*{new.type_name}") {
-          target.put(edit expected, element, new.address(expected))
-        } else {
-          nulled.push(path)
-        }
-      }
+  var addresses = scene.decode(result.file).blocks.map(block => block.address).reversed()
+  for edit block in model.expected.blocks {
+    if target.can_hold(block.type_name) {
+      block.address = addresses.pop() else panic("a block is missing")
     }
   }
 
-  for i, block in actual { expect block.bytes == expected[i].bytes }
-  pointer_lines = result.losses.filter(line => line.contains("now null"))
-  expect pointer_lines.map(line => Text(line.cut(':').0)) == nulled
+  model.convert()
+  kept = model.expected.blocks.filter(block => target.can_hold(block.type_name))
+  expect model.too_large == []
+  expect result.losses == model.report()
+  expect result.file == scene_file(target.catalog_text(states_all: true), kept)
 
-  // A value with no place in the target is reported under a field that leads to it.
-  for path, _ in values {
-    if new_elements.has(path) { continue }
-    fields = path.split('.').list()[1..].map(step => ".{step.cut('[').0}: ")
-    expect result.losses.any(
-      line => not line.starts_with("#") and fields.any(f => line.contains(f))
-    )
-  }
-
-  :converted
+  if result.losses.is_empty() { model.seen.add("nothing is lost") }
+  model.seen.keys() + ["converted"]
 }
 
 test "a conversion agrees with the model" (seed: u64) { _ = check_conversion(seed) }
 
-test "the model's scenes both convert and stop" {
-  outcomes = List.filled_by(300, seed => check_conversion(u64(seed)))
-  expect outcomes.count(outcome => outcome == :converted) > 150
-  expect outcomes.count(outcome => outcome == :stopped) > 15
+const cases: List<Text> = [
+  "nothing is lost",
+  "an integer is too large",
+  "a float is too large",
+  "dropped, as the target can't lay out this type",
+  "dropped, as the target has no such field",
+  "dropped, as the target's field is of another kind",
+  "lost the items past the end of the target's array",
+  "an array of arrays shrinks",
+  "cut short to fit the target's text",
+  "a cut would have split a character",
+  "rounded to the nearest number that the target can hold",
+  "points to nothing saved",
+  "points into padding, or into the middle of a value",
+  "points to an element that the target doesn't have",
+  "points to an element whose type the target's pointer doesn't allow",
+  "a *void is kept",
+  "a cast pointer is kept",
+  "a pointer to a pointer is kept",
+  "a pointer to a whole array is kept",
+  "a pointer follows a first field",
+  "a loose block of numbers changes type",
+  "a loose block of pointers changes type",
+]
+
+test "the model's scenes both convert and stop, and reach each case" {
+  set_time_limit(120s)
+  var counts = Map<Text, Int>()
+  for seed in 0..600 {
+    for name in check_conversion(u64(seed)) { counts.increment(name) }
+  }
+
+  expect counts["converted"] > 300 and counts["stopped"] > 30
+  expect cases.filter(name => (counts.get(name) else 0) < 5) == []
 }
