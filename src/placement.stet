@@ -2,8 +2,9 @@
 import ./addresses { BlockSize }
 import ./catalog { Catalog }
 import ./retyping
-import ./scene { Scene }
+import ./scene { Block, Scene }
 import ./shapes { Shape }
+import ./type_names
 
 pub data NewBlock { address: Size, count: Size, element: Frozen<Shape> }
 
@@ -28,6 +29,12 @@ pub spec fn Placement.is_of(self, saved: Scene) -> Bool {
   }
 }
 
+// The bytes that a block takes as this type in the target. One that's dropped takes none.
+spec fn new_size(block: Block, name: type_names.TypeName, target: Catalog) -> Int {
+  if not target.shape_of(name) returns _ { return 0 }
+  (block.count() * target.shape_of(name).size) catch _ { 0 }
+}
+
 pub type OutOfAddresses {}
 
 pub fn Placement.new(saved: Scene, target: Catalog) -> Placement {
@@ -49,11 +56,21 @@ pub fn Placement.new(saved: Scene, target: Catalog) -> Placement {
     }
   }
 
+  // It only gives up if the blocks, with a small gap after each, really are too large.
+  claim if fails {
+    names = retyping.element_types(saved, target)
+    total = range_list(0, names.size).sum(i => new_size(saved.blocks[i], names[i], target))
+    0x1000 + total + 16 * names.size > addresses.space_size(target.machine.pointer)
+  }
+
   types = retyping.element_types(saved, target)
   elements = types.map(name => some(target.shape_of(name)) catch _ { none })
   counts = saved.blocks.map(block => block.count())
   sizes =
     List.filled_by(elements.size, i => BlockSize(i128(counts[i]) * (elements[i]?.size else 0)))
+  prove every i, size in sizes { size == new_size(saved.blocks[i], types[i], target) }
+  prove sizes.sum()
+    == range_list(0, types.size).sum(i => new_size(saved.blocks[i], types[i], target))
   starts = addresses.allocate(sizes, target.machine.pointer) else fail OutOfAddresses {}
   Placement {
     blocks: List.filled_by(elements.size, i => {

@@ -34,6 +34,14 @@ pub fn TypeName.depth(self) -> Int {
 
 // Whether a value of this type has a meaning as a `target`. It may still lose some of its parts.
 pub fn TypeName.converts_to(self, target: TypeName) -> Bool {
+  // Other claims use this to say what survives, so it mustn't drop more than README.md says.
+  claim if self is :number(_) { result == (target is :number(_)) }
+  claim if self is :pointer(_) { result == (target is :pointer(_)) }
+  claim if self is :record(_) { result == (target == self) }
+  claim if self is :array(_, own) {
+    result == (target is :array(_, new) and own.converts_to(new))
+  }
+
   match (self, target) {
     (:number(_), :number(_)) | (:pointer(_), :pointer(_)) => true
     (:record(name), :record(target_name)) => name == target_name
