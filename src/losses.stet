@@ -25,7 +25,13 @@ data Tally { count: Int, first_place: Text }
 
 // A change to a catalog affects each value of its site, so those losses are counted and take one
 // line. A pointer that became null is about this scene's data, so each has a line of its own.
-pub type Report { tallies: Map<(Site, Loss), Tally>, nulled: List<Nulled> }
+pub type Report {
+  tallies: Map<(Site, Loss), Tally>,
+  pointer_lines: List<Text>,
+  nulled: ProofOnly<List<Nulled>>,
+}
+  claim @pointer_lines.size == @nulled.size
+    and every i, pointer in @nulled { @pointer_lines[i] == pointer.line() }
 
 pub spec fn Report.has(self, notice: Notice) -> Bool {
   match notice {
@@ -37,7 +43,7 @@ pub spec fn Report.has(self, notice: Notice) -> Bool {
 pub fn Report.new() -> Report {
   claim every notice: Notice { not result.has(notice) }
 
-  Report { tallies: Map(), nulled: [] }
+  Report { tallies: Map(), pointer_lines: [], nulled: proof_only([]) }
 }
 
 // `place` names the value that was affected, and is only called for the first of its site.
@@ -53,12 +59,13 @@ pub fn Report.add(edit self, site: Site, loss: Loss, count: Int, place: fn() -> 
   tally.count += count
 }
 
-pub fn Report.add_pointer(edit self, take pointer: Nulled) {
+pub fn Report.add_pointer(edit self, pointer: Nulled) {
   claim every notice: Notice {
-    @has(notice) == ((old self).has(notice) or notice == :nulled(old pointer))
+    @has(notice) == ((old self).has(notice) or notice == :nulled(pointer))
   }
 
-  @nulled.push(pointer)
+  @pointer_lines.push(pointer.line())
+  @nulled = proof_only(@nulled + [pointer])
 }
 
 // Whether one of `lines` is for this notice. A loss's count and its first place aren't covered.
@@ -69,17 +76,17 @@ pub spec fn tells(lines: [Text], notice: Notice) -> Bool {
   }
 }
 
-pub fn Report.lines(self) -> List<Text> {
+pub fn Report.lines(take self) -> List<Text> {
   claim every notice: Notice {
-    if @has(notice) { tells(result, notice) }
+    if (old self).has(notice) { tells(result, notice) }
   }
 
-  claim result.is_empty() or any notice: Notice { @has(notice) }
+  claim result.is_empty() or any notice: Notice { (old self).has(notice) }
 
   prove every key, _ in @tallies { @has(:lost(key.0, key.1)) }
   prove every pointer in @nulled { @has(:nulled(pointer)) }
   tally_lines = @tallies.map(((site, loss), tally) => tally.line(site, loss))
-  tally_lines + @nulled.map(pointer => pointer.line())
+  tally_lines + @pointer_lines
 }
 
 fn Tally.line(self, site: Site, loss: Loss) -> Text {
