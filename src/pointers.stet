@@ -110,7 +110,6 @@ pub fn translate(
     fail Dangling.wrong_type
   }
 
-  proof shapes.items_are_apart(reference.index, block.count, block.element.size)
   u64(block.address + reference.index * block.element.size + new_part.offset)
 }
 
@@ -136,7 +135,6 @@ pub proof fn separate_elements_stay_separate(
   if placed.blocks[one.block] is some(block) and placed.blocks[other.block] is some(other_block) {
     shapes.items_are_apart(one.index, block.count, block.element.size)
     shapes.items_are_apart(other.index, other_block.count, other_block.element.size)
-    shapes.items_are_apart(one.index, other.index, block.element.size)
     if one.block == other.block and one.index == other.index {
       routes.parts_are_apart(block.element, one.route, other.route)
     }

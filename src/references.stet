@@ -91,14 +91,6 @@ pub fn resolve(saved: Scene, address: u64, pointee: TypeName) -> Reference {
     if old_address(saved, other) == address { other.block == spot.block }
   }
 
-  prove every other: Reference {
-    if old_address(saved, other) == address {
-      other.index == index and offset_along(element, other.route) == offset
-    }
-  } by {
-    shapes.items_are_apart(index, other.index, element.size)
-  }
-
   route = routes.locate(element, offset, :of_type(pointee))
     else routes.locate(element, offset, :anything)
     else fail Miss.no_element

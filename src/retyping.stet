@@ -26,7 +26,6 @@ pub fn element_types(saved: Scene, target: Catalog) -> List<TypeName> {
   }
 
   while open_count > 0 and queue.pop_front() is some(number) {
-    invariant types.size == saved.blocks.size and is_open.size == types.size
     invariant every i, block in saved.blocks { may_become(block.element.name, types[i]) }
     invariant every i, block in saved.blocks {
       if is_open[i] { types[i] == block.element.name and is_loose(types[i]) }

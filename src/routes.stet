@@ -75,7 +75,6 @@ pub proof fn parts_are_apart(shape: Shape, one: Route, other: Route) {
   if shape.parts is :array(_, item)
       and one is :item(index, rest)
       and other is :item(other_index, other_rest) {
-    shapes.items_are_apart(index, other_index, item.size)
     if index == other_index { parts_are_apart(item, rest, other_rest) }
   }
 
