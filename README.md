@@ -69,21 +69,58 @@ bytes, and then that much UTF-8. examples/old_editor.py writes such a file.
 A block has at least one element, isn't at address 0 and overlaps no other.
 
 ## What's proved, and what's only tested
-Proved, for every input:
-- A translated pointer has the new address of the same block, index and fields that were at its old
-  address. Null stays null, and translating gives null for nothing else without giving a reason. That
-  reason is "nothing saved" exactly when the address is in no block.
-- The new blocks are given addresses that aren't null, don't overlap and fit in the target's pointers.
+The proofs start from a scene and a catalog that have been read, and end at the bytes that are handed
+over to be saved and the report that's handed over to be printed. They cover every run that doesn't
+panic or run out of memory. src/conversion_rules.stet defines a correct conversion for them.
+
+**Proved of pointers**
+- A pointer goes to the new address of the very element that it meant. Of those at its old address,
+  that's the outermost one of its type, or else the outermost of all. A `*void` goes by the type that
+  the target gives it.
+- It's kept exactly when that element survives with a type that the pointer allows. Otherwise it
+  becomes null, for the right one of four reasons. Null stays null.
+- An element has one new address, so what was shared stays shared. Two elements share no byte unless
+  one was a part of the other, and all of the element that a pointer reaches is inside its new block.
+- A block is kept, with all its elements, exactly when the target can lay out its new type. A block
+  of structs keeps its type, and a loose block keeps its kind.
+- The new blocks aren't at null, don't overlap and fit in the target's pointers. They're only refused
+  if, with 16 bytes after each, they wouldn't fit between 0x1000 and the end of its addresses.
+
+**Proved of numbers**
 - An integer that goes to an integer type keeps its value, and is refused exactly when that type has
   no room for it. A number that keeps its type keeps every bit.
-- A struct's fields are inside it and don't overlap. A word that's stored reads back, and changes no
-  other byte.
+- A float that goes to an integer type is refused exactly when it isn't finite or its nearest whole
+  number is out of range. A finite `f64` is refused as an `f32` exactly when it would become infinite,
+  and nothing else is too large for a float. The rounding is Stet's own, and is taken as given.
+
+**Proved of the whole conversion**
+- The new file is a header and then each kept block, in order, with its type, address and count.
+- Each number, pointer and text that's kept is written in the field of the same name, at the same
+  indexes, in the target's byte order. A new field or item is zero. A struct's fields are inside it
+  and don't overlap.
+- If any number that's kept is too large, the conversion stops, nothing is saved, and the command
+  fails with code 3. Once the blocks have addresses, nothing else stops the conversion.
+- Each pointer that becomes null has a line in the report, with its place, old address and reason.
+  Each field or type of block that's dropped, shortened, cut or rounded has one too. If none of that
+  happened, the report is empty.
+- Once the file is saved, the report is printed, and the code is 0 if it's empty and 1 if it isn't.
 - One function writes files, and it's only ever given the result of a conversion that succeeded.
 
-Only tested:
-- Choosing among elements that share an address, and the other reasons for a null.
-- The walk that pairs fields and writes each value and pointer in its place, and the report. These
-  are compared with a plain model, on random builds and scenes.
-- Floats, texts, loose blocks, C's padding, and reading and writing the two formats.
-- That an input is never overwritten, and that a crash or a failing disk leaves the old output or the
-  new one.
+**Only tested**
+- Reading the two formats, C's padding, and how a catalog or a type is spelled in the new file. So
+  it's only tested that the new file reads back.
+- Which pointer decides a loose block's type, that padding is zero, and that a text is cut at a whole
+  character.
+- The exact `f64` at which an `f32` overflows.
+- The report's wording, order, counts and first places, and which number is named as too large.
+- That the command reads and writes the files that were named, that `main` exits with the command's
+  code, and all of `show`.
+- That an input is never overwritten, that a crash or a failing disk leaves the old output or the new
+  one, and that no input causes a panic.
+
+src/model.tests works out the new file and the report with a plain model, on random builds and
+scenes, and compares every byte and every line. It takes only the blocks' new addresses from the
+program. Its list of `cases` says what the random scenes have to reach.
+
+**Checked at run time:** that a block holds a whole number of elements, and any index or sum that the
+compiler couldn't prove safe. A failure there is a panic, with exit code 101.
