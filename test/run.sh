@@ -23,3 +23,16 @@ code=0
 "$PROGRAM" convert room.scene --to new.scene -o link 2> error || code=$?
 test "$code" = 2
 cmp room.scene "$examples/room.scene"
+
+# If the losses can't be reported, here to a full disk or a closed pipe, nothing is saved.
+python3 - <<'PYTHON'
+import os, subprocess
+
+reader, closed_pipe = os.pipe()
+os.close(reader)
+for stderr in [os.open("/dev/full", os.O_WRONLY), closed_pipe]:
+    command = [os.environ["PROGRAM"], "convert", "room.scene", "--to", "new.scene", "-o", "untold"]
+    code = subprocess.run(command, stderr=stderr).returncode
+    assert not os.path.exists("untold"), "saved without a report"
+    assert code == 2, code
+PYTHON
