@@ -2,6 +2,7 @@
 import cli
 import io
 import system
+import unix { Stderr }
 import ./catalog { Catalog }
 import ./conversion { NumberTooLarge }
 import ./listing
@@ -27,9 +28,14 @@ const exit_with_losses = 1
 const exit_trouble = 2
 const exit_too_large = 3
 
-// Nothing is ever saved but the whole of a conversion that succeeded.
+// Nothing is ever saved but the whole of a conversion that succeeded, and not until standard error
+// has taken all of its report.
 claim before save(_, contents) {
-  any conversion.convert(_, _) returned converted { converted.file == contents }
+  any conversion.convert(_, _) returned converted {
+    converted.file == contents
+      and (converted.losses.is_empty()
+        or any Stderr.write(report) returned :done { report == "{converted.losses.join("\n")}\n" })
+  }
 }
 
 claim never uses files except [files.read, save]
