@@ -11,7 +11,7 @@ Build it with `stet build -o sceneconv`. Then:
 
 `--to` takes a catalog, or any scene that the other build saved. `show` prints a scene's catalog and
 values, with each pointer as the element that it reaches. `&#2[1].position[2]` is in element 1 of
-block 2. `convert` reports on standard error what it couldn't keep:
+block 2. Before it saves, `convert` reports on standard error what it couldn't keep:
 
     Vertex.flags: dropped, as the target has no such field (#2[0].flags and 2 more)
     #1[0].gpu_buffer: now null, as 0xdead00 points to nothing saved
@@ -20,7 +20,7 @@ block 2. `convert` reports on standard error what it couldn't keep:
 |-|-|-|
 | 0 | Nothing was lost | saved |
 | 1 | Something was lost, and has been reported | saved |
-| 2 | A wrong command line, a damaged input, or a file that can't be read or written | not saved |
+| 2 | A wrong command line, a damaged input, or a file or a report that can't be read or written | not saved |
 | 3 | A number is too large for its new field, or the scene for the target's addresses | not saved |
 
 Both scenes are held in memory. One of 330 MB, with three million blocks, takes about 7 s and 1.2 GB.
@@ -103,7 +103,8 @@ panic or run out of memory. src/conversion_rules.stet defines a correct conversi
 - Each pointer that becomes null has a line in the report, with its place, old address and reason.
   Each field or type of block that's dropped, shortened, cut or rounded has one too. If none of that
   happened, the report is empty.
-- Once the file is saved, the report is printed, and the code is 0 if it's empty and 1 if it isn't.
+- Nothing is saved until standard error has taken the whole report. Once the file is saved, the code
+  is 0 if the report is empty and 1 if it isn't.
 - One function writes files, and it's only ever given the result of a conversion that succeeded.
 
 **Only tested**

@@ -58,21 +58,24 @@ fn read_target(file: cli.File) -> Catalog {
   catalog.parse(text) catch e { fail trouble("{file}:{e.line}:{e.column}: {e.message}") }
 }
 
+// `io.print_error` won't do here, since it ignores a write that fails.
+fn report(losses: [Text]) {
+  if losses.is_empty() { return }
+  if Stderr.write("{losses.join("\n")}\n") is not :done {
+    fail trouble("the losses couldn't be reported, so nothing was saved")
+  }
+}
+
 fn save(out: Path, contents: [u8]) { io.save_or_print(out, add => add(contents)) }
 
 fn convert(file: cli.File, destination: Destination) -> u8 {
   // A conversion that stops saves nothing, and has exit code 3.
   claim conversion.convert never failed or (save never called and fails Stop { exit_code: 3, .. })
 
-  // Otherwise it's saved, and the exit code is 0 only if the report is empty. If it isn't, all of
-  // it is printed.
+  // A command that succeeds has saved the scene, and its code is 0 only if nothing was lost.
   claim if succeeds {
     save returned _ and any conversion.convert(_, _) returned done {
-      if done.losses.is_empty() {
-        result == 0
-      } else {
-        result == 1 and any io.print_error(text) returned _ { text == done.losses.join("\n") }
-      }
+      result == (if done.losses.is_empty() { 0 } else { 1 })
     }
   }
 
@@ -94,10 +97,9 @@ fn convert(file: cli.File, destination: Destination) -> u8 {
     fail Stop { exit_code: exit_too_large, message: "{file}: {message}" }
   }
 
+  report(converted.losses)
   save(out, converted.file)
-  if converted.losses.is_empty() { return 0 }
-  io.print_error(converted.losses.join("\n"))
-  exit_with_losses
+  if converted.losses.is_empty() { 0 } else { exit_with_losses }
 }
 
 fn show(file: cli.File) -> u8 {
