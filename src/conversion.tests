@@ -84,6 +84,15 @@ test "a text is only cut if it doesn't fit, and then ends at a whole character" 
   expect result.losses == ["A.name: cut short to fit the target's text (#0[1].name and 1 more)"]
 }
 
+test "a text that loses what came after its first zero is reported, and still ends with a zero" {
+  result = converted(`struct A { names: [8]char }`, `struct A { names: [4]char }`, [
+    dump("A", 8, 2, "616200 63646500 00  00 01 02 03 04 05 06 07"),
+  ])
+
+  expect result.losses == ["A.names: cut short to fit the target's text (#0[0].names and 1 more)"]
+  expect result.blocks() == [dump("A", 0x1000, 2, "616200 00  00 01 02 00")]
+}
+
 test "a number that's too large stops the conversion, and is named" {
   blocks: List<Dump> = [dump("A", 8, 2, "0001 007f  ff80 0080")]
   expect converted(`struct A { n: [2]i16 }`, `struct A { n: [2]i8 }`, blocks) fails NumberTooLarge {
