@@ -308,6 +308,12 @@ fn Converter.convert_text(edit self, value: Value, edit memory: [u8]) {
           and notice == :lost(value.site, :text_cut)))
   }
 
+  // Whatever a text is taken to be, nothing but zeros is lost without a report.
+  claim @report.has(:lost(value.site, :text_cut))
+    or every i, byte in bytes_at(value.block.bytes, value.at, value.shape.size) {
+      byte == (memory.get(i) else 0)
+    }
+
   text = value.block.bytes[value.at..value.at + value.shape.size]
   var kept = text.first_items(memory.size)
   if kept.size < text.size and not kept.has(0) {
