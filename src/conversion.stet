@@ -294,7 +294,8 @@ fn Converter.convert_pointer(
   @target.order.store(edit memory, 0, @target.pointer, new_address)
 }
 
-// A text ends at its first zero, so a shorter array loses nothing if the text and that zero fit.
+// What follows a zero may be another text. So a shorter array only loses nothing if it has room for
+// the last byte that isn't zero, and for a zero after it.
 fn Converter.convert_text(edit self, value: Value, edit memory: [u8]) {
   from value
 
@@ -316,8 +317,9 @@ fn Converter.convert_text(edit self, value: Value, edit memory: [u8]) {
 
   text = value.block.bytes[value.at..value.at + value.shape.size]
   var kept = text.first_items(memory.size)
-  if kept.size < text.size and not kept.has(0) {
-    kept = text[..memory.size - 1].trim_partial_char()
+  if kept.size < text.size and text[memory.size - 1..].any(byte => byte != 0) {
+    kept = text[..memory.size - 1]
+    if text[kept.size] != 0 { kept = kept.trim_partial_char() }
     @lose(value, :text_cut)
   }
 

@@ -77,7 +77,7 @@ test "each dimension of an array keeps its indexes" {
 
 test "a text is only cut if it doesn't fit, and then ends at a whole character" {
   result = converted(`struct A { name: [5]char }`, `struct A { name: [3]char }`, [
-    dump("A", 8, 3, "616200eeee 6162630000 61c3a90000"),
+    dump("A", 8, 3, "6162000000 6162630000 61c3a90000"),
   ])
 
   expect result.blocks() == [dump("A", 0x1000, 3, "616200 616200 610000")]
@@ -91,6 +91,14 @@ test "a text that loses what came after its first zero is reported, and still en
 
   expect result.losses == ["A.names: cut short to fit the target's text (#0[0].names and 1 more)"]
   expect result.blocks() == [dump("A", 0x1000, 2, "616200 00  00 01 02 00")]
+}
+
+test "a cut at a zero keeps all that's before it, even if that isn't UTF-8" {
+  result = converted(`struct A { name: [4]char }`, `struct A { name: [3]char }`, [
+    dump("A", 8, 1, "61e900 ee"),
+  ])
+
+  expect result.blocks() == [dump("A", 0x1000, 1, "61e900")] and result.losses.size == 1
 }
 
 test "a number that's too large stops the conversion, and is named" {

@@ -219,7 +219,9 @@ spec fn are_texts(item: Shape, new_item: Shape) -> Bool {
   item.parts is :number(:char) and new_item.parts is :number(:char)
 }
 
-spec fn is_cut(text: [u8], room: Int) -> Bool { 0 < room < text.size and not text[..room].has(0) }
+spec fn is_cut(text: [u8], room: Int) -> Bool {
+  0 < room < text.size and not is_zero_from(text, room - 1)
+}
 
 // A text that's cut ends with a zero, and loses at most three more bytes, to end at a character.
 spec fn is_text_converted(text: [u8], memory: [u8]) -> Bool {

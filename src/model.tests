@@ -108,13 +108,20 @@ fn Model.drop(edit self, element: Element) {
 fn Model.convert_text(edit self, element: Element, partner: Element) {
   var text = copy @saved.bytes_of(element)
   room = @expected.bytes_of(partner).size
-  if text.size > room and text.find_or_end(0) >= room {
-    while text.size >= room or text.utf8() is none { _ = text.pop() }
+  is_shorter = room < text.size
+  while text.last() == 0 { _ = text.pop() }
+  if is_shorter and text.size >= room {
+    var end = room - 1
+    while text[end] is 0x80..=0xbf { end -= 1 }
+    text.truncate(end)
     @lose(element, "cut short to fit the target's text")
-    if text.size < room - 1 { @seen.add("a cut would have split a character") }
+    if end < room - 1 { @seen.add("a cut would have split a character") }
+    if text.has(0) { @seen.add("a text is cut after its first zero") }
+  } else if is_shorter {
+    @seen.add("a text fits a shorter array")
   }
 
-  @expected.put_bytes(partner, text.first_items(room))
+  @expected.put_bytes(partner, text)
 }
 
 // This and `from_float` return the new word and whether it's exact, or none if there's no room.
@@ -254,6 +261,8 @@ const cases: List<Text> = [
   "an array of arrays shrinks",
   "cut short to fit the target's text",
   "a cut would have split a character",
+  "a text is cut after its first zero",
+  "a text fits a shorter array",
   "rounded to the nearest number that the target can hold",
   "points to nothing saved",
   "points into padding, or into the middle of a value",

@@ -134,7 +134,8 @@ fn random_number(edit rng: Rng, number: Str, rarity: Int) -> u64 {
   if is_extreme { u64.wrap(pick(edit rng, [low, high, -1])) } else { u64(rng.below(128)) }
 }
 
-// The text may fill its array. If it doesn't, it ends with a zero, and what's after that is left.
+// The text may fill its array. If it doesn't, it ends with a zero, and the rest is either zeros or
+// what was there.
 fn random_text(edit rng: Rng, length: Int) -> List<u8> {
   characters: List<Text> = ["a", "b", "c", "d", "é", "€", "𝄞"]
   var text = List<u8>()
@@ -144,6 +145,7 @@ fn random_text(edit rng: Rng, length: Int) -> List<u8> {
   }
 
   if text.size < length { text.push(0) }
+  if rng.below(2) == 0 { text.grow_to(length, 0) }
   text
 }
 
