@@ -132,3 +132,16 @@ test "if two pointers now disagree about a loose block, the second is reported" 
     "#0[0].q: now null, as 0x20 points to an element whose type the target's pointer doesn't allow",
   ]
 }
+
+test "a pointer to an item doesn't keep a later one to its row from deciding the row's length" {
+  result = converted(`struct A { p: *u8  rows: *[2]u8 }`, `struct A { p: *u16  rows: *[3]u16 }`, [
+    dump("A", 8, 1, "00000023 00000020"),
+    dump("[2]u8", 0x20, 2, "0102 0304"),
+  ])
+
+  expect result.losses == []
+  expect result.blocks() == [
+    dump("A", 0x1000, 1, "2810000000000000 2010000000000000"),
+    dump("[3]u16", 0x1020, 2, "0100 0200 0000  0300 0400 0000"),
+  ]
+}
