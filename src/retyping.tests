@@ -1,4 +1,7 @@
+import random
+import ./builds { pick }
 import ./catalog
+import ./conversion
 import ./dumps { Dump, dump, scene_file }
 import ./scene
 
@@ -42,4 +45,41 @@ test "a block isn't given a type that's too deep to read back" {
   rows: List<Dump> = [dump("[1][1]*u8", 0x20, 1, "00000000")]
   deep = "*".repeat(254)
   expect types_after("p: **u8", "p: *{deep}u8", rows) == ["[1][1]*u8"]
+}
+
+// Returns an innermost type, and then each of the arrays around it, from the inside out.
+fn random_levels(edit rng: random.Rng, innermost: Str, depth: Int) -> List<Text> {
+  var levels: List<Text> = [innermost]
+  for i in 0..depth { levels.push("[{1 + rng.below(3)}]{levels[i]}") }
+  levels
+}
+
+test "if one type suits every pointer to a loose block, none becomes null" (seed: u64) {
+  var rng = random.new(seed)
+  depth = rng.below(4)
+  levels = random_levels(edit rng, "u8", depth)
+  new_levels = random_levels(edit rng, pick(edit rng, ["u8", "i16", "f64"]), depth)
+  shape = catalog.parse("pointer 4 order big").shape_of(type_names.of_text(levels[depth]))
+
+  // Each field points to the block's start as any one of its levels, maybe by way of another block.
+  var blocks: List<Dump> = [dump(levels[depth], 0x100, 1, "00".repeat(shape.size))]
+  var fields = "", new_fields = "", memory = ""
+  for i in 0..1 + rng.below(4) {
+    level = rng.below(depth + 1)
+    is_direct = rng.below(2) == 0
+    (stars, address) = if is_direct { ("*", 0x100) } else { ("**", 0x40 + 4 * i) }
+    if not is_direct {
+      blocks.push(dump("*{levels[level]}", u64(address), 1, "00000100"))
+    }
+
+    fields.add(" f{i}: {stars}{levels[level]}")
+    new_fields.add(" f{i}: {stars}{new_levels[level]}")
+    memory.add(address.hex(8))
+  }
+
+  blocks.push(dump("A", 8, 1, memory))
+  file = scene_file("pointer 4 order big  struct A \{{fields} }", blocks)
+  target = catalog.parse("pointer 8 order little  struct A \{{new_fields} }")
+  result = conversion.convert(scene.decode(file), target)
+  expect result.losses.filter(line => line.contains("now null")) == []
 }
