@@ -31,7 +31,8 @@ SPEC.md leaves these open. Each has the answer that the program gives today.
 - A pointer into padding, or into the middle of a number or a pointer, becomes null and is reported.
 - If pointers to one loose block disagree about its new type, the first decides, and the others
   become null and are reported. Pointers in structs come first, in the file's order. A `*void` or a
-  cast pointer never decides.
+  cast pointer never decides. A pointer to an array's item decides only the item's type, so a later
+  one that agrees about that may still give the array a new length.
 - A block that nothing points to is kept.
 - A dropped field or array item is reported even if it held only zeros. A number that's dropped
   can't stop the conversion, and a pointer that's dropped has no line of its own.

@@ -35,27 +35,37 @@ fn Model.new(saved: Sample, target: Build, types: [Text]) -> Model {
   Model { saved, expected: new, partners }
 }
 
-// A loose block takes its type from the first pointer that names it. Those in structs come first.
+// A loose block takes its type from the first pointer that names it. Those in structs come first. A
+// later pointer may name more of the type, if it agrees about what has been decided.
 fn new_types(saved: Sample, target: Build) -> List<Text> {
   var types = saved.blocks.map(block => block.type_name)
   var settled = List.filled_by(types.size, i => Int(i)).filter(i => not is_loose(types[i]))
   var partners = Model(saved, target, types).partners
+  var decided = Map<Int, Text>()  // The end of each loose block's new type.
   for turn in 0..types.size {
     block = settled.get(turn) else break
     for element in saved.elements.filter(each => each.block == block) {
       pointee = element.type_name.strip_prefix("*") else continue
       new_pointee = Text((partners.get(element.path) else continue).type_name[1..])
       referent = saved.referent(saved.word_of(element), pointee) else continue
-      if settled.has(referent.block) or referent.type_name != pointee { continue }
+      old_type = saved.blocks[referent.block].type_name
+      if not is_loose(old_type) or referent.type_name != pointee { continue }
       if kind(pointee) != kind(new_pointee) { continue }
+      if decided.get(referent.block) is some(end) and not is_array_of(new_pointee, end) { continue }
 
-      types[referent.block] = types[referent.block].trim_suffix(pointee) + new_pointee
-      settled.push(referent.block)
+      types[referent.block] = old_type.trim_suffix(pointee) + new_pointee
+      decided[referent.block] = new_pointee
+      _ = settled.push_unique(referent.block)
       partners = Model(saved, target, types).partners
     }
   }
 
   types
+}
+
+// Whether a type is an array of `item`, of one dimension or more.
+fn is_array_of(type_name: Str, item: Str) -> Bool {
+  array_parts(type_name) is some((_, inner)) and (inner == item or is_array_of(inner, item))
 }
 
 fn Model.convert(edit self) {

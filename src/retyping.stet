@@ -10,40 +10,73 @@ import ./scene { Scene }
 import ./shapes { Shape }
 import ./type_names { TypeName, max_nesting }
 
-// A loose block follows the first pointer that names its type, and keeps its type if none does.
+// A loose block follows the first pointer that names its type, and keeps its type if none does. A
+// pointer to an item says nothing about the arrays around it, so a later one may still resize them.
 pub fn element_types(saved: Scene, target: Catalog) -> List<TypeName> {
   claim result.size == saved.blocks.size
   claim every i, block in saved.blocks { may_become(block.element.name, result[i]) }
 
   var types = saved.blocks.map(block => block.element.name)
-  var is_open = types.map(name => is_loose(name))
-  var open_count = is_open.count(each => each)
 
-  // A loose block joins the queue once it's settled, since its own pointers then have new types.
+  // How many levels of each type, from the outside in, no pointer has decided yet.
+  var open_levels = types.map(name => if is_loose(name) { level_count(name) } else { 0 })
+  var open_count = open_levels.count(levels => levels > 0)
+
+  // A loose block joins the queue once its innermost type is decided, since its own pointers then
+  // have new types.
   var queue = Deque<Size>()
-  for number, is_undecided in is_open {
-    if not is_undecided { queue.push_back(number) }
+  for number, levels in open_levels {
+    if levels == 0 { queue.push_back(number) }
   }
 
   while open_count > 0 and queue.pop_front() is some(number) {
     invariant every i, block in saved.blocks { may_become(block.element.name, types[i]) }
     invariant every i, block in saved.blocks {
-      if is_open[i] { types[i] == block.element.name and is_loose(types[i]) }
+      if open_levels[i] > 0 { not holds_structs(block.element.name) }
     }
 
     new_element = target.shape_of(types[number]) catch _ { continue }  // The block is dropped.
     for pointer in kept_pointers(saved, number, new_element) {
+      invariant every i, block in saved.blocks { may_become(block.element.name, types[i]) }
+      invariant every i, block in saved.blocks {
+        if open_levels[i] > 0 { not holds_structs(block.element.name) }
+      }
+
       reference = references.resolve(saved, pointer.address, pointer.pointee) catch _ { continue }
-      if not is_open[reference.block] { continue }
-      types[reference.block] =
-        retyped(types[reference.block], reference.route, pointer) else continue
-      is_open[reference.block] = false
-      open_count -= 1
-      queue.push_back(reference.block)
+      (block, open) = (reference.block, open_levels[reference.block])
+      if open == 0 { continue }
+
+      name = saved.blocks[block].element.name
+      level = level_count(name) - level_count(pointer.pointee)
+      if level >= open { continue }
+      proposed = retyped(name, reference.route, pointer) else continue
+      prove may_become(name, proposed)
+      if open == level_count(name) {
+        queue.push_back(block)
+      } else if not agree_from(open, proposed, types[block]) {
+        continue
+      }
+
+      types[block] = proposed
+      open_levels[block] = level
+      if level == 0 { open_count -= 1 }
     }
   }
 
   types
+}
+
+// `[2][3]u8` has three levels. Level 0 is the whole, level 1 is `[3]u8` and level 2 is `u8`.
+fn level_count(name: TypeName) -> Int {
+  if name is :array(_, item) { 1 + level_count(item) } else { 1 }
+}
+
+// Whether two types are the same at `level`, whatever the lengths of the arrays around it.
+fn agree_from(level: Int, one: TypeName, other: TypeName) -> Bool {
+  match (one, other) {
+    (:array(_, item), :array(_, other_item)) if level > 0 => agree_from(level - 1, item, other_item)
+    else => one == other
+  }
 }
 
 // A block of structs keeps its type, and any other stays the same kind of value.

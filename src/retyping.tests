@@ -36,6 +36,14 @@ test "a pointer into a row changes the type of every row's items" {
   expect types_after("p: *u8", "p: *u16", rows) == ["[2]u16"]
 }
 
+test "a later pointer to a row only decides its length if it agrees about the items" {
+  blocks: List<Dump> = [dump("[2]u8", 0x20, 1, "0000"), dump("A", 8, 1, "00000020 00000020")]
+  file = scene_file(`pointer 4 order big  struct A { p: *u8  rows: *[2]u8 }`, blocks)
+  (rows, expected) = each(("*[3]u16", "[3]u16"), ("*[3]u8", "[2]u16"), ("*[3][1]u16", "[2]u16"))
+  target = catalog.parse("pointer 4 order big  struct A \{ p: *u16  rows: {rows} }")
+  expect element_types(scene.decode(file), target)[0].spelling() == expected
+}
+
 test "a change passes through a block of pointers, whatever the order of the blocks" {
   loose: List<Dump> = [dump("u8", 0x30, 1, "00"), dump("*u8", 0x20, 2, "00000000 00000030")]
   expect types_after("p: **u8", "p: **u16", loose) == ["u16", "*u16"]
