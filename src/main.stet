@@ -38,6 +38,9 @@ claim before save(_, contents) {
   }
 }
 
+// A scene is never converted for a catalog that its file couldn't hold.
+claim before conversion.convert(_, target) { target.spelling().size <= scene.max_catalog_size }
+
 claim never uses files except [files.read, save]
 
 // The command can't go on, for a reason that the user can act on.

@@ -131,6 +131,10 @@ fn read_text(edit input: cursor.Cursor, what: Str) -> Str {
   input.bytes(size).utf8() else fail Malformed { reason: "{what} isn't UTF-8" }
 }
 
+// A text's size has to fit in 32 bits. This leaves room for a block's type too, which may be one of
+// the catalog's with arrays around it.
+pub const max_catalog_size = 4_000_000_000
+
 // Builds a scene file. The caller adds as many blocks as it announced.
 pub type Writer { pub readonly machine: Machine, pub readonly bytes: List<u8> }
 
