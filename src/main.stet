@@ -88,6 +88,10 @@ fn convert(file: cli.File, destination: Destination) -> u8 {
   }
 
   target = read_target(destination.target)
+  if target.spelling().size > scene.max_catalog_size {
+    fail trouble("{destination.target}: the catalog is too long for a scene file")
+  }
+
   contents = io.read(file.path())
   saved = decode_scene(file, contents)
   converted = conversion.convert(saved, target) catch failure {
