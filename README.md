@@ -83,8 +83,9 @@ panic or run out of memory. src/conversion_rules.stet defines a correct conversi
   becomes null, for the right one of four reasons. Null stays null.
 - An element has one new address, so what was shared stays shared. Two elements share no byte unless
   one was a part of the other, and all of the element that a pointer reaches is inside its new block.
-- A block is kept, with all its elements, exactly when the target can lay out its new type. A block
-  of structs keeps its type, and a loose block keeps its kind.
+- A block is kept, with all its elements, exactly when the target can lay out its new type, which it
+  can unless it lacks the struct or the type is too large or too deep. A block of structs keeps its
+  type, and a loose block keeps its kind.
 - The new blocks aren't at null, don't overlap and fit in the target's pointers. They're only refused
   if, with 16 bytes after each, they wouldn't fit between 0x1000 and the end of its addresses.
 
@@ -102,9 +103,9 @@ panic or run out of memory. src/conversion_rules.stet defines a correct conversi
   and don't overlap.
 - If any number that's kept is too large, the conversion stops, nothing is saved, and the command
   fails with code 3. Once the blocks have addresses, nothing else stops the conversion.
-- Each pointer that becomes null has a line in the report, with its place, old address and reason.
-  Each field or type of block that's dropped, shortened, cut or rounded has one too. If none of that
-  happened, the report is empty. A text loses nothing but zeros without a line.
+- Each pointer that becomes null has a line in the report. Each field or type of block that's
+  dropped, shortened, cut or rounded has one too. If none of that happened, the report is empty. A
+  text loses nothing but zeros without a line.
 - Nothing is saved until standard error has taken the whole report. Once the file is saved, the code
   is 0 if the report is empty and 1 if it isn't.
 - One function writes files, and it's only ever given the result of a conversion that succeeded.
@@ -114,8 +115,9 @@ panic or run out of memory. src/conversion_rules.stet defines a correct conversi
   it's only tested that the new file reads back.
 - Which pointer decides a loose block's type, that padding is zero, and that a text is cut at a whole
   character.
-- The exact `f64` at which an `f32` overflows.
-- The report's wording, order, counts and first places, and which number is named as too large.
+- The exact `f64` at which an `f32` overflows, and where the target's addresses end.
+- What the report's lines say, including their places, addresses, reasons and counts, their order,
+  and which number is named as too large.
 - That the command reads and writes the files that were named, that `main` exits with the command's
   code, and all of `show`.
 - That an input is never overwritten, that a crash or a failing disk leaves the old output or the new

@@ -25,4 +25,6 @@ test "new blocks are aligned, with a gap between them" {
   expect allocate([0xffff_efff], :four) == [0x1000]
   expect allocate([0xffff_f000], :four) is none
   expect allocate([0xffff_f000], :eight) == [0x1000]
+  expect allocate([0x7fff_ffff_efff], :eight) == [0x1000]
+  expect allocate([0x7fff_ffff_f000], :eight) is none
 }

@@ -18,6 +18,13 @@ pub fn Catalog.shape_of(self, name: TypeName) -> Frozen<Shape> {
   claim if name is :number(_) | :pointer(_) { succeeds }
   claim if name is :record(tag) { succeeds == @structs.has(tag) }
 
+  // It has an array of any of its types too, unless that would be too large or too deep.
+  claim if name is :array(length, item) and @shape_of(item) returns inner {
+    succeeds == (length * inner.size < 1 << 32 and inner.depth < 256)
+  }
+
+  claim if name is :pointer(_) and succeeds { result.size == @machine.pointer.bytes }
+
   match name {
     :void => fail NoLayout { reason: "void can only be pointed to" }
     :number(number) => Frozen.of(shapes.of_number(number, @machine))

@@ -8,7 +8,7 @@ pub type Shape {
   pub readonly size: Length,
   pub readonly parts: Parts,
   alignment: Alignment,
-  depth: Size,
+  pub readonly depth: Size,
 }
   // Every part of a value is inside it.
   claim match @parts {
