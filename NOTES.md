@@ -4,15 +4,28 @@
 SPEC.md leaves these open. Each has the answer that the program gives today.
 
 - **What does a `*void` mean, where a struct and its first field share an address?** The outermost
-  element that starts there. A typed pointer means the element of its own type.
+  element that starts there. A typed pointer means the element of its own type. So if the target
+  moves that field, a `*void` to it stays with the struct, and nothing is reported. The alternative is
+  to report each `*void` or cast pointer whose possible meanings move apart.
 - **Is a pointer just past the end of an array a pointer to something saved?** No. It becomes null
-  and is reported, unless another saved element starts there, which it's then taken to mean.
+  and is reported, unless another saved element starts there, which it's then taken to mean. So in
+  `{ data: [2]u16  count: u32  end: *u16 }`, an `end` just past `data` follows `count` wherever that
+  goes, and nothing is reported. The alternative is to keep it at its array's end, or to report it.
 - **What if an element survives, but as a type that the target's pointer can't point to,** such as
   a `*f32` whose element is now an `f64`? It becomes null and is reported, since the target build
-  would read garbage through it.
+  would read garbage through it. That goes too for a loose block of `*f32`s that no typed pointer
+  reaches, though no catalog says what it should become. It could follow its elements instead.
 - **Is a number that only loses precision "too large"?** No. It's rounded to the nearest, and
-  reported. A negative number for an unsigned field, and an infinity or a NaN for an integer field,
-  do stop the conversion.
+  reported. One that's still negative after that, for an unsigned field, and an infinity or a NaN for
+  an integer field, do stop the conversion.
+- **Are the bytes after a text's first zero worth a report?** Yes, if a shorter array loses any that
+  aren't zero, since they may be a second text. So stale bytes after a name give exit code 1. The
+  alternative is to lose them in silence.
+- **Should a field follow a struct that was renamed,** as from `v: Vec3f` to `v: Vec3d`? No. It's
+  dropped and reported. The alternative is to pair the two structs' fields by name.
+- **Should a name's length be limited?** It isn't. But each value costs time for the length of its
+  field's name, so a hostile file can take time that's quadratic in its size: 1.3 s for 400 KB. A
+  limit such as 1,024 bytes would end that, and would refuse files that convert today.
 
 ## Rules that must always hold
 1. Every pointer reaches the same element afterward, even in the middle of an array or a struct.
@@ -27,7 +40,8 @@ SPEC.md leaves these open. Each has the answer that the program gives today.
 - A pointer that was cast, so that no element of its type starts at its address, means the outermost
   element that does. It's kept if it becomes a `*void` or a pointer to that element's type, or if
   neither its type nor the element's has changed.
-- A `*void` that the target gives a type means the element of that type, if one starts there.
+- A `*void` that the target gives a type means the element that had that type in the saved scene, if
+  one starts there.
 - A pointer into padding, or into the middle of a number or a pointer, becomes null and is reported.
 - If pointers to one loose block disagree about its new type, the first decides, and the others
   become null and are reported. Pointers in structs come first, in the file's order. A `*void` or a
@@ -37,6 +51,8 @@ SPEC.md leaves these open. Each has the answer that the program gives today.
 - A dropped field or array item is reported even if it held only zeros. A number that's dropped
   can't stop the conversion, and a pointer that's dropped has no line of its own.
 - A float that's halfway between two integers goes to the even one.
+- A NaN that changes width stays a NaN, and -0 becomes the integer 0. Neither is reported, even if the
+  NaN loses some of its bits.
 - A block of `char` is copied whole. A lone `char` converts as a `u8` does.
 - Blocks keep their order. Their new addresses start at 0x1000, are multiples of 16, and leave at
   least one byte between blocks. A 64-bit target has 47 bits of addresses.
