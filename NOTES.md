@@ -53,6 +53,8 @@ SPEC.md leaves these open. Each has the answer that the program gives today.
 - A float that's halfway between two integers goes to the even one.
 - A NaN that changes width stays a NaN, and -0 becomes the integer 0. Neither is reported, even if the
   NaN loses some of its bits.
+- A pointer into a text that's cut keeps its index if the array still has it, even if the cut has
+  put a zero there. Only the text is reported.
 - A block of `char` is copied whole. A lone `char` converts as a `u8` does.
 - Blocks keep their order. Their new addresses start at 0x1000, are multiples of 16, and leave at
   least one byte between blocks. A 64-bit target has 47 bits of addresses.
