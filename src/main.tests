@@ -3,7 +3,7 @@ import server/scenarios {
   CommandResult, check_all_or_nothing, check_concurrent, read_file, read_file_bytes, run_command,
   write_file,
 }
-import ./dumps { dump, scene_file }
+import ./dumps { Dump, dump, scene_file }
 
 const room: [u8] = embed "../examples/room.scene"
 const new_catalog: Str = embed "../examples/new.catalog"
@@ -112,6 +112,43 @@ test "a scene can be the target, and converting to its own build changes nothing
     _ = run_command(convert_room)
     expect run_command("convert out --to out -o again") == CommandResult {}
     expect read_file_bytes("again") == read_file_bytes("out")
+  })
+}
+
+// Converts from a 32-bit big-endian build to a 64-bit little-endian one, into `out`.
+fn run_conversion(structs: Str, new_structs: Str, blocks: [Dump]) -> CommandResult {
+  write_file("old.scene", scene_file("pointer 4 order big\n{structs}\n", blocks))
+  write_file("new.catalog", "pointer 8 order little\n{new_structs}\n")
+  run_command("convert old.scene --to new.catalog -o out")
+}
+
+fn reported(line: Str) -> CommandResult { CommandResult { exit_code: 1, stderr: "{line}\n" } }
+
+test "a pointer just past an array doesn't follow the next field" with scenarios {
+  with_tool(() => {
+    result = run_conversion(
+      `struct B { data: [2]u16  count: u32  at: *u16  end: *u16 }`,
+      `struct B { count: u32  data: [2]u16  at: *u16  end: *u16 }`,
+      [dump("B", 0x10, 1, "0005 0006 00000002 00000012 00000014")],
+    )
+
+    expect result
+      == reported("#0[0].end: now null, as 0x14 points just past the end of an array or a block")
+    expect values_in("out")
+      == "#0: 1 of B\n  [0] \{ count: 2, data: [5, 6], at: &#0[0].data[1], end: null }\n"
+  })
+}
+
+test "a pointer just past an array means an element of its type that starts there" with scenarios {
+  with_tool(() => {
+    result = run_conversion(
+      `struct O { loc: [2]u16  rot: [2]u16  p: *u16 }`,
+      `struct O { rot: [2]u16  loc: [2]u16  p: *u16 }`,
+      [dump("O", 0x10, 1, "0001 0002 0003 0004 00000014")],
+    )
+
+    expect result == CommandResult {}
+    expect values_in("out") == "#0: 1 of O\n  [0] \{ rot: [3, 4], loc: [1, 2], p: &#0[0].rot[0] }\n"
   })
 }
 
