@@ -176,9 +176,20 @@ fn Model.convert_number(edit self, element: Element, partner: Element) {
 fn Model.convert_pointer(edit self, element: Element, partner: Element) {
   address = @saved.word_of(element)
   if address == 0 { return }
-  if not @saved.is_saved(address) { return @null(element, "points to nothing saved") }
 
   (pointee, new_pointee) = (element.type_name[1..], partner.type_name[1..])
+  if @saved.is_at_end(address, pointee) {
+    next = @saved.referent(address, pointee)
+    if next?.type_name != pointee {
+      if next is not none { @seen.add("an end pointer is at an element of another type") }
+      if not @saved.is_saved(address) { @seen.add("an end pointer is in no block") }
+      return @null(element, "points just past the end of an array or a block")
+    }
+
+    @seen.add("a pointer at an end means the next element of its type")
+  }
+
+  if not @saved.is_saved(address) { return @null(element, "points to nothing saved") }
   referent = @saved.referent(address, if pointee == "void" { new_pointee } else { pointee })
     else return @null(element, "points into padding, or into the middle of a value")
   moved = copy @partners.get(referent.path)
@@ -275,6 +286,10 @@ const cases: List<Text> = [
   "a text fits a shorter array",
   "rounded to the nearest number that the target can hold",
   "points to nothing saved",
+  "points just past the end of an array or a block",
+  "an end pointer is at an element of another type",
+  "an end pointer is in no block",
+  "a pointer at an end means the next element of its type",
   "points into padding, or into the middle of a value",
   "points to an element that the target doesn't have",
   "points to an element whose type the target's pointer doesn't allow",

@@ -1,6 +1,6 @@
 // Translates one pointer from the saved scene's addresses to the target's.
 import ./placement { Placement }
-import ./references { Miss, Reference, is_saved, means, old_address, old_shape }
+import ./references { Miss, Reference, is_end_pointer, is_saved, means, old_address, old_shape }
 import ./routes { offset_along, shape_along }
 import ./scene { Scene }
 import ./shapes { Shape }
@@ -9,6 +9,7 @@ import ./type_names { TypeName }
 // Why a pointer has to become null.
 pub table Dangling | explanation: Str {
   nothing_saved    | "points to nothing saved"
+  past_end         | "points just past the end of an array or a block"
   no_element       | "points into padding, or into the middle of a value"
   element_dropped  | "points to an element that the target doesn't have"
   wrong_type       | "points to an element whose type the target's pointer doesn't allow"
@@ -50,6 +51,9 @@ pub fn translate(
       means(saved, address, wanted, reference) and new_address(placed, reference) == result
     }
   }
+
+  // An end pointer never comes out pointing at anything, and no other pointer is taken for one.
+  claim (fails Dangling.past_end) == is_end_pointer(saved, address, pointee)
 
   // A pointer whose element survives is kept, unless the target would read it as another type.
   claim every reference: Reference {

@@ -65,6 +65,32 @@ pub spec fn is_saved(saved: Scene, address: u64) -> Bool {
   any block in saved.blocks { block.address <= address < block.address + block.bytes.size }
 }
 
+// Whether an element of this type starts at `address`.
+pub spec fn starts_there(saved: Scene, address: u64, name: TypeName) -> Bool {
+  any reference: Reference {
+    old_address(saved, reference) == address and old_shape(saved, reference)?.name == name
+  }
+}
+
+// Whether an array or a block of `item`s ends exactly at `address`.
+pub spec fn ends_there(saved: Scene, address: u64, item: TypeName) -> Bool {
+  (any block in saved.blocks {
+    block.element.name == item and block.address + block.bytes.size == address
+  })
+    or any array: Reference {
+      old_address(saved, array) is some(start)
+        and old_shape(saved, array) is some(shape)
+        and shape.name is :array(_, own)
+        and own == item
+        and start + shape.size == address
+    }
+}
+
+// An end pointer only marks where its items stop, so it means no element, whatever comes next.
+pub spec fn is_end_pointer(saved: Scene, address: u64, pointee: TypeName) -> Bool {
+  ends_there(saved, address, pointee) and not starts_there(saved, address, pointee)
+}
+
 // Returns the element of type `pointee` that starts at `address`. If there's none, as with a
 // `*void` or a pointer that was cast, it returns the outermost element that starts there.
 pub fn resolve(saved: Scene, address: u64, pointee: TypeName) -> Reference {

@@ -95,6 +95,16 @@ pub fn Sample.referent(self, address: u64, pointee: Str) -> Element? {
   here.first_where(element => element.type_name == pointee) else here.first()
 }
 
+// Returns the address just past each array or block of `item`s.
+fn Sample.ends_of(self, item: Str) -> List<u64> {
+  arrays = @elements.filter(each => array_parts(each.type_name) is some((_, own)) and own == item)
+  blocks = @blocks.filter(block => block.type_name == item)
+  arrays.map(array => @address_of(array) + u64(@bytes_of(array).size))
+    + blocks.map(block => block.address + u64(block.bytes.size))
+}
+
+pub fn Sample.is_at_end(self, address: u64, item: Str) -> Bool { @ends_of(item).has(address) }
+
 // Returns the lowest and the highest value of an integer type.
 pub fn range_of(integer: Str) -> (i128, i128) {
   count = i128(1) << (integer[1..].to_int() else 8)
@@ -150,7 +160,7 @@ fn random_text(edit rng: Rng, length: Int) -> List<u8> {
 }
 
 fn Sample.random_address(self, edit rng: Rng, pointee: Str) -> u64 {
-  match rng.below(12) {
+  match rng.below(14) {
     0 => 0
     1 => 0x1000  // Nothing is here, though something will be after the conversion.
     2 => {
@@ -158,6 +168,7 @@ fn Sample.random_address(self, edit rng: Rng, pointee: Str) -> u64 {
       block = @blocks[rng.below(@blocks.size)]
       block.address - 1 + u64(rng.below(block.bytes.size + 2))
     }
+    12 | 13 if not @ends_of(pointee).is_empty() => pick(edit rng, @ends_of(pointee))
     choice => {
       typed = @elements.filter(element => element.type_name == pointee)
       is_cast = choice == 3 or typed.is_empty()
