@@ -7,10 +7,9 @@ SPEC.md leaves these open. Each has the answer that the program gives today.
   element that starts there. A typed pointer means the element of its own type. So if the target
   moves that field, a `*void` to it stays with the struct, and nothing is reported. The alternative is
   to report each `*void` or cast pointer whose possible meanings move apart.
-- **Is a pointer just past the end of an array a pointer to something saved?** No. It becomes null
-  and is reported, unless another saved element starts there, which it's then taken to mean. So in
-  `{ data: [2]u16  count: u32  end: *u16 }`, an `end` just past `data` follows `count` wherever that
-  goes, and nothing is reported. The alternative is to keep it at its array's end, or to report it.
+- **Should `show` mark an end pointer?** It doesn't. It prints the element that starts at the
+  pointer's address, such as `&#0[0].count`, or `dangling(…)` if none does, though `convert` makes
+  the pointer null either way. The alternative is to print every end pointer as dangling.
 - **What if an element survives, but as a type that the target's pointer can't point to,** such as
   a `*f32` whose element is now an `f64`? It becomes null and is reported, since the target build
   would read garbage through it. That goes too for a loose block of `*f32`s that no typed pointer
@@ -35,11 +34,14 @@ SPEC.md leaves these open. Each has the answer that the program gives today.
 5. A number too large for its new field stops the conversion. It's never wrapped or clamped.
 6. Nothing that the target can't hold is lost without my being told.
 7. My original is never harmed, and a conversion that stops leaves no new or half-written file.
+8. An end pointer never comes out pointing at something else.
 
 ## Other rules
-- A pointer that was cast, so that no element of its type starts at its address, means the outermost
-  element that does. It's kept if it becomes a `*void` or a pointer to that element's type, or if
-  neither its type nor the element's has changed.
+- A pointer was cast if no element of its type starts at its address, and it isn't an end pointer.
+  It means the outermost element that starts there. It's kept if it becomes a `*void` or a pointer to
+  that element's type, or if neither its type nor the element's has changed.
+- An end pointer is reported as one even if it's also in padding or in no block, or if what follows
+  its array is dropped. A pointer just past a lone field of its type isn't an end pointer.
 - A `*void` that the target gives a type means the element that had that type in the saved scene, if
   one starts there.
 - A pointer into padding, or into the middle of a number or a pointer, becomes null and is reported.

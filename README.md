@@ -38,6 +38,9 @@ If memory runs out, the exit code is 102 and nothing is saved.
 - **Pointers** reach the same element as before, even inside an array or a struct. One becomes null
   and is reported if it points to nothing saved, if its element is dropped, or if the element's new
   type isn't one that it can point to.
+- **End pointers** become null and are reported. A saved `*T` is one if no `T` starts at its address,
+  and an array or a block of `T` ends exactly there. That leaves two limits: a pointer just past an
+  array is taken for a `T` that starts there, and a `*void` just past an array isn't recognized.
 - **Loose blocks** of numbers or pointers follow the pointers to them. If `indices: *u16` becomes
   `indices: *u32`, the block that it points to is widened.
 
@@ -79,8 +82,9 @@ panic or run out of memory. src/conversion_rules.stet defines a correct conversi
 - A pointer goes to the new address of the very element that it meant. Of those at its old address,
   that's the outermost one of its type, or else the outermost of all. A `*void` goes by the type that
   the target gives it.
-- It's kept exactly when that element survives with a type that the pointer allows. Otherwise it
-  becomes null, for the right one of four reasons. Null stays null.
+- An end pointer always becomes null, with that as its reason, and no other pointer is taken for one.
+- Any other is kept exactly when its element survives with a type that the pointer allows. Otherwise
+  it becomes null, for the right one of four reasons. Null stays null.
 - An element has one new address, so what was shared stays shared. Two elements share no byte unless
   one was a part of the other, and all of the element that a pointer reaches is inside its new block.
 - A block is kept, with all its elements, exactly when the target can lay out its new type, which it

@@ -36,7 +36,8 @@ test "a cycle stays a cycle, a shared node stays shared, and a stray pointer is 
     dump("Node", 0x1000, 3, "2010000000000000 2010000000000000 0000000000000000"),
     dump("Node", 0x1020, 1, "0810000000000000"),
   ]
-  expect result.losses == ["#0[2].next: now null, as 0x14 points to nothing saved"]
+  expect result.losses
+    == ["#0[2].next: now null, as 0x14 points just past the end of an array or a block"]
 }
 
 test "all that the target can't hold is reported" {

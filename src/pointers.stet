@@ -43,6 +43,7 @@ pub fn translate(
   new_pointee: TypeName,
 ) -> u64 {
   spec wanted = if pointee is :void { new_pointee } else { pointee }
+  spec seeks_element = address != 0 and not is_end_pointer(saved, address, pointee)
 
   // The new address is that of the very element that the pointer meant, and not of another that
   // shared its old address.
@@ -57,7 +58,7 @@ pub fn translate(
 
   // A pointer whose element survives is kept, unless the target would read it as another type.
   claim every reference: Reference {
-    if address != 0 and means(saved, address, wanted, reference) {
+    if seeks_element and means(saved, address, wanted, reference) {
       new_type = new_shape(placed, reference)?.name
       is_as_before = new_pointee == pointee and new_type == old_shape(saved, reference)?.name
       if not survives(saved, placed, reference) {
@@ -85,9 +86,9 @@ pub fn translate(
 
   // Null stays null, and no other pointer becomes null unless the caller is told.
   claim if address == 0 { succeeds and result == 0 } else if succeeds { result != 0 }
-  claim (fails Dangling.nothing_saved) == (address != 0 and not is_saved(saved, address))
+  claim (fails Dangling.nothing_saved) == (seeks_element and not is_saved(saved, address))
   claim (fails Dangling.no_element)
-    == (address != 0
+    == (seeks_element
       and is_saved(saved, address)
       and every reference: Reference { old_address(saved, reference) != address })
 
@@ -96,6 +97,7 @@ pub fn translate(
   // Where the saved pointer has no type, the target's may still say which element is meant.
   meant = if pointee is :void { new_pointee } else { pointee }
   reference = references.resolve(saved, address, meant) catch miss {
+    if references.is_at_end(saved, address, pointee) { fail Dangling.past_end }
     match miss {
       :nothing_saved => fail Dangling.nothing_saved
       :no_element => fail Dangling.no_element
@@ -104,6 +106,10 @@ pub fn translate(
 
   part = routes.follow(saved.blocks[reference.block].element, reference.route)
     else panic("a reference's route was found in its block's element")
+  if part.shape.name != pointee and references.is_at_end(saved, address, pointee) {
+    fail Dangling.past_end
+  }
+
   block = placed.blocks[reference.block] else fail Dangling.element_dropped
   new_part = routes.follow(block.element, reference.route) else fail Dangling.element_dropped
   if not part.shape.name.converts_to(new_part.shape.name) { fail Dangling.element_dropped }

@@ -33,14 +33,27 @@ test "a pointer can be untyped, or cast" {
 }
 
 test "a pointer that can't follow its element says why" {
-  expect translated(reordered, 0x20c, "Point", "Point") fails :nothing_saved
-  expect translated(reordered, each(0x201, 0x205), "u8", "u8") fails :no_element
+  expect translated(reordered, 0x212, "Point", "Point") fails :nothing_saved
+  expect translated(reordered, 0x201, "u8", "u8") fails :no_element
+  expect translated(reordered, 0x205, "u16", "u16") fails :no_element
   expect translated(reordered, 0x204, "u8", "u8") fails :element_dropped
   expect translated(reordered, 0x200, "u16", "u16") fails :wrong_type
   expect translated(reordered, 0x200, "Point", "Other") fails :wrong_type
 
   without_x = each("", `struct Point { y: [3]u8 }`, `struct Point { x: *u8 }`)
   expect translated(without_x, 0x200, "u16", "void") fails :element_dropped
+}
+
+test "an end pointer becomes null, whatever follows its array or block" {
+  new_pointee = each("u8", "Point", "void")
+  expect translated(reordered, each(0x205, 0x20b), "u8", new_pointee) fails :past_end
+  expect translated(reordered, 0x20c, "Point", new_pointee) fails :past_end
+}
+
+test "a *void, or a pointer to another type than the items, is never an end pointer" {
+  pointee = each("void", "i8", "[3]u8")
+  expect translated(reordered, 0x205, pointee, "u8") fails :no_element
+  expect translated(reordered, 0x20c, pointee, "Point") fails :nothing_saved
 }
 
 test "a scene can outgrow the target's addresses" {

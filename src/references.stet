@@ -26,6 +26,15 @@ pub spec fn old_shape(saved: Scene, reference: Reference) -> Shape? {
   shape_along((try saved.blocks.get(reference.block)).element, reference.route)
 }
 
+// Returns the address just past a reference's element.
+spec fn old_end(saved: Scene, reference: Reference) -> Int? {
+  claim if result is some(end) { is_saved(saved, end - 1) }
+
+  block = try saved.blocks.get(reference.block)
+  shapes.items_are_apart(reference.index, block.count(), block.element.size)
+  (try old_address(saved, reference)) + (try old_shape(saved, reference)).size
+}
+
 // Whether `inner` is this element, or is a part of it.
 pub spec fn Reference.contains(self, inner: Reference) -> Bool {
   @block == inner.block and @index == inner.index and @route.contains(inner.route)
@@ -61,7 +70,7 @@ pub proof fn meaning_is_unique(
   routes.only_equals_contain_each_other(one.route, other.route)
 }
 
-pub spec fn is_saved(saved: Scene, address: u64) -> Bool {
+pub spec fn is_saved(saved: Scene, address: Int) -> Bool {
   any block in saved.blocks { block.address <= address < block.address + block.bytes.size }
 }
 
@@ -78,11 +87,9 @@ pub spec fn ends_there(saved: Scene, address: u64, item: TypeName) -> Bool {
     block.element.name == item and block.address + block.bytes.size == address
   })
     or any array: Reference {
-      old_address(saved, array) is some(start)
-        and old_shape(saved, array) is some(shape)
-        and shape.name is :array(_, own)
+      old_end(saved, array) == address
+        and old_shape(saved, array)?.name is some(:array(_, own))
         and own == item
-        and start + shape.size == address
     }
 }
 
@@ -121,6 +128,26 @@ pub fn resolve(saved: Scene, address: u64, pointee: TypeName) -> Reference {
     else routes.locate(element, offset, :anything)
     else fail Miss.no_element
   Reference { block: spot.block, index, route }
+}
+
+// Whether `address` is just past an array or a block of `item`s.
+pub fn is_at_end(saved: Scene, address: u64, item: TypeName) -> Bool {
+  claim result == ends_there(saved, address, item)
+
+  if address == 0 or item is :void { return false }
+  last = saved.addresses.find(address - 1) else return false
+  block = saved.blocks[last.block]
+  if last.offset + 1 == block.bytes.size and block.element.name == item { return true }
+
+  spec index = Size(last.offset) / block.element.size
+  prove every array: Reference {
+    if old_end(saved, array) == address { array.block == last.block and array.index == index }
+  }
+
+  route = routes.array_ending(block.element, Size(last.offset) % block.element.size, item)
+    else return false
+  prove old_end(saved, Reference { block: last.block, index, route }) == address
+  true
 }
 
 pub fn Reference.spelling(self) -> Text { "#{@block}[{@index}]{@route.spelling()}" }

@@ -128,6 +128,38 @@ pub fn locate(shape: Shape, offset: Size, wanted: Wanted) -> Route? {
   }
 }
 
+pub spec fn is_array_ending_at(shape: Shape, route: Route, end: Int, item: TypeName) -> Bool {
+  offset_along(shape, route) is some(start)
+    and shape_along(shape, route) is some(part)
+    and part.name is :array(_, own)
+    and own == item
+    and start + part.size == end
+}
+
+// Returns the route to the array of `item`s whose last byte is at `last`.
+pub fn array_ending(shape: Shape, last: Size, item: TypeName) -> Route? {
+  from shape
+
+  claim if result is some(route) { is_array_ending_at(shape, route, last + 1, item) }
+  claim every other: Route {
+    if is_array_ending_at(shape, other, last + 1, item) { result is not none }
+  }
+
+  match shape.parts {
+    :number(_) | :pointer(_) => none
+    :array(length, own) => {
+      if last + 1 == shape.size and own.name == item { return :here }
+      index = last / own.size
+      if index >= length { return none }
+      :item(index, try array_ending(own, last % own.size, item))
+    }
+    :record(record) => {
+      field = try record.field_at(last)
+      :field(record.name, field.name, try array_ending(field.shape, last - field.offset, item))
+    }
+  }
+}
+
 pub fn follow(shape: Shape, route: Route) -> Part? {
   from shape
 
