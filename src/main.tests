@@ -152,6 +152,29 @@ test "a pointer just past an array means an element of its type that starts ther
   })
 }
 
+const with_user = `struct O { id: u32  n: u32  user: *void }`
+
+test "a *void to a struct and its first field is a guess if they move apart" with scenarios {
+  with_tool(() => {
+    blocks: List<Dump> = [dump("O", 0x10, 1, "00000007 00000009 00000010")]
+    expect run_conversion(with_user, `struct O { id: u64  user: *void  n: u32 }`, blocks)
+      == CommandResult {}
+    expect run_conversion(with_user, `struct O { n: u32  id: u32  user: *void }`, blocks)
+      == reported("O.user: kept, but what it points to is a guess (#0[0].user)")
+    expect values_in("out") == "#0: 1 of O\n  [0] \{ n: 9, id: 7, user: &#0[0] }\n"
+  })
+}
+
+test "a cast pointer is a guess" with scenarios {
+  with_tool(() => {
+    mesh = `struct M { co: *f32 }`
+    blocks: List<Dump> = [dump("M", 0x10, 1, "00000040"), dump("u8", 0x40, 4, "40000000")]
+    expect run_conversion(mesh, mesh, blocks)
+      == reported("M.co: kept, but what it points to is a guess (#0[0].co)")
+    expect values_in("out").contains("co: &#1[0]")
+  })
+}
+
 test "a number that's too large stops the command, and the old output stays" with scenarios {
   with_tool(() => {
     write_file("new.catalog", new_catalog.replace("layer: i16", "layer: u8"))
