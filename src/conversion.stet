@@ -33,7 +33,7 @@ pub fn convert(saved: Scene, target: Catalog) -> Converted {
     }
   }
 
-  // Each pointer that became null is reported, and so is each loss. With neither, nothing is.
+  // Each loss is reported, and each pointer that's now null or a guess. With none, nothing is.
   claim if succeeds and Placement(saved, target) returns plan {
     every notice: Notice {
       if blocks_owe(saved, plan, target.machine, saved.blocks.size, notice) {
@@ -280,7 +280,9 @@ fn Converter.convert_pointer(
   claim pointer_in(memory, @target) == (job.pointer_at(value.at, pointee, new_pointee) else 0)
   claim every notice: Notice {
     @report.has(notice)
-      == ((old @report).has(notice) or job.nulls(value.at, pointee, new_pointee, notice))
+      == ((old @report).has(notice)
+        or job.nulls(value.at, pointee, new_pointee, notice)
+        or (job.guesses(value.at, pointee, new_pointee) and notice == :lost(value.site, :guessed)))
   }
 
   source = @saved.catalog.machine

@@ -167,6 +167,7 @@ spec fn owes(job: Job, at: Int, shape: Shape, site: Site, new: Shape, notice: No
     (:number(number), :number(new_number)) =>
       job.number_at(at, number, new_number)?.is_exact == false and notice == :lost(site, :rounded)
     (:pointer(pointee), :pointer(new_pointee)) => job.nulls(at, pointee, new_pointee, notice)
+      or (job.guesses(at, pointee, new_pointee) and notice == :lost(site, :guessed))
     (:array(length, item), :array(new_length, new_item)) => if are_texts(item, new_item) {
       is_cut(bytes_at(job.block.bytes, at, length), new_length) and notice == :lost(site, :text_cut)
     } else {
@@ -276,6 +277,14 @@ spec fn Job.nulls(self, at: Int, pointee: TypeName, new: TypeName, notice: Notic
     and if pointers.translate(@saved, @placed, @address_at(at), pointee, new) fails reason {
       nulled.reason == reason
     }
+}
+
+// Whether the pointer is kept, but only by a guess.
+spec fn Job.guesses(self, at: Int, pointee: TypeName, new: TypeName) -> Bool {
+  opaque
+
+  @pointer_at(at, pointee, new) is some(kept)
+    and pointers.is_guess(@saved, @placed, @address_at(at), pointee, new, kept)
 }
 
 spec fn pointer_in(memory: [u8], target: Machine) -> Int {

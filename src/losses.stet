@@ -10,6 +10,7 @@ pub table Loss | explanation: Str {
   shortened    | "lost the items past the end of the target's array"
   text_cut     | "cut short to fit the target's text"
   rounded      | "rounded to the nearest number that the target can hold"
+  guessed      | "kept, but what it points to is a guess"
 }
 
 // Where a value is declared: as a struct's field, or as the elements of a block.

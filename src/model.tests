@@ -201,6 +201,26 @@ fn Model.convert_pointer(edit self, element: Element, partner: Element) {
 
   @expected.put_word(partner, @expected.address_of(moved))
   @note_kept_pointer(pointee, referent, moved)
+
+  is_cast = pointee != "void" and pointee != referent.type_name
+  if is_cast or (pointee == "void" and new_pointee == "void" and @come_apart(address, moved)) {
+    @lose(element, "kept, but what it points to is a guess")
+  }
+}
+
+// Whether any element that started at `address` is gone, or no longer starts where `moved` does.
+fn Model.come_apart(edit self, address: u64, moved: Element) -> Bool {
+  meanings = @saved.elements.filter(element => @saved.address_of(element) == address)
+  offsets = meanings.map(element => @partners.get(element.path)?.offset)
+  if offsets.any(offset => offset is none) {
+    @seen.add("a *void loses one of its meanings")
+  } else if offsets.any(offset => offset != moved.offset) {
+    @seen.add("a *void's meanings move apart")
+  } else if meanings.size > 1 {
+    @seen.add("a *void's meanings stay together")
+  }
+
+  offsets.any(offset => offset != moved.offset)
 }
 
 fn Model.null(edit self, element: Element, explanation: Str) {
@@ -294,7 +314,11 @@ const cases: List<Text> = [
   "points to an element that the target doesn't have",
   "points to an element whose type the target's pointer doesn't allow",
   "a *void is kept",
+  "a *void loses one of its meanings",
+  "a *void's meanings move apart",
+  "a *void's meanings stay together",
   "a cast pointer is kept",
+  "kept, but what it points to is a guess",
   "a pointer to a pointer is kept",
   "a pointer to a whole array is kept",
   "a pointer follows a first field",

@@ -33,6 +33,24 @@ spec fn survives(saved: Scene, placed: Placement, reference: Reference) -> Bool 
     and shape.name.converts_to(new.name)
 }
 
+// Whether the scene can't settle that `kept` is where a pointer should go. That's so if it was
+// cast, or if it has no type in either build and something that it may have meant isn't there.
+pub spec fn is_guess(
+  saved: Scene,
+  placed: Placement,
+  address: u64,
+  pointee: TypeName,
+  new_pointee: TypeName,
+  kept: u64,
+) -> Bool {
+  if address == 0 { return false }
+  if pointee is not :void { return not references.starts_there(saved, address, pointee) }
+  new_pointee is :void and any meaning: Reference {
+    old_address(saved, meaning) == address
+      and not (survives(saved, placed, meaning) and new_address(placed, meaning) == kept)
+  }
+}
+
 // `pointee` is the type that the saved pointer was declared to point to, and `new_pointee` is the
 // one that the target declares.
 pub fn translate(
