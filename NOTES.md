@@ -3,10 +3,6 @@
 ## Open questions
 SPEC.md leaves these open. Each has the answer that the program gives today.
 
-- **What does a `*void` mean, where a struct and its first field share an address?** The outermost
-  element that starts there. A typed pointer means the element of its own type. So if the target
-  moves that field, a `*void` to it stays with the struct, and nothing is reported. The alternative is
-  to report each `*void` or cast pointer whose possible meanings move apart.
 - **Should `show` mark an end pointer?** It doesn't. It prints the element that starts at the
   pointer's address, such as `&#0[0].count`, or `dangling(…)` if none does, though `convert` makes
   the pointer null either way. The alternative is to print every end pointer as dangling.
@@ -35,6 +31,10 @@ SPEC.md leaves these open. Each has the answer that the program gives today.
 6. Nothing that the target can't hold is lost without my being told.
 7. My original is never harmed, and a conversion that stops leaves no new or half-written file.
 8. An end pointer never comes out pointing at something else.
+9. A cast pointer, or a `*void` whose possible meanings come apart, is never kept without my being
+   told. The one exception is a `*void` that the target gives a type.
+10. A pointer whose own type starts at its address means that element, and is never taken for an end
+    pointer or a guess.
 
 ## Other rules
 - A pointer was cast if no element of its type starts at its address, and it isn't an end pointer.
@@ -42,8 +42,10 @@ SPEC.md leaves these open. Each has the answer that the program gives today.
   that element's type, or if neither its type nor the element's has changed.
 - An end pointer is reported as one even if it's also in padding or in no block, or if what follows
   its array is dropped. A pointer just past a lone field of its type isn't an end pointer.
-- A `*void` that the target gives a type means the element that had that type in the saved scene, if
-  one starts there.
+- A `*void` means the outermost element that starts at its address. One that the target gives a type
+  means the element that had that type in the saved scene, if one starts there.
+- A `*void`'s meanings don't come apart just because one of them becomes another type of number or
+  pointer, or an array of another length. They do if one changes kind.
 - A pointer into padding, or into the middle of a number or a pointer, becomes null and is reported.
 - If pointers to one loose block disagree about its new type, the first decides, and the others
   become null and are reported. Pointers in structs come first, in the file's order. A `*void` or a

@@ -11,15 +11,16 @@ Build it with `stet build -o sceneconv`. Then:
 
 `--to` takes a catalog, or any scene that the other build saved. `show` prints a scene's catalog and
 values, with each pointer as the element that it reaches. `&#2[1].position[2]` is in element 1 of
-block 2. Before it saves, `convert` reports on standard error what it couldn't keep:
+block 2. Before it saves, `convert` reports on standard error what it couldn't keep, or had
+to guess:
 
     Vertex.flags: dropped, as the target has no such field (#2[0].flags and 2 more)
     #1[0].gpu_buffer: now null, as 0xdead00 points to nothing saved
 
 | Exit code | Meaning | Output |
 |-|-|-|
-| 0 | Nothing was lost | saved |
-| 1 | Something was lost, and has been reported | saved |
+| 0 | Nothing was lost or guessed | saved |
+| 1 | Something was lost or guessed, and has been reported | saved |
 | 2 | A wrong command line, a damaged input, or a file or a report that can't be read or written | not saved |
 | 3 | A number is too large for its new field, or the scene for the target's addresses | not saved |
 
@@ -41,6 +42,9 @@ If memory runs out, the exit code is 102 and nothing is saved.
 - **End pointers** become null and are reported. A saved `*T` is one if no `T` starts at its address,
   and an array or a block of `T` ends exactly there. That leaves two limits: a pointer just past an
   array is taken for a `T` that starts there, and a `*void` just past an array isn't recognized.
+- **Guesses** are kept, and counted in the report as `kept, but what it points to is a guess`. A cast
+  pointer, whose own type doesn't start at its address, is always a guess. So is a `*void` that stays
+  a `*void`, unless every element that started at its old address survives and starts at its new one.
 - **Loose blocks** of numbers or pointers follow the pointers to them. If `indices: *u16` becomes
   `indices: *u32`, the block that it points to is widened.
 
@@ -85,6 +89,8 @@ panic or run out of memory. src/conversion_rules.stet defines a correct conversi
 - An end pointer always becomes null, with that as its reason, and no other pointer is taken for one.
 - Any other is kept exactly when its element survives with a type that the pointer allows. Otherwise
   it becomes null, for the right one of four reasons. Null stays null.
+- A pointer that's kept is called a guess exactly when it was cast, or is a `*void` in both builds
+  and something that started at its old address doesn't survive or doesn't start at its new one.
 - An element has one new address, so what was shared stays shared. Two elements share no byte unless
   one was a part of the other, and all of the element that a pointer reaches is inside its new block.
 - A block is kept, with all its elements, exactly when the target can lay out its new type, which it
@@ -108,8 +114,8 @@ panic or run out of memory. src/conversion_rules.stet defines a correct conversi
 - If any number that's kept is too large, the conversion stops, nothing is saved, and the command
   fails with code 3. Once the blocks have addresses, nothing else stops the conversion.
 - Each pointer that becomes null has a line in the report. Each field or type of block that's
-  dropped, shortened, cut or rounded has one too. If none of that happened, the report is empty. A
-  text loses nothing but zeros without a line.
+  dropped, shortened, cut, rounded or guessed has one too. If none of that happened, the report is
+  empty. A text loses nothing but zeros without a line.
 - Nothing is saved until standard error has taken the whole report. Once the file is saved, the code
   is 0 if the report is empty and 1 if it isn't.
 - One function writes files, and it's only ever given the result of a conversion that succeeded.

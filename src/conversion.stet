@@ -4,7 +4,7 @@ import ./losses { Loss, Notice, Nulled, Report, Site }
 import ./machine { Machine, Width }
 import ./numbers { Number }
 import ./placement { NewBlock, Placement }
-import ./pointers
+import ./pointers { Translated }
 import ./references { Reference }
 import ./routes { Route, offset_along, shape_along }
 import ./scene { Block, Scene }
@@ -274,6 +274,8 @@ fn Converter.convert_pointer(
   new_pointee: TypeName,
   edit memory: [u8],
 ) {
+  from value
+
   spec job = (old self).job(value.block)
   proved require value.shape.name == :pointer(pointee)
 
@@ -287,13 +289,14 @@ fn Converter.convert_pointer(
 
   source = @saved.catalog.machine
   address = source.order.load(value.block.bytes, value.at, source.pointer)
-  new_address = pointers.translate(@saved, @placed, address, pointee, new_pointee) catch reason {
+  translated = pointers.translate(@saved, @placed, address, pointee, new_pointee) catch reason {
     place = place_of(@saved, value)
     @report.add_pointer(Nulled { place, address, reason })
-    0
+    Translated { address: 0, is_guess: false }
   }
 
-  @target.order.store(edit memory, 0, @target.pointer, new_address)
+  if translated.is_guess { @lose(value, :guessed) }
+  @target.order.store(edit memory, 0, @target.pointer, translated.address)
 }
 
 // What follows a zero may be another text. So a shorter array only loses nothing if it has room for

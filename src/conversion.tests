@@ -40,6 +40,54 @@ test "a cycle stays a cycle, a shared node stays shared, and a stray pointer is 
     == ["#0[2].next: now null, as 0x14 points just past the end of an array or a block"]
 }
 
+test "a *void is a guess unless all that started at its address is kept, and still starts there" {
+  (inner, is_guess) = each(
+    (`struct Inner { a: [1]f32  c: u8 }`, false),
+    (`struct Inner { a: [2]u8 @ 1 }`, true),
+    (`struct Inner { a: [2]*u8 }`, true),
+    (`struct Inner { c: [2]u8 }`, true),
+  )
+
+  outer = `struct A { inner: Inner  p: *void }`
+  result = converted("struct Inner \{ a: [2]u8 } {outer}", "{inner} {outer}", [
+    dump("A", 8, 1, "0000 0000 00000008"),
+  ])
+
+  expect result.losses.has("A.p: kept, but what it points to is a guess (#0[0].p)") == is_guess
+}
+
+test "a field that comes after padding isn't one of the meanings of a *void to its struct" {
+  result = converted(`struct A { p: *void @ 4 }`, `struct A { n: u64  p: *void }`, [
+    dump("A", 8, 1, "eeeeeeee 00000008"),
+  ])
+
+  expect result.losses == []
+}
+
+test "guesses are counted among the losses, and a *void that's given a type isn't one" {
+  result = converted(
+    `struct A { gone: u32  cast: *f32  typed: *void  n: f32 }`,
+    `struct A { n: u8  cast: *void  typed: *A }`,
+    [
+      dump(
+        "A",
+        0x10,
+        2,
+        "00000000 00000010 00000010 3fa00000  00000000 00000010 00000004 00000000",
+      ),
+      dump("*void", 0x40, 3, "00000010 00000014 00000020"),
+    ],
+  )
+
+  expect result.losses == [
+    "A.gone: dropped, as the target has no such field (#0[0].gone and 1 more)",
+    "A.cast: kept, but what it points to is a guess (#0[0].cast and 1 more)",
+    "A.n: rounded to the nearest number that the target can hold (#0[0].n)",
+    "*void: kept, but what it points to is a guess (#1[0] and 1 more)",
+    "#0[1].typed: now null, as 0x4 points to nothing saved",
+  ]
+}
+
 test "all that the target can't hold is reported" {
   result = converted(
     `struct Old { a: u8 }  struct A { gone: u8  kind: u8  list: [2]u8  real: f32  old: *Old }`,

@@ -263,7 +263,7 @@ spec fn Job.pointer_at(self, at: Int, pointee: TypeName, new: TypeName) -> u64? 
 
   address = @address_at(at)
   if not pointers.translate(@saved, @placed, address, pointee, new) returns _ { return none }
-  some(pointers.translate(@saved, @placed, address, pointee, new)) catch _ { none }
+  some(pointers.translate(@saved, @placed, address, pointee, new).address) catch _ { none }
 }
 
 // Whether the pointer has to become null, and the notice has its place, its address and the reason.

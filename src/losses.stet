@@ -1,4 +1,4 @@
-// The report of what a conversion couldn't keep.
+// The report of what a conversion couldn't keep, or had to guess.
 import ./pointers { Dangling }
 import ./references { Reference }
 import ./type_names { TypeName }

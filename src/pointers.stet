@@ -1,7 +1,7 @@
 // Translates one pointer from the saved scene's addresses to the target's.
 import ./placement { Placement }
 import ./references { Miss, Reference, is_end_pointer, is_saved, means, old_address, old_shape }
-import ./routes { offset_along, shape_along }
+import ./routes { Route, is_kept, offset_along, shape_along }
 import ./scene { Scene }
 import ./shapes { Shape }
 import ./type_names { TypeName }
@@ -14,6 +14,8 @@ pub table Dangling | explanation: Str {
   element_dropped  | "points to an element that the target doesn't have"
   wrong_type       | "points to an element whose type the target's pointer doesn't allow"
 }
+
+pub data Translated { address: u64, is_guess: Bool }
 
 // Returns the address of a reference's element in the converted scene.
 spec fn new_address(placed: Placement, reference: Reference) -> Int? {
@@ -59,7 +61,7 @@ pub fn translate(
   address: u64,
   pointee: TypeName,
   new_pointee: TypeName,
-) -> u64 {
+) -> Translated {
   spec wanted = if pointee is :void { new_pointee } else { pointee }
   spec seeks_element = address != 0 and not is_end_pointer(saved, address, pointee)
 
@@ -67,7 +69,7 @@ pub fn translate(
   // shared its old address.
   claim if succeeds and address != 0 {
     any reference: Reference {
-      means(saved, address, wanted, reference) and new_address(placed, reference) == result
+      means(saved, address, wanted, reference) and new_address(placed, reference) == result.address
     }
   }
 
@@ -82,7 +84,7 @@ pub fn translate(
       if not survives(saved, placed, reference) {
         fails Dangling.element_dropped
       } else if new_pointee is :void or new_type == new_pointee or is_as_before {
-        succeeds and new_address(placed, reference) == result
+        succeeds and new_address(placed, reference) == result.address
       } else {
         fails Dangling.wrong_type
       }
@@ -97,20 +99,30 @@ pub fn translate(
         and means(saved, address, wanted, reference) {
       placed.blocks[reference.block] is some(home)
         and new_shape(placed, reference) is some(shape)
-        and home.address <= result
-        and result + shape.size <= home.end()
+        and home.address <= result.address
+        and result.address + shape.size <= home.end()
     }
   }
 
+  // The caller is told of each guess, and of nothing else as one.
+  claim if succeeds {
+    result.is_guess == is_guess(saved, placed, address, pointee, new_pointee, result.address)
+  }
+
   // Null stays null, and no other pointer becomes null unless the caller is told.
-  claim if address == 0 { succeeds and result == 0 } else if succeeds { result != 0 }
+  claim if address == 0 {
+    succeeds and result.address == 0
+  } else if succeeds {
+    result.address != 0
+  }
+
   claim (fails Dangling.nothing_saved) == (seeks_element and not is_saved(saved, address))
   claim (fails Dangling.no_element)
     == (seeks_element
       and is_saved(saved, address)
       and every reference: Reference { old_address(saved, reference) != address })
 
-  if address == 0 { return 0 }
+  if address == 0 { return Translated { address: 0, is_guess: false } }
 
   // Where the saved pointer has no type, the target's may still say which element is meant.
   meant = if pointee is :void { new_pointee } else { pointee }
@@ -122,7 +134,8 @@ pub fn translate(
     }
   }
 
-  part = routes.follow(saved.blocks[reference.block].element, reference.route)
+  element = saved.blocks[reference.block].element
+  part = routes.follow(element, reference.route)
     else panic("a reference's route was found in its block's element")
   if part.shape.name != pointee and references.is_at_end(saved, address, pointee) {
     fail Dangling.past_end
@@ -132,13 +145,56 @@ pub fn translate(
   new_part = routes.follow(block.element, reference.route) else fail Dangling.element_dropped
   if not part.shape.name.converts_to(new_part.shape.name) { fail Dangling.element_dropped }
 
-  // A pointer that was cast is as good as it ever was, so long as neither type has changed.
+  // A pointer that was cast is kept, as a guess, so long as neither type has changed.
   is_unchanged = new_pointee == pointee and new_part.shape.name == part.shape.name
   if not (new_pointee is :void or new_pointee == new_part.shape.name or is_unchanged) {
     fail Dangling.wrong_type
   }
 
-  u64(block.address + reference.index * block.element.size + new_part.offset)
+  // Each part of the block's element that starts there is something that a `*void` may have meant.
+  prove every route: Route {
+    meaning = Reference { ..reference, route }
+    if offset_along(element, route) == part.offset { old_address(saved, meaning) == address }
+  }
+
+  Translated {
+    address: u64(block.address + reference.index * block.element.size + new_part.offset),
+    is_guess: if pointee is :void {
+      new_pointee is :void
+        and not move_together(element, part.offset, block.element, new_part.offset)
+    } else {
+      part.shape.name != pointee
+    },
+  }
+}
+
+// Whether all the parts that start at `offset` are kept, and start at `new_offset`, given that the
+// outermost is and does. The others lie between it and the innermost, so that one settles it.
+fn move_together(shape: Shape, offset: Size, new: Shape, new_offset: Size) -> Bool {
+  claim result or any stray: Route {
+    offset_along(shape, stray) == offset
+      and not (is_kept(shape, new, stray) and offset_along(new, stray) == new_offset)
+  }
+
+  claim every outer: Route, other: Route {
+    if result
+        and offset_along(new, outer) == new_offset
+        and outer.contains(other)
+        and offset_along(shape, other) == offset {
+      is_kept(shape, new, other) and offset_along(new, other) == new_offset
+    }
+  } by {
+    routes.outer_is_kept_if_inner_is(shape, new, outer, other)
+    if routes.innermost(shape, offset) is some(inner) {
+      routes.outer_is_kept_if_inner_is(shape, new, other, inner)
+    }
+  }
+
+  route = routes.innermost(shape, offset) else panic("a part starts at this offset")
+  part = routes.follow(shape, route) else panic("the route was found in this shape")
+  routes.follow(new, route) is some(new_part)
+    and new_part.offset == new_offset
+    and part.shape.name.converts_to(new_part.shape.name)
 }
 
 // Two elements share no byte in the target, unless one was a part of the other all along. What was

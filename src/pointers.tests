@@ -12,7 +12,13 @@ fn translated(new_fields: Str, address: u64, pointee: Str, new_pointee: Str) -> 
 
   saved = scene.decode(file)
   target = catalog.parse("pointer 8 order little {new_fields}")
-  translate(saved, Placement(saved, target), address, of_text(pointee), of_text(new_pointee))
+  translate(
+    saved,
+    Placement(saved, target),
+    address,
+    of_text(pointee),
+    of_text(new_pointee),
+  ).address
 }
 
 const reordered = `struct Point { y: [2]u8  x: u64 }`

@@ -96,6 +96,40 @@ pub proof fn whole_converts_if_part_does(shape: Shape, new: Shape, route: Route)
   }
 }
 
+// Whether `new` still has the part that a route leads to, as the same kind of value.
+pub spec fn is_kept(shape: Shape, new: Shape, route: Route) -> Bool {
+  shape_along(shape, route) is some(part)
+    and shape_along(new, route) is some(new_part)
+    and part.name.converts_to(new_part.name)
+}
+
+// If a part is kept, so is each that it's inside, and none of those starts after it.
+pub proof fn outer_is_kept_if_inner_is(shape: Shape, new: Shape, outer: Route, inner: Route) {
+  claim if outer.contains(inner) and is_kept(shape, new, inner) {
+    is_kept(shape, new, outer)
+      and offset_along(new, outer) is some(start)
+      and offset_along(new, inner) is some(inner_start)
+      and start <= inner_start
+  }
+
+  whole_converts_if_part_does(shape, new, inner)
+  if shape.parts is :array(_, item)
+      and new.parts is :array(_, new_item)
+      and outer is :item(_, rest)
+      and inner is :item(_, inner_rest) {
+    outer_is_kept_if_inner_is(item, new_item, rest, inner_rest)
+  }
+
+  if shape.parts is :record(record)
+      and new.parts is :record(new_record)
+      and outer is :field(_, name, rest)
+      and inner is :field(_, _, inner_rest) {
+    if record.field_named(name) is some(field) and new_record.field_named(name) is some(partner) {
+      outer_is_kept_if_inner_is(field.shape, partner.shape, rest, inner_rest)
+    }
+  }
+}
+
 pub spec fn starts_at(shape: Shape, route: Route, offset: Int, wanted: Wanted) -> Bool {
   offset_along(shape, route) == offset
     and shape_along(shape, route) is some(part)
@@ -126,6 +160,26 @@ pub fn locate(shape: Shape, offset: Size, wanted: Wanted) -> Route? {
       :field(record.name, field.name, try locate(field.shape, offset - field.offset, wanted))
     }
   }
+}
+
+// Returns the route to the innermost part that starts exactly at `offset`.
+pub fn innermost(shape: Shape, offset: Size) -> Route? {
+  from shape
+
+  claim if result is some(route) { offset_along(shape, route) == offset }
+  claim every other: Route {
+    if offset_along(shape, other) == offset { result is some(route) and other.contains(route) }
+  }
+
+  if shape.parts is :array(length, item) and offset / item.size < length {
+    return :item(offset / item.size, try innermost(item, offset % item.size))
+  }
+
+  if shape.parts is :record(record) and record.field_at(offset) is some(field) {
+    return :field(record.name, field.name, try innermost(field.shape, offset - field.offset))
+  }
+
+  if offset == 0 { :here } else { none }
 }
 
 pub spec fn is_array_ending_at(shape: Shape, route: Route, end: Int, item: TypeName) -> Bool {

@@ -29,11 +29,13 @@ def write_scene(path, catalog, blocks):
             file.write(text(type_name) + struct.pack(">II", address, count) + memory)
 
 
-def convert(catalog):
+def convert(catalog, report=b""):
     """Returns the (type, address, count, memory) of each block, for a 64-bit, little-endian build."""
     with open("target", "wb") as file:
         file.write(catalog)
-    subprocess.run([os.environ["PROGRAM"], "convert", "in", "--to", "target", "-o", "out"], check=True)
+    command = [os.environ["PROGRAM"], "convert", "in", "--to", "target", "-o", "out"]
+    run = subprocess.run(command, stderr=subprocess.PIPE)
+    assert (run.returncode, run.stderr) == (1 if report else 0, report), run
 
     sizes = {b"Vertex": 32, b"Node": 24, b"u32": 4, b"S255": 8, b"Wide": 100_000}
     with open("out", "rb") as file:
@@ -74,7 +76,9 @@ def deepest_struct():
     structs = b"struct S1 { p: **void }" + b"".join(
         b" struct S%d { inner: S%d }" % (i + 1, i) for i in range(1, 255))
     write_scene("in", b"pointer 4 order big " + structs, [(b"S255", 8, 1, struct.pack(">I", 8))])
-    [(_, address, _, memory)] = convert(b"pointer 8 order little " + structs)
+    # No *void starts where the pointer points, so it was cast.
+    report = b"S1.p: kept, but what it points to is a guess (#0[0]" + b".inner" * 254 + b".p)\n"
+    [(_, address, _, memory)] = convert(b"pointer 8 order little " + structs, report)
     assert memory == struct.pack("<Q", address)
 
 
