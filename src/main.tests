@@ -175,6 +175,20 @@ test "a cast pointer is a guess" with scenarios {
   })
 }
 
+test "a name that's really cut is counted apart from those that lose stale bytes" with scenarios {
+  with_tool(() => {
+    result = run_conversion(`struct T { name: [8]char }`, `struct T { name: [4]char }`, [
+      dump("T", 0x10, 3, "6162006364650000 6162636400000000 6162630064000000"),
+    ])
+
+    expect result.exit_code == 1
+    expect result.stderr.lines() == [
+      "T.name: lost bytes after the text's first zero (#0[0].name and 1 more)",
+      "T.name: cut short to fit the target's text (#0[1].name)",
+    ]
+  })
+}
+
 test "a number that's too large stops the command, and the old output stays" with scenarios {
   with_tool(() => {
     write_file("new.catalog", new_catalog.replace("layer: i16", "layer: u8"))
