@@ -304,21 +304,23 @@ fn Converter.convert_pointer(
 fn Converter.convert_text(edit self, value: Value, edit memory: [u8]) {
   from value
 
+  spec saved_text = bytes_at(value.block.bytes, value.at, value.shape.size)
   proved require is_zero_from(memory, 0)
 
-  claim is_text_converted(bytes_at(value.block.bytes, value.at, value.shape.size), memory)
+  claim is_text_converted(saved_text, memory)
   claim every notice: Notice {
     @report.has(notice)
-      == ((old @report).has(notice)
-        or (is_cut(bytes_at(value.block.bytes, value.at, value.shape.size), memory.size)
-          and notice == :lost(value.site, :text_cut)))
+      == ((old @report).has(notice) or text_owes(saved_text, memory.size, value.site, notice))
   }
 
   // Whatever a text is taken to be, nothing but zeros is lost without a report.
   claim @report.has(:lost(value.site, :text_cut))
-    or every i, byte in bytes_at(value.block.bytes, value.at, value.shape.size) {
-      byte == (memory.get(i) else 0)
-    }
+    or @report.has(:lost(value.site, :after_zero))
+    or every i, byte in saved_text { byte == (memory.get(i) else 0) }
+
+  // Unless it's reported as cut short, all that comes before its first zero is kept.
+  claim @report.has(:lost(value.site, :text_cut))
+    or every i, byte in saved_text { byte == (memory.get(i) else 0) or saved_text[..i].has(0) }
 
   text = value.block.bytes[value.at..value.at + value.shape.size]
   var kept = text.first_items(memory.size)

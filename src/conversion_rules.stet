@@ -169,7 +169,7 @@ spec fn owes(job: Job, at: Int, shape: Shape, site: Site, new: Shape, notice: No
     (:pointer(pointee), :pointer(new_pointee)) => job.nulls(at, pointee, new_pointee, notice)
       or (job.guesses(at, pointee, new_pointee) and notice == :lost(site, :guessed))
     (:array(length, item), :array(new_length, new_item)) => if are_texts(item, new_item) {
-      is_cut(bytes_at(job.block.bytes, at, length), new_length) and notice == :lost(site, :text_cut)
+      text_owes(bytes_at(job.block.bytes, at, length), new_length, site, notice)
     } else {
       (new_length < length and notice == :lost(site, :shortened))
         or items_owe(job, at, item, site, min(length, new_length), new_item, notice)
@@ -222,6 +222,16 @@ spec fn are_texts(item: Shape, new_item: Shape) -> Bool {
 
 spec fn is_cut(text: [u8], room: Int) -> Bool {
   0 < room < text.size and not is_zero_from(text, room - 1)
+}
+
+// A text is only called cut short if the target has no room for its first zero.
+spec fn text_owes(text: [u8], room: Int, site: Site, notice: Notice) -> Bool {
+  is_cut(text, room)
+    and if any i in 0..room { text[i] == 0 } {
+      notice == :lost(site, :after_zero)
+    } else {
+      notice == :lost(site, :text_cut)
+    }
 }
 
 // A text that's cut ends with a zero, and loses at most three more bytes, to end at a character.

@@ -9,6 +9,7 @@ pub table Loss | explanation: Str {
   other_kind   | "dropped, as the target's field is of another kind"
   shortened    | "lost the items past the end of the target's array"
   text_cut     | "cut short to fit the target's text"
+  after_zero   | "lost bytes after the text's first zero"
   rounded      | "rounded to the nearest number that the target can hold"
   guessed      | "kept, but what it points to is a guess"
 }

@@ -121,10 +121,16 @@ fn Model.convert_text(edit self, element: Element, partner: Element) {
   is_shorter = room < text.size
   while text.last() == 0 { _ = text.pop() }
   if is_shorter and text.size >= room {
+    is_whole = @saved.bytes_of(element).find_or_end(0) < room
     var end = room - 1
     while text[end] is 0x80..=0xbf { end -= 1 }
     text.truncate(end)
-    @lose(element, "cut short to fit the target's text")
+    if is_whole {
+      @lose(element, "lost bytes after the text's first zero")
+    } else {
+      @lose(element, "cut short to fit the target's text")
+    }
+
     if end < room - 1 { @seen.add("a cut would have split a character") }
     if text.has(0) { @seen.add("a text is cut after its first zero") }
   } else if is_shorter {
@@ -301,6 +307,7 @@ const cases: List<Text> = [
   "lost the items past the end of the target's array",
   "an array of arrays shrinks",
   "cut short to fit the target's text",
+  "lost bytes after the text's first zero",
   "a cut would have split a character",
   "a text is cut after its first zero",
   "a text fits a shorter array",
