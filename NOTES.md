@@ -13,9 +13,6 @@ SPEC.md leaves these open. Each has the answer that the program gives today.
 - **Is a number that only loses precision "too large"?** No. It's rounded to the nearest, and
   reported. One that's still negative after that, for an unsigned field, and an infinity or a NaN for
   an integer field, do stop the conversion.
-- **Are the bytes after a text's first zero worth a report?** Yes, if a shorter array loses any that
-  aren't zero, since they may be a second text. So stale bytes after a name give exit code 1. The
-  alternative is to lose them in silence.
 - **Should a field follow a struct that was renamed,** as from `v: Vec3f` to `v: Vec3d`? No. It's
   dropped and reported. The alternative is to pair the two structs' fields by name.
 - **Should a name's length be limited?** It isn't. But each value costs time for the length of its

@@ -35,7 +35,8 @@ If memory runs out, the exit code is 102 and nothing is saved.
 - **Arrays** keep their indexes, and grow with zeros. One that shrinks is reported. An array of
   `char` is a text, and is only reported if the text and a zero after it don't fit. It's then cut at
   a whole UTF-8 character, and ends with a zero. A text runs to the last byte that isn't zero, as in
-  `show`.
+  `show`. If the target's array has room for the text's first zero, the line is `lost bytes after the
+  text's first zero`. Those are counted apart from the texts that are `cut short`.
 - **Pointers** reach the same element as before, even inside an array or a struct. One becomes null
   and is reported if it points to nothing saved, if its element is dropped, or if the element's new
   type isn't one that it can point to.
@@ -115,7 +116,8 @@ panic or run out of memory. src/conversion_rules.stet defines a correct conversi
   fails with code 3. Once the blocks have addresses, nothing else stops the conversion.
 - Each pointer that becomes null has a line in the report. Each field or type of block that's
   dropped, shortened, cut, rounded or guessed has one too. If none of that happened, the report is
-  empty. A text loses nothing but zeros without a line.
+  empty. A text loses nothing but zeros without a line. Its line is "cut short" exactly when the
+  target has no room for its first zero, and otherwise all that's before that zero is kept.
 - Nothing is saved until standard error has taken the whole report. Once the file is saved, the code
   is 0 if the report is empty and 1 if it isn't.
 - One function writes files, and it's only ever given the result of a conversion that succeeded.

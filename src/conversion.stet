@@ -327,7 +327,7 @@ fn Converter.convert_text(edit self, value: Value, edit memory: [u8]) {
   if kept.size < text.size and text[memory.size - 1..].any(byte => byte != 0) {
     kept = text[..memory.size - 1]
     if text[kept.size] != 0 { kept = kept.trim_partial_char() }
-    @lose(value, :text_cut)
+    @lose(value, if text[..memory.size].has(0) { :after_zero } else { :text_cut })
   }
 
   memory[..kept.size].copy_from(kept)

@@ -138,7 +138,8 @@ test "a text that loses what came after its first zero is reported, and still en
     dump("A", 8, 2, "616200 63646500 00  00 01 02 03 04 05 06 07"),
   ])
 
-  expect result.losses == ["A.names: cut short to fit the target's text (#0[0].names and 1 more)"]
+  expect result.losses
+    == ["A.names: lost bytes after the text's first zero (#0[0].names and 1 more)"]
   expect result.blocks() == [dump("A", 0x1000, 2, "616200 00  00 01 02 00")]
 }
 
