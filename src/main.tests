@@ -218,6 +218,35 @@ test "a bad target is refused" with scenarios {
   })
 }
 
+const mark = "\u{feff}"
+
+test "a byte-order mark before a target's catalog changes nothing" with scenarios {
+  with_tool(() => {
+    catalog_text = each("pointer 8 order little\nstruct T \{ n: u32 }\n", "pointer 2", new_catalog)
+    write_file("old.scene", scene_file(`pointer 4 order big  struct T { n: u16 }`, [
+      dump("T", 0x10, 1, "0005"),
+    ]))
+
+    write_file("new.catalog", catalog_text)
+    plain = run_command("convert old.scene --to new.catalog -o plain")
+    write_file("new.catalog", "{mark}{catalog_text}")
+    expect run_command("convert old.scene --to new.catalog -o marked") == plain
+    expect read_file_bytes("marked") == read_file_bytes("plain")
+  })
+}
+
+test "a byte-order mark anywhere else is refused" with scenarios {
+  with_tool(() => {
+    (start, place) = each((mark, "1:1"), (" ", "1:2"))
+    write_file("new.catalog", "{start}{mark}pointer 8 order little")
+    expect run_command(convert_room) == refusal(2, "new.catalog:{place}: expected `pointer`")
+
+    write_file("new.catalog", scene_file("{mark}pointer 8 order little", []))
+    expect run_command(convert_room)
+      == refusal(2, "new.catalog: line 1 of its catalog: expected `pointer`")
+  })
+}
+
 test "an input is never overwritten" with scenarios {
   with_tool(() => {
     out = each("room.scene", "./room.scene", "new.catalog")
