@@ -65,7 +65,7 @@ The types are `char`, `u8` to `u64`, `i8` to `i64`, `f32`, `f64`, a struct's nam
 `*void`. Offsets and sizes that aren't stated are those of C. Fields are listed in the order of their
 offsets. A struct has to be defined before another holds it, but a pointer may name any. A type is
 smaller than 4 GiB, and nests at most 256 deep. A target's catalog, as `show` would print it, is at
-most 4 GB.
+most 4 GB. The catalog file that's given to `--to` may begin with one UTF-8 byte-order mark.
 
 ## Scene files
 A *word* has the catalog's pointer size and byte order. A *text* is a big-endian 32-bit count of

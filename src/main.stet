@@ -28,6 +28,8 @@ const exit_with_losses = 1
 const exit_trouble = 2
 const exit_too_large = 3
 
+const byte_order_mark = "\u{feff}"
+
 // Nothing is ever saved but the whole of a conversion that succeeded, and not until standard error
 // has taken all of its report.
 claim before save(_, contents) {
@@ -58,7 +60,9 @@ fn read_target(file: cli.File) -> Catalog {
   contents = io.read(file.path())
   if contents.starts_with(scene.signature) { return decode_scene(file, contents).catalog }
   text = contents.utf8() else fail trouble("{file}: it's neither a catalog nor a scene file")
-  catalog.parse(text) catch e { fail trouble("{file}:{e.line}:{e.column}: {e.message}") }
+  catalog.parse(text.trim_prefix(byte_order_mark)) catch e {
+    fail trouble("{file}:{e.line}:{e.column}: {e.message}")
+  }
 }
 
 // `io.print_error` won't do here, since it ignores a write that fails.
