@@ -1,23 +1,9 @@
 # Notes
 
 ## Open questions
-SPEC.md leaves these open. Each has the answer that the program gives today.
-
 - **Should `show` mark an end pointer?** It doesn't. It prints the element that starts at the
   pointer's address, such as `&#0[0].count`, or `dangling(…)` if none does, though `convert` makes
   the pointer null either way. The alternative is to print every end pointer as dangling.
-- **What if an element survives, but as a type that the target's pointer can't point to,** such as
-  a `*f32` whose element is now an `f64`? It becomes null and is reported, since the target build
-  would read garbage through it. That goes too for a loose block of `*f32`s that no typed pointer
-  reaches, though no catalog says what it should become. It could follow its elements instead.
-- **Is a number that only loses precision "too large"?** No. It's rounded to the nearest, and
-  reported. One that's still negative after that, for an unsigned field, and an infinity or a NaN for
-  an integer field, do stop the conversion.
-- **Should a field follow a struct that was renamed,** as from `v: Vec3f` to `v: Vec3d`? No. It's
-  dropped and reported. The alternative is to pair the two structs' fields by name.
-- **Should a name's length be limited?** It isn't. But each value costs time for the length of its
-  field's name, so a hostile file can take time that's quadratic in its size: 1.3 s for 400 KB. A
-  limit such as 1,024 bytes would end that, and would refuse files that convert today.
 
 ## Rules that must always hold
 1. Every pointer reaches the same element afterward, even in the middle of an array or a struct.
@@ -43,6 +29,8 @@ SPEC.md leaves these open. Each has the answer that the program gives today.
   means the element that had that type in the saved scene, if one starts there.
 - A `*void`'s meanings don't come apart just because one of them becomes another type of number or
   pointer, or an array of another length. They do if one changes kind.
+- A pointer whose element has become a type that it can't point to, such as a `*f32` whose element is
+  now an `f64`, becomes null and is reported. That goes for a pointer in a loose block too.
 - A pointer into padding, or into the middle of a number or a pointer, becomes null and is reported.
 - If pointers to one loose block disagree about its new type, the first decides, and the others
   become null and are reported. Pointers in structs come first, in the file's order. A `*void` or a
@@ -51,6 +39,11 @@ SPEC.md leaves these open. Each has the answer that the program gives today.
 - A block that nothing points to is kept.
 - A dropped field or array item is reported even if it held only zeros. A number that's dropped
   can't stop the conversion, and a pointer that's dropped has no line of its own.
+- A field whose struct has another name in the target, as from `v: Vec3f` to `v: Vec3d`, is dropped
+  and reported.
+- Names have no limit on their length. Each value costs time for the length of its field's name.
+- Rounding is reported, and doesn't stop the conversion. A number that's still negative once rounded,
+  for an unsigned field, does stop it, as does an infinity or a NaN for an integer field.
 - A float that's halfway between two integers goes to the even one.
 - A NaN that changes width stays a NaN, and -0 becomes the integer 0. Neither is reported, even if the
   NaN loses some of its bits.

@@ -116,6 +116,36 @@ test "all that the target can't hold is reported" {
   ]
 }
 
+test "a field whose struct has another name is dropped" {
+  result = converted(
+    `struct Vec3f { x: f32 }  struct A { v: Vec3f }`,
+    `struct Vec3d { x: f32 }  struct A { v: Vec3d }`,
+    [dump("A", 8, 1, "40000000")],
+  )
+
+  expect result.blocks() == [dump("A", 0x1000, 1, "00000000")]
+  expect result.losses == ["A.v: dropped, as the target's field is of another kind (#0[0].v)"]
+}
+
+test "a name may be very long" {
+  name = "n".repeat(100_000)
+  structs = "struct {name} \{ {name}: u8 }"
+  result = converted(structs, structs, [dump(name, 8, 1, "07")])
+  expect result.blocks() == [dump(name, 0x1000, 1, "07")] and result.losses == []
+}
+
+test "a pointer in a loose block becomes null if its element's type changes" {
+  result = converted(`struct A { x: f32 }`, `struct A { x: f64 }`, [
+    dump("A", 8, 1, "40000000"),
+    dump("*f32", 0x20, 1, "00000008"),
+  ])
+
+  expect result.blocks()[1] == dump("*f32", 0x1010, 1, "0000000000000000")
+  expect result.losses == [
+    "#1[0]: now null, as 0x8 points to an element whose type the target's pointer doesn't allow",
+  ]
+}
+
 test "each dimension of an array keeps its indexes" {
   result = converted(`struct A { m: [2][2]u8 }`, `struct A { m: [3][3]u8 }`, [
     dump("A", 8, 1, "0102 0304"),
