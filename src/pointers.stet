@@ -137,9 +137,8 @@ pub fn translate(
   element = saved.blocks[reference.block].element
   part = routes.follow(element, reference.route)
     else panic("a reference's route was found in its block's element")
-  if part.shape.name != pointee and references.is_at_end(saved, address, pointee) {
-    fail Dangling.past_end
-  }
+  has_own_type = part.shape.name == pointee
+  if not has_own_type and references.is_at_end(saved, address, pointee) { fail Dangling.past_end }
 
   block = placed.blocks[reference.block] else fail Dangling.element_dropped
   new_part = routes.follow(block.element, reference.route) else fail Dangling.element_dropped
@@ -163,7 +162,7 @@ pub fn translate(
       new_pointee is :void
         and not move_together(element, part.offset, block.element, new_part.offset)
     } else {
-      part.shape.name != pointee
+      not has_own_type
     },
   }
 }
