@@ -11,8 +11,7 @@ Build it with `stet build -o sceneconv`. Then:
 
 `--to` takes a catalog, or any scene that the other build saved. `show` prints a scene's catalog and
 values, with each pointer as the element that it reaches. `&#2[1].position[2]` is in element 1 of
-block 2. Before it saves, `convert` reports on standard error what it couldn't keep, or had
-to guess:
+block 2. Before it saves, `convert` reports on standard error what it couldn't keep, or had to guess:
 
     Vertex.flags: dropped, as the target has no such field (#2[0].flags and 2 more)
     #1[0].gpu_buffer: now null, as 0xdead00 points to nothing saved
@@ -84,9 +83,9 @@ over to be saved and the report that's handed over to be printed. They cover eve
 panic or run out of memory. src/conversion_rules.stet defines a correct conversion for them.
 
 **Proved of pointers**
-- A pointer goes to the new address of the very element that it meant. Of those at its old address,
-  that's the outermost one of its type, or else the outermost of all. A `*void` goes by the type that
-  the target gives it.
+- A pointer that's kept goes to the new address of the very element that it meant. Of those at its old
+  address, that's the outermost one of its type, or else the outermost of all. A `*void` goes by the
+  type that the target gives it.
 - An end pointer always becomes null, with that as its reason, and no other pointer is taken for one.
 - Any other is kept exactly when its element survives with a type that the pointer allows. Otherwise
   it becomes null, for the right one of four reasons. Null stays null.
@@ -116,8 +115,8 @@ panic or run out of memory. src/conversion_rules.stet defines a correct conversi
   fails with code 3. Once the blocks have addresses, nothing else stops the conversion.
 - Each pointer that becomes null has a line in the report. Each field or type of block that's
   dropped, shortened, cut, rounded or guessed has one too. If none of that happened, the report is
-  empty. A text loses nothing but zeros without a line. Its line is "cut short" exactly when the
-  target has no room for its first zero, and otherwise all that's before that zero is kept.
+  empty. A text loses nothing but zeros without a line. That counts as cut short if the target has
+  no room for its first zero. Otherwise it counts as bytes after that zero, and all before it is kept.
 - Nothing is saved until standard error has taken the whole report. Once the file is saved, the code
   is 0 if the report is empty and 1 if it isn't.
 - One function writes files, and it's only ever given the result of a conversion that succeeded.
@@ -129,7 +128,7 @@ panic or run out of memory. src/conversion_rules.stet defines a correct conversi
   character.
 - The exact `f64` at which an `f32` overflows, and where the target's addresses end.
 - What the report's lines say, including their places, addresses, reasons and counts, their order,
-  and which number is named as too large.
+  that a report that's owed has no extra line, and which number is named as too large.
 - That the command reads and writes the files that were named, that `main` exits with the command's
   code, and all of `show`.
 - That an input is never overwritten, that a crash or a failing disk leaves the old output or the new
