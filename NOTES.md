@@ -1,23 +1,31 @@
 # Notes
 
 ## Open questions
-- **Should `show` mark an end pointer?** It doesn't. It prints the element that starts at the
-  pointer's address, such as `&#0[0].count`, or `dangling(…)` if none does, though `convert` makes
-  the pointer null either way. The alternative is to print every end pointer as dangling.
+- **May a struct be both renamed and dropped?** It's refused, as "a second rename or drop of one
+  saved name". The alternative is to drop its blocks, and rename it where another struct holds it.
+- **Does a struct that only pointers name count as one of the scene's?** A rename applies to those
+  pointers' types, but is only refused if it gives one name to two structs that the scene's catalog
+  defines. If such a pointer comes to name the struct that it points to, it was still cast, so it's
+  reported as a guess. There rule 9 outranks rule 11. The alternative is to refuse the rename.
 
 ## Rules that must always hold
 1. Every pointer reaches the same element afterward, even in the middle of an array or a struct.
 2. What was shared stays shared, and what was separate stays separate.
 3. A pointer to nothing saved becomes null, and I'm told.
-4. A value arrives in the field of the same name, whatever the padding, pointer size or byte order.
+4. A value arrives in the field of the same name, or the one that a rule renames it to, whatever the
+   padding, pointer size or byte order.
 5. A number too large for its new field stops the conversion. It's never wrapped or clamped.
-6. Nothing that the target can't hold is lost without my being told.
-7. My original is never harmed, and a conversion that stops leaves no new or half-written file.
+6. Nothing that the target can't hold is lost without my being told, unless a rule drops it.
+7. My inputs are never harmed, and a conversion that stops leaves no new or half-written file.
 8. An end pointer never comes out pointing at something else.
 9. A cast pointer, or a `*void` whose possible meanings come apart, is never kept without my being
    told. The one exception is a `*void` that the target gives a type.
 10. A pointer whose own type starts at its address means that element, and is never taken for an end
     pointer or a guess.
+11. What's renamed converts just as if it had been saved under its new name, and so does every
+    pointer to or into it.
+12. A default never replaces a saved value that's kept, even a zero.
+13. A rule hides no loss but the one that it names.
 
 ## Other rules
 - A pointer was cast if no element of its type starts at its address, and it isn't an end pointer.
@@ -26,7 +34,7 @@
 - An end pointer is reported as one even if it's also in padding or in no block, or if what follows
   its array is dropped. A pointer just past a lone field of its type isn't an end pointer.
 - A `*void` means the outermost element that starts at its address. One that the target gives a type
-  means the element that had that type in the saved scene, if one starts there.
+  means the element that had that type in the saved scene, after any renames, if one starts there.
 - A `*void`'s meanings don't come apart just because one of them becomes another type of number or
   pointer, or an array of another length. They do if one changes kind.
 - A pointer whose element has become a type that it can't point to, such as a `*f32` whose element is
@@ -40,8 +48,9 @@
 - A dropped field or array item is reported even if it held only zeros. A number that's dropped
   can't stop the conversion, and a pointer that's dropped has no line of its own.
 - A field whose struct has another name in the target, as from `v: Vec3f` to `v: Vec3d`, is dropped
-  and reported.
-- Names have no limit on their length. Each value costs time for the length of its field's name.
+  and reported, unless a rule renames the struct.
+- Names have no limit on their length. Each value costs time for the length of its field's name, and
+  with rules, of its struct's.
 - Rounding is reported, and doesn't stop the conversion. A number that's still negative once rounded,
   for an unsigned field, does stop it, as does an infinity or a NaN for an integer field.
 - A float that's halfway between two integers goes to the even one.
@@ -53,3 +62,14 @@
 - Blocks keep their order. Their new addresses start at 0x1000, are multiples of 16, and leave at
   least one byte between blocks. A 64-bit target has 47 bits of addresses.
 - Only the first number that's too large is named, and no losses are reported with it.
+- `drop` of a struct leaves out only blocks. Where another struct holds it, it converts as usual. A
+  rule that names a type of number, as in `drop u8`, does nothing, since no scene has such a struct.
+- A pointer that a rule drops doesn't decide a loose block's type, and the block is kept.
+- An end pointer, or one into padding or the middle of a value, keeps that reason even if a rule
+  drops what's there. A `*void` to a struct whose first field a rule drops is a guess.
+- A field that's dropped for changing its kind takes its default, and is still reported.
+- It's the target's type that says whether an array that grows is a text, and so gets zeros.
+- A decimal is digits, with an optional `-` before them and an optional point between them. So `+1`,
+  `.5`, `5.` and `1e3` are refused. A float's default is out of range if it would be infinite.
+- Only the first wrong line of a rules file is named. One that isn't UTF-8 isn't a rule. If two
+  renames give one name, the later is named.
