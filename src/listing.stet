@@ -57,10 +57,8 @@ fn add_value(edit line: Text, saved: Scene, shape: Shape, memory: [u8]) {
 
 fn pointer_text(saved: Scene, address: u64, pointee: TypeName) -> Text {
   if address == 0 { return "null" }
-  reference = references.resolve(saved, address, pointee) catch _ {
-    return "dangling(0x{address.hex(1)})"
-  }
-
+  reference =
+    references.referent(saved, address, pointee) else return "dangling(0x{address.hex(1)})"
   "&{reference.spelling()}"
 }
 

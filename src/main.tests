@@ -58,6 +58,18 @@ test "show prints a block of chars as one text, with nothing that a terminal act
   })
 }
 
+test "show prints an end pointer as dangling, but not a pointer to what comes next" with scenarios {
+  with_tool(() => {
+    structs = `struct B { data: [2]u16  count: u32  end: *u16  n: *u32 }`
+    write_file("old.scene", scene_file("pointer 4 order big\n{structs}\n", [
+      dump("B", 0x10, 1, "0005 0006 00000002 00000014 00000014"),
+    ]))
+
+    expect values_in("old.scene")
+      == "#0: 1 of B\n  [0] \{ data: [5, 6], count: 2, end: dangling(0x14), n: &#0[0].count }\n"
+  })
+}
+
 fn refusal(exit_code: Int, message: Str) -> CommandResult {
   CommandResult { exit_code, stderr: "sceneconv: {message}\n" }
 }

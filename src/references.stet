@@ -150,4 +150,22 @@ pub fn is_at_end(saved: Scene, address: u64, item: TypeName) -> Bool {
   true
 }
 
+// Returns the element that a pointer means, or none if it dangles, as an end pointer does.
+pub fn referent(saved: Scene, address: u64, pointee: TypeName) -> Reference? {
+  from saved
+
+  claim match result {
+    some(reference) =>
+      means(saved, address, pointee, reference) and not is_end_pointer(saved, address, pointee)
+    none => is_end_pointer(saved, address, pointee)
+      or every other: Reference { old_address(saved, other) != address }
+  }
+
+  reference = resolve(saved, address, pointee) catch _ { return none }
+  part = routes.follow(saved.blocks[reference.block].element, reference.route)
+    else panic("a reference's route was found in its block's element")
+  if part.shape.name != pointee and is_at_end(saved, address, pointee) { return none }
+  reference
+}
+
 pub fn Reference.spelling(self) -> Text { "#{@block}[{@index}]{@route.spelling()}" }
