@@ -37,6 +37,13 @@ pub fn Catalog.shape_of(self, name: TypeName) -> Frozen<Shape> {
   }
 }
 
+pub fn Catalog.record_named(self, name: Str) -> read Record? {
+  from self
+
+  :record(record) = (try @structs.get(name)).parts else panic("`structs` holds only records")
+  record
+}
+
 // Returns the catalog with every offset and size stated, so that it can be read with no knowledge
 // of any compiler's padding.
 pub fn Catalog.spelling(self) -> Text {

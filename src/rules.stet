@@ -1,0 +1,93 @@
+// A rules file says what a release changed that its catalog can't show. README.md has the syntax.
+import scan
+import ./catalog { Catalog }
+import ./shapes { Field, Record }
+import ./type_names { parse_identifier, parse_word }
+
+pub data BadRule { line: Int, message: Text }
+
+pub data Rename { new_name: Text, line: Int }
+
+// The rules for the saved structs, or for one struct's saved fields, by their saved names.
+pub data Changes { renames: Map<Text, Rename> = Map() }
+
+pub data Rules {
+  structs: Changes = Changes {},
+  fields: Map<Text, Changes> = Map(),  // by the struct's name in the target
+}
+
+// It's looked up once, so renames never chain.
+pub fn Changes.new_name(self, name: Str) -> Str {
+  if @renames.get(name) is some(rename) { rename.new_name } else { name }
+}
+
+// Refuses every mistake that doesn't depend on the scene.
+pub fn parse(file: [u8], target: Catalog) -> Rules {
+  var rules = Rules {}, line = 0
+  for bytes in file.split('\n') {
+    line += 1
+    text = bytes.utf8() else fail BadRule { line, message: "the line isn't UTF-8" }
+    var input = scan.new(text, scan.Comments { line: "#" })
+    if input.skip_to_token() is none { continue }
+
+    rules.parse_rule(edit input, target, line) catch e { fail BadRule { line, message: e.message } }
+  }
+
+  rules
+}
+
+fn Rules.parse_rule(edit self, edit input: scan.Scanner, target: Catalog, line: Int) {
+  match parse_word(edit input) {
+    "rename" => @parse_rename(edit input, target, line)
+    else => fail input.error("expected `rename`")
+  }
+
+  if input.skip_to_token() is not none { fail input.error("expected the end of the line") }
+}
+
+fn Rules.parse_rename(edit self, edit input: scan.Scanner, target: Catalog, line: Int) {
+  saved = @parse_saved_name(edit input, target)
+  if not type_names.eat_keyword(edit input, "to") { fail input.error("expected `to`") }
+  new_name = parse_identifier(edit input, "a new name")
+  if saved.owner is some(owner) {
+    _ = target_field(input, target_struct(input, target, owner), new_name)
+  } else {
+    _ = target_struct(input, target, new_name)
+  }
+
+  @changes_for(saved).renames[saved.name] = Rename { new_name, line }
+}
+
+// A saved struct, or a saved field of the struct that the target calls `owner`.
+data SavedName { owner: Text?, name: Text }
+
+// Reads a name that no earlier rule has changed.
+fn Rules.parse_saved_name(edit self, edit input: scan.Scanner, target: Catalog) -> SavedName {
+  var saved = SavedName { owner: none, name: parse_identifier(edit input, "a struct's name") }
+  if input.eat_token(".") {
+    owner = target_struct(input, target, saved.name)
+    saved = SavedName { owner: owner.name, name: parse_identifier(edit input, "a field's name") }
+  }
+
+  if @changes_for(saved).renames.has(saved.name) {
+    fail input.error("{saved.name} has already been renamed")
+  }
+
+  saved
+}
+
+fn Rules.changes_for(edit self, saved: SavedName) -> edit Changes {
+  if saved.owner is some(owner) { @fields.get_or_insert(owner, Changes {}) } else { @structs }
+}
+
+fn target_struct(input: scan.Scanner, target: Catalog, name: Str) -> read Record {
+  from target
+
+  target.record_named(name) else fail input.error("the target has no struct {name}")
+}
+
+fn target_field(input: scan.Scanner, owner: Record, name: Str) -> read Field {
+  from owner
+
+  owner.field_named(name) else fail input.error("the target has no field {owner.name}.{name}")
+}

@@ -1,0 +1,54 @@
+import ./catalog
+
+const target_text = `
+  pointer 8 order little
+  struct Light { power: f32  to: u8 }
+  struct to { to: u8 }
+  `
+
+fn parsed(file: [u8]) -> Rules { parse(file, catalog.parse(target_text)) }
+
+fn complaint(file: [u8]) -> Text {
+  _ = parsed(file) catch BadRule(e) { return "{e.line}: {e.message}" }
+  "accepted"
+}
+
+test "rules are read between blank lines and comments, with either line ending" {
+  rules =
+    parsed("# Lights\r\n \t\r\n rename Light.energy to power# why\n\nrename Lamp to Light\r\n")
+  expect rules.structs.renames.size == 1 and rules.fields.size == 1
+  expect rules.structs.renames["Lamp"] == Rename { new_name: "Light", line: 5 }
+  expect rules.fields["Light"].renames["energy"] == Rename { new_name: "power", line: 3 }
+  expect parsed("") == Rules {}
+}
+
+test "a keyword can be a name" {
+  expect complaint("rename to to to\nrename to.to to to\nrename rename to Light") == "accepted"
+}
+
+test "a line that isn't a rule is refused" {
+  expect complaint("\nrenameLamp to Light") == "2: expected `rename`"
+  expect complaint("rename") == "1: expected a struct's name"
+  expect complaint("rename Light.") == "1: expected a field's name"
+  expect complaint(each("rename Lamp Light", "rename Lamp\nto Light", "rename Light.a.b to power"))
+    == "1: expected `to`"
+  expect complaint("rename Lamp to # Light") == "1: expected a new name"
+  expect complaint("rename Lamp to Light rename A to to") == "1: expected the end of the line"
+  expect complaint(concat(["\n# ", [0xff]])) == "2: the line isn't UTF-8"
+}
+
+test "a name that the target lacks is refused" {
+  expect complaint("rename Light to Lamp") == "1: the target has no struct Lamp"
+  expect complaint("rename Lamp to u8") == "1: the target has no struct u8"
+  expect complaint("rename Light.power to energy") == "1: the target has no field Light.energy"
+  expect complaint("rename Lamp to Light\nrename Lamp.energy to power")
+    == "2: the target has no struct Lamp"
+}
+
+test "a second rename of one saved name is refused, even if it's the same" {
+  expect complaint("rename A to Light\nrename A to {each("Light", "to")}")
+    == "2: A has already been renamed"
+  expect complaint("rename Light.a to power\nrename Light.a to to")
+    == "2: a has already been renamed"
+  expect complaint("rename a to Light\nrename Light.a to to\nrename to.a to to") == "accepted"
+}
