@@ -37,6 +37,8 @@ pub fn Catalog.shape_of(self, name: TypeName) -> Frozen<Shape> {
   }
 }
 
+pub fn Catalog.struct_names(self) -> List<Text> { @structs.keys() }
+
 pub fn Catalog.record_named(self, name: Str) -> read Record? {
   from self
 

@@ -3,10 +3,11 @@ import ./catalog { Catalog }
 import ./losses { Loss, Notice, Nulled, Report, Site }
 import ./machine { Machine, Width }
 import ./numbers { Number }
+import ./pairing { Pairing, same_names }
 import ./placement { NewBlock, Placement }
 import ./pointers { Translated }
 import ./references { Reference }
-import ./routes { Route, offset_along, shape_along }
+import ./routes { Route, new_offset_along, new_shape_along, offset_along, shape_along }
 import ./scene { Block, Scene }
 import ./shapes { Field, Record, Shape }
 import ./type_names { TypeName }
@@ -17,15 +18,16 @@ pub data Converted { file: List<u8>, losses: List<Text> }
 
 pub data NumberTooLarge { place: Text, value: Text, target: Number }
 
-pub fn convert(saved: Scene, target: Catalog) -> Converted {
-  // The file has each block that's kept, and each of its values is in the field of the same name.
-  claim if succeeds and Placement(saved, target) returns plan {
+pub fn convert(saved: Scene, target: Catalog, pairing: Pairing = same_names) -> Converted {
+  // The file has each block that's kept, and each of its values is in the field that's paired with
+  // it.
+  claim if succeeds and Placement(saved, target, pairing) returns plan {
     holds_blocks(result.file, saved, plan, target, saved.blocks.size)
   }
 
   // A number that's too large stops the whole conversion. Once the blocks have been placed, nothing
   // else does.
-  claim if Placement(saved, target) returns plan {
+  claim if Placement(saved, target, pairing) returns plan {
     if has_too_large_block(saved, plan, target.machine, saved.blocks.size) {
       fails NumberTooLarge
     } else {
@@ -34,7 +36,7 @@ pub fn convert(saved: Scene, target: Catalog) -> Converted {
   }
 
   // Each loss is reported, and each pointer that's now null or a guess. With none, nothing is.
-  claim if succeeds and Placement(saved, target) returns plan {
+  claim if succeeds and Placement(saved, target, pairing) returns plan {
     every notice: Notice {
       if blocks_owe(saved, plan, target.machine, saved.blocks.size, notice) {
         losses.tells(result.losses, notice)
@@ -42,13 +44,13 @@ pub fn convert(saved: Scene, target: Catalog) -> Converted {
     }
   }
 
-  claim if succeeds and Placement(saved, target) returns plan {
+  claim if succeeds and Placement(saved, target, pairing) returns plan {
     result.losses.is_empty() or any notice: Notice {
       blocks_owe(saved, plan, target.machine, saved.blocks.size, notice)
     }
   }
 
-  placed = Placement(saved, target)
+  placed = Placement(saved, target, pairing)
   var converter = Converter { saved, placed, target: target.machine, report: Report() }
   var writer = scene.Writer(target, placed.blocks.count(entry => entry is not none))
   for number, block in saved.blocks {
@@ -192,10 +194,10 @@ fn Converter.convert_record(
     and every partner in new.fields { partner.end() <= memory.size }
 
   claim if succeeds {
-    are_fields_converted(job, value.at, record.fields, new, memory)
+    are_fields_converted(job, value.at, record.name, record.fields, new, memory)
   }
 
-  claim fails == has_too_large_field(job, value.at, record.fields, new)
+  claim fails == has_too_large_field(job, value.at, record.name, record.fields, new)
   claim if succeeds {
     every notice: Notice {
       @report.has(notice)
@@ -204,9 +206,10 @@ fn Converter.convert_record(
     }
   }
 
+  pairing = @placed.pairing
   for done, field in record.fields {
-    invariant are_fields_converted(job, value.at, record.fields[..done], new, memory)
-    invariant not has_too_large_field(job, value.at, record.fields[..done], new)
+    invariant are_fields_converted(job, value.at, record.name, record.fields[..done], new, memory)
+    invariant not has_too_large_field(job, value.at, record.name, record.fields[..done], new)
     invariant every notice: Notice {
       @report.has(notice)
         == ((old @report).has(notice)
@@ -221,9 +224,9 @@ fn Converter.convert_record(
       site,
     }
 
-    match new.field_named(field.name) {
+    match pairing.partner(record.name, field.name, new) {
       none => @lose(field_value, :no_field)
-      some(partner) if field.shape.name.converts_to(partner.shape.name) => {
+      some(partner) if pairing.converts(field.shape.name, partner.shape.name) => {
         spec before = memory
         prove is_zero_from(field_bytes(memory, partner), 0)
         @convert_value(field_value, partner.shape, edit memory[partner.offset..partner.end()])
@@ -345,7 +348,7 @@ fn place_of(saved: Scene, value: Value) -> Reference {
   from saved
 
   address = value.block.address + u64(value.at)
-  references.resolve(saved, address, value.shape.name) catch _ {
+  references.resolve(saved, address, :of_type(value.shape.name)) catch _ {
     panic("a saved value is at its own address")
   }
 }

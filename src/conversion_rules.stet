@@ -101,7 +101,7 @@ spec fn is_converted(job: Job, at: Int, shape: Shape, new: Shape, memory: [u8]) 
       are_items_converted(job, at, item, min(length, new_length), new_item, memory)
     }
     (:record(record), :record(new_record)) =>
-      are_fields_converted(job, at, record.fields, new_record, memory)
+      are_fields_converted(job, at, record.name, record.fields, new_record, memory)
     else => false
   }
 }
@@ -120,22 +120,23 @@ spec fn are_items_converted(
   }
 }
 
-// Each of the target's fields holds the saved one of its name, or else is zero.
+// Each of the target's fields holds the saved one that's paired with it, or else is zero.
 spec fn are_fields_converted(
   job: Job,
   at: Int,
+  owner: Str,
   fields: [Field],
   new: Record,
   memory: [u8],
 ) -> Bool {
   (every field in fields, partner in new.fields {
-    if are_paired(field, partner) {
+    if job.are_paired(owner, field, partner) {
       is_converted(job, at + field.offset, field.shape, partner.shape, field_bytes(memory, partner))
     }
   })
     and every partner in new.fields {
       is_zero_from(field_bytes(memory, partner), 0)
-        or any field in fields { are_paired(field, partner) }
+        or any field in fields { job.are_paired(owner, field, partner) }
     }
 }
 
@@ -146,7 +147,7 @@ spec fn is_too_large(job: Job, at: Int, shape: Shape, new: Shape) -> Bool {
     (:array(length, item), :array(new_length, new_item)) if not are_texts(item, new_item) =>
       has_too_large_item(job, at, item, min(length, new_length), new_item)
     (:record(record), :record(new_record)) =>
-      has_too_large_field(job, at, record.fields, new_record)
+      has_too_large_field(job, at, record.name, record.fields, new_record)
     else => false
   }
 }
@@ -155,9 +156,10 @@ spec fn has_too_large_item(job: Job, at: Int, item: Shape, count: Int, new: Shap
   any i in 0..count { is_too_large(job, at + i * item.size, item, new) }
 }
 
-spec fn has_too_large_field(job: Job, at: Int, fields: [Field], new: Record) -> Bool {
+spec fn has_too_large_field(job: Job, at: Int, owner: Str, fields: [Field], new: Record) -> Bool {
   any field in fields, partner in new.fields {
-    are_paired(field, partner) and is_too_large(job, at + field.offset, field.shape, partner.shape)
+    job.are_paired(owner, field, partner)
+      and is_too_large(job, at + field.offset, field.shape, partner.shape)
   }
 }
 
@@ -202,17 +204,18 @@ spec fn fields_owe(
 ) -> Bool {
   any field in fields {
     site = Site.field(owner, field.name)
-    match new.field_named(field.name) {
+    match job.placed.pairing.partner(owner, field.name, new) {
       none => notice == :lost(site, :no_field)
-      some(partner) if are_paired(field, partner) =>
+      some(partner) if job.are_paired(owner, field, partner) =>
         owes(job, at + field.offset, field.shape, site, partner.shape, notice)
       some(_) => notice == :lost(site, :other_kind)
     }
   }
 }
 
-spec fn are_paired(field: Field, partner: Field) -> Bool {
-  field.name == partner.name and field.shape.name.converts_to(partner.shape.name)
+spec fn Job.are_paired(self, owner: Str, field: Field, partner: Field) -> Bool {
+  @placed.pairing.field_name(owner, field.name) == partner.name
+    and @placed.pairing.converts(field.shape.name, partner.shape.name)
 }
 
 // Whether arrays of these items are both texts.
@@ -281,8 +284,9 @@ spec fn Job.nulls(self, at: Int, pointee: TypeName, new: TypeName, notice: Notic
   opaque
 
   :nulled(nulled) = notice else return false
+  own_type = TypeName.pointer(pointee)
   @pointer_at(at, pointee, new) is none
-    and references.means(@saved, u64.wrap(@block.address + at), :pointer(pointee), nulled.place)
+    and references.means(@saved, u64.wrap(@block.address + at), :of_type(own_type), nulled.place)
     and nulled.address == @address_at(at)
     and if pointers.translate(@saved, @placed, @address_at(at), pointee, new) fails reason {
       nulled.reason == reason
@@ -329,13 +333,15 @@ pub proof fn each_part_is_converted(
   memory: [u8],
   route: Route,
 ) {
+  spec pairing = job.placed.pairing
+
   require is_converted(job, at, shape, new, memory)
 
   claim if shape_along(shape, route) is some(part)
-      and shape_along(new, route) is some(new_part)
+      and new_shape_along(new, route, pairing) is some(new_part)
       and offset_along(shape, route) is some(offset)
-      and offset_along(new, route) is some(new_offset)
-      and part.name.converts_to(new_part.name)
+      and new_offset_along(new, route, pairing) is some(new_offset)
+      and pairing.converts(part.name, new_part.name)
       and not are_texts(part, new_part) {
     is_converted(job, at + offset, part, new_part, bytes_at(memory, new_offset, new_part.size))
   }
@@ -349,12 +355,13 @@ pub proof fn each_part_is_converted(
     }
   }
 
-  if route is :field(_, name, rest)
+  if route is :field(owner, name, rest)
       and shape.parts is :record(record)
       and new.parts is :record(new_record) {
-    if record.field_named(name) is some(field) and new_record.field_named(name) is some(partner) {
-      routes.whole_converts_if_part_does(field.shape, partner.shape, rest)
-      if are_paired(field, partner) {
+    if record.field_named(name) is some(field)
+        and pairing.partner(owner, name, new_record) is some(partner) {
+      routes.whole_converts_if_part_does(field.shape, partner.shape, pairing, rest)
+      if job.are_paired(owner, field, partner) {
         bytes = field_bytes(memory, partner)
         each_part_is_converted(job, at + field.offset, field.shape, partner.shape, bytes, rest)
       }

@@ -6,7 +6,9 @@ import unix { Stderr }
 import ./catalog { Catalog }
 import ./conversion { NumberTooLarge }
 import ./listing
+import ./pairing { Pairing }
 import ./placement { OutOfAddresses }
+import ./rules { BadRule }
 import ./scene { Scene }
 
 // Converts scenes that were saved as raw memory, so that another build can load them.
@@ -19,10 +21,14 @@ type Command =
 data Destination {
   target: cli.File,  // the other build's catalog, or any scene that it saved
   out: cli.File,     // where to save the converted scene
+  rules: cli.File?,  // a file of rules for renames, defaults and drops
 }
 
 Options is cli.Cli { command as "COMMAND" }
-Destination is cli.Cli { target as "--to CATALOG", out as "-o --out FILE" }
+
+Destination is cli.Cli {
+  target as "--to CATALOG", out as "-o --out FILE", rules as "--rules FILE"
+}
 
 const exit_with_losses = 1
 const exit_trouble = 2
@@ -33,7 +39,7 @@ const byte_order_mark = "\u{feff}"
 // Nothing is ever saved but the whole of a conversion that succeeded, and not until standard error
 // has taken all of its report.
 claim before save(_, contents) {
-  any conversion.convert(_, _) returned converted {
+  any conversion.convert(_, _, _) returned converted {
     converted.file == contents
       and (converted.losses.is_empty()
         or any Stderr.write(report) returned :done { report == "{converted.losses.join("\n")}\n" })
@@ -41,7 +47,7 @@ claim before save(_, contents) {
 }
 
 // A scene is never converted for a catalog that its file couldn't hold.
-claim before conversion.convert(_, target) { target.spelling().size <= scene.max_catalog_size }
+claim before conversion.convert(_, target, _) { target.spelling().size <= scene.max_catalog_size }
 
 claim never uses files except [files.read, save]
 
@@ -65,6 +71,14 @@ fn read_target(file: cli.File) -> Catalog {
   }
 }
 
+fn read_rules(file: cli.File, target: Catalog, saved: Scene) -> Pairing {
+  contents = io.read(file.path())
+  unmarked = contents.strip_prefix(byte_order_mark) else contents
+  Pairing(rules.parse(unmarked, target), saved.catalog) catch BadRule(e) {
+    fail trouble("{file}:{e.line}: {e.message}")
+  }
+}
+
 // `io.print_error` won't do here, since it ignores a write that fails.
 fn report(losses: [Text]) {
   if losses.is_empty() { return }
@@ -81,13 +95,15 @@ fn convert(file: cli.File, destination: Destination) -> u8 {
 
   // A command that succeeds has saved the scene, and its code is 0 only if nothing was lost.
   claim if succeeds {
-    save returned _ and any conversion.convert(_, _) returned done {
+    save returned _ and any conversion.convert(_, _, _) returned done {
       result == (if done.losses.is_empty() { 0 } else { 1 })
     }
   }
 
   out = destination.out.path()
-  if io.is_same_file(out, file.path()) or io.is_same_file(out, destination.target.path()) {
+  if io.is_same_file(out, file.path())
+      or io.is_same_file(out, destination.target.path())
+      or (destination.rules is some(input) and io.is_same_file(out, input.path())) {
     fail trouble("{destination.out}: the output can't be one of the inputs")
   }
 
@@ -98,7 +114,13 @@ fn convert(file: cli.File, destination: Destination) -> u8 {
 
   contents = io.read(file.path())
   saved = decode_scene(file, contents)
-  converted = conversion.convert(saved, target) catch failure {
+  names = if destination.rules is some(input) {
+    read_rules(input, target, saved)
+  } else {
+    pairing.same_names
+  }
+
+  converted = conversion.convert(saved, target, names) catch failure {
     message = match failure {
       NumberTooLarge(e) =>
         "{e.place} is {e.value}, which doesn't fit in the target's {e.target.name}"

@@ -128,10 +128,15 @@ test "a scene can be the target, and converting to its own build changes nothing
 }
 
 // Converts from a 32-bit big-endian build to a 64-bit little-endian one, into `out`.
-fn run_conversion(structs: Str, new_structs: Str, blocks: [Dump]) -> CommandResult {
+fn run_conversion(
+  structs: Str,
+  new_structs: Str,
+  blocks: [Dump],
+  options: Str = "",
+) -> CommandResult {
   write_file("old.scene", scene_file("pointer 4 order big\n{structs}\n", blocks))
   write_file("new.catalog", "pointer 8 order little\n{new_structs}\n")
-  run_command("convert old.scene --to new.catalog -o out")
+  run_command("convert old.scene --to new.catalog -o out{options}")
 }
 
 fn reported(line: Str) -> CommandResult { CommandResult { exit_code: 1, stderr: "{line}\n" } }
@@ -265,6 +270,106 @@ test "an input is never overwritten" with scenarios {
     expect run_command("convert room.scene --to new.catalog -o {out}")
       == refusal(2, "{out}: the output can't be one of the inputs")
     expect read_file_bytes("room.scene") == room and read_file("new.catalog") == new_catalog
+  })
+}
+
+fn run_with_rules(structs: Str, new_structs: Str, blocks: [Dump], lines: Str) -> CommandResult {
+  write_file("my.rules", lines)
+  run_conversion(structs, new_structs, blocks, " --rules my.rules")
+}
+
+test "a renamed struct or field keeps its values, and the pointers to it" with scenarios {
+  with_tool(() => {
+    result = run_with_rules(
+      `struct Lamp { on: u8  energy: u8 }  struct Ob { own: [1]Lamp  at: *u8  lamps: **Lamp }`,
+      `struct Light { power: u8  on: u8 }  struct Ob { lamps: **Light  at: *u8  held: [1]Light }`,
+      [
+        dump("Ob", 0x10, 1, "0107 0000 00000011 00000040"),
+        dump("*Lamp", 0x40, 2, "00000050 00000010"),
+        dump("[1]Lamp", 0x50, 1, "0009"),
+      ],
+      "{mark}rename Ob.own to held\nrename Light.energy to power\nrename Lamp to Light\n",
+    )
+
+    expect result == CommandResult {}
+    expect values_in("out") == `
+      #0: 1 of Ob
+        [0] { lamps: &#1[0], at: &#0[0].held[0].power, held: [{ power: 7, on: 1 }] }
+
+      #1: 2 of *Light
+        [0] &#2[0][0]
+        [1] &#0[0].held[0]
+
+      #2: 1 of [1]Light
+        [0] [{ power: 9, on: 0 }]
+
+      `
+  })
+}
+
+test "the report and a number that's too large keep their saved names" with scenarios {
+  with_tool(() => {
+    (structs, lines) = (`struct Ob { lay: u16  gone: u8 }`, "rename Ob to O\nrename O.lay to level")
+    expect run_with_rules(
+      structs,
+      `struct O { level: u8 }`,
+      [dump("Ob", 16, 1, "0100 0000")],
+      lines,
+    ) == refusal(3, "old.scene: #0[0].lay is 256, which doesn't fit in the target's u8")
+    expect run_with_rules(
+      structs,
+      `struct O { level: u8 }`,
+      [dump("Ob", 16, 1, "0001 0000")],
+      lines,
+    ) == reported("Ob.gone: dropped, as the target has no such field (#0[0].gone)")
+  })
+}
+
+test "a pointer that was cast is still a guess if a rename gives it its element's type"
+    with scenarios {
+  with_tool(() => {
+    (defined, named) = each(("Lamp", "Light"), ("Light", "Lamp"))
+    result = run_with_rules(
+      "struct {defined} \{ p: *{named} }",
+      `struct Light { p: *Light }`,
+      [dump(defined, 8, 1, "00000008")],
+      "rename Lamp to Light",
+    )
+
+    expect result == reported("{defined}.p: kept, but what it points to is a guess (#0[0].p)")
+  })
+}
+
+test "a bad rule is refused with its file and line, and nothing is saved" with scenarios {
+  with_tool(() => {
+    (lines, message) = each(
+      (
+        "\nrename Ob.loc to position",
+        "2: the scene's loc and position would both be named position",
+      ),
+      ("# Wrong for any scene\n\nrename Ob.old to new", "3: the target has no field Ob.new"),
+      ("{mark}{mark}rename A to Ob", "1: expected `rename`"),
+      ("\n{mark}", "2: expected `rename`"),
+    )
+
+    result = run_with_rules(
+      `struct Ob { loc: u8  position: u8 }`,
+      `struct Ob { position: u8  layer: u8 }`,
+      [dump("Ob", 0x10, 1, "0102")],
+      lines,
+    )
+
+    expect result == refusal(2, "my.rules:{message}") and read_file("out") is none
+  })
+}
+
+test "the rules file has to exist, and can't be the output" with scenarios {
+  with_tool(() => {
+    expect run_command("{convert_room} --rules out") == refusal(2, "out: no such file or folder")
+    write_file("out", "# No rules")
+    expect run_command("{convert_room} --rules ./out")
+      == refusal(2, "out: the output can't be one of the inputs")
+    expect read_file("out") == "# No rules"
   })
 }
 

@@ -1,6 +1,7 @@
 // The type and the address that each block has in the target.
 import ./addresses { BlockSize }
 import ./catalog { Catalog }
+import ./pairing { Pairing, same_names }
 import ./retyping
 import ./scene { Block, Scene }
 import ./shapes { Shape }
@@ -11,7 +12,7 @@ pub data NewBlock { address: Size, count: Size, element: Frozen<Shape> }
 pub spec fn NewBlock.end(self) -> Int { @address + @count * @element.size }
 
 // It has an entry for each saved block, which is none if the target has no type for that block.
-pub type Placement { pub readonly blocks: List<NewBlock?> }
+pub type Placement { pub readonly blocks: List<NewBlock?>, pub readonly pairing: Pairing }
   // No block is at null, and no two share an address.
   claim every entry in @blocks {
     if entry is some(block) { block.address > 0 }
@@ -24,7 +25,8 @@ pub type Placement { pub readonly blocks: List<NewBlock?> }
 pub spec fn Placement.is_of(self, saved: Scene) -> Bool {
   @blocks.size == saved.blocks.size and every i, block in saved.blocks {
     if @blocks[i] is some(new) {
-      new.count == block.count() and retyping.may_become(block.element.name, new.element.name)
+      new.count == block.count()
+        and retyping.may_become(@pairing, block.element.name, new.element.name)
     }
   }
 }
@@ -37,12 +39,12 @@ spec fn new_size(block: Block, name: type_names.TypeName, target: Catalog) -> In
 
 pub type OutOfAddresses {}
 
-pub fn Placement.new(saved: Scene, target: Catalog) -> Placement {
-  claim if succeeds { result.is_of(saved) }
+pub fn Placement.new(saved: Scene, target: Catalog, pairing: Pairing = same_names) -> Placement {
+  claim if succeeds { result.is_of(saved) and identical(result.pairing, pairing) }
 
   // A block is kept, in the target's layout, exactly when the target has a layout for its type.
   claim if succeeds {
-    every i, name in retyping.element_types(saved, target) {
+    every i, name in retyping.element_types(saved, target, pairing) {
       match result.blocks[i] {
         some(block) => target.shape_of(name) returns shape and identical(block.element, shape)
         none => target.shape_of(name) fails
@@ -58,12 +60,12 @@ pub fn Placement.new(saved: Scene, target: Catalog) -> Placement {
 
   // It only gives up if the blocks, with a small gap after each, really are too large.
   claim if fails {
-    names = retyping.element_types(saved, target)
+    names = retyping.element_types(saved, target, pairing)
     total = range_list(0, names.size).sum(i => new_size(saved.blocks[i], names[i], target))
     0x1000 + total + 16 * names.size > addresses.space_size(target.machine.pointer)
   }
 
-  types = retyping.element_types(saved, target)
+  types = retyping.element_types(saved, target, pairing)
   elements = types.map(name => some(target.shape_of(name)) catch _ { none })
   counts = saved.blocks.map(block => block.count())
   sizes =
@@ -76,5 +78,6 @@ pub fn Placement.new(saved: Scene, target: Catalog) -> Placement {
     blocks: List.filled_by(elements.size, i => {
       some(NewBlock { address: starts[i], count: counts[i], element: try elements[i] })
     }),
+    pairing,
   }
 }

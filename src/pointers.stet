@@ -1,7 +1,8 @@
 // Translates one pointer from the saved scene's addresses to the target's.
+import ./pairing { Pairing }
 import ./placement { Placement }
 import ./references { Miss, Reference, is_end_pointer, is_saved, means, old_address, old_shape }
-import ./routes { Route, is_kept, offset_along, shape_along }
+import ./routes { Route, Wanted, is_kept, new_offset_along, new_shape_along, offset_along }
 import ./scene { Scene }
 import ./shapes { Shape }
 import ./type_names { TypeName }
@@ -20,19 +21,20 @@ pub data Translated { address: u64, is_guess: Bool }
 // Returns the address of a reference's element in the converted scene.
 spec fn new_address(placed: Placement, reference: Reference) -> Int? {
   block = try try placed.blocks.get(reference.block)
-  inside = try offset_along(block.element, reference.route)
+  inside = try new_offset_along(block.element, reference.route, placed.pairing)
   block.address + reference.index * block.element.size + inside
 }
 
 spec fn new_shape(placed: Placement, reference: Reference) -> Shape? {
-  shape_along((try try placed.blocks.get(reference.block)).element, reference.route)
+  block = try try placed.blocks.get(reference.block)
+  new_shape_along(block.element, reference.route, placed.pairing)
 }
 
 // Whether the target still has an element, as the same kind of value.
 spec fn survives(saved: Scene, placed: Placement, reference: Reference) -> Bool {
   old_shape(saved, reference) is some(shape)
     and new_shape(placed, reference) is some(new)
-    and shape.name.converts_to(new.name)
+    and placed.pairing.converts(shape.name, new.name)
 }
 
 // Whether the scene can't settle that `kept` is where a pointer should go. That's so if it was
@@ -62,7 +64,12 @@ pub fn translate(
   pointee: TypeName,
   new_pointee: TypeName,
 ) -> Translated {
-  spec wanted = if pointee is :void { new_pointee } else { pointee }
+  spec wanted = if pointee is :void {
+    Wanted.becoming(new_pointee, placed.pairing)
+  } else {
+    Wanted.of_type(pointee)
+  }
+
   spec seeks_element = address != 0 and not is_end_pointer(saved, address, pointee)
 
   // The new address is that of the very element that the pointer meant, and not of another that
@@ -80,7 +87,9 @@ pub fn translate(
   claim every reference: Reference {
     if seeks_element and means(saved, address, wanted, reference) {
       new_type = new_shape(placed, reference)?.name
-      is_as_before = new_pointee == pointee and new_type == old_shape(saved, reference)?.name
+      is_as_before = new_pointee == placed.pairing.renamed(pointee)
+        and old_shape(saved, reference) is some(own)
+        and new_type == placed.pairing.renamed(own.name)
       if not survives(saved, placed, reference) {
         fails Dangling.element_dropped
       } else if new_pointee is :void or new_type == new_pointee or is_as_before {
@@ -125,7 +134,8 @@ pub fn translate(
   if address == 0 { return Translated { address: 0, is_guess: false } }
 
   // Where the saved pointer has no type, the target's may still say which element is meant.
-  meant = if pointee is :void { new_pointee } else { pointee }
+  pairing = placed.pairing
+  meant: Wanted = if pointee is :void { :becoming(new_pointee, pairing) } else { :of_type(pointee) }
   reference = references.resolve(saved, address, meant) catch miss {
     if references.is_at_end(saved, address, pointee) { fail Dangling.past_end }
     match miss {
@@ -141,14 +151,16 @@ pub fn translate(
   if not has_own_type and references.is_at_end(saved, address, pointee) { fail Dangling.past_end }
 
   block = placed.blocks[reference.block] else fail Dangling.element_dropped
-  new_part = routes.follow(block.element, reference.route) else fail Dangling.element_dropped
-  if not part.shape.name.converts_to(new_part.shape.name) { fail Dangling.element_dropped }
+  new_part =
+    routes.follow(block.element, reference.route, pairing) else fail Dangling.element_dropped
+  if not pairing.converts(part.shape.name, new_part.shape.name) { fail Dangling.element_dropped }
 
   // A pointer that was cast is kept, as a guess, so long as neither type has changed.
-  is_unchanged = new_pointee == pointee and new_part.shape.name == part.shape.name
-  if not (new_pointee is :void or new_pointee == new_part.shape.name or is_unchanged) {
-    fail Dangling.wrong_type
-  }
+  is_allowed = new_pointee is :void
+    or new_pointee == new_part.shape.name
+    or (pairing.becomes(pointee, new_pointee)
+      and pairing.becomes(part.shape.name, new_part.shape.name))
+  if not is_allowed { fail Dangling.wrong_type }
 
   // Each part of the block's element that starts there is something that a `*void` may have meant.
   prove every route: Route {
@@ -160,7 +172,7 @@ pub fn translate(
     address: u64(block.address + reference.index * block.element.size + new_part.offset),
     is_guess: if pointee is :void {
       new_pointee is :void
-        and not move_together(element, part.offset, block.element, new_part.offset)
+        and not move_together(element, part.offset, block.element, new_part.offset, pairing)
     } else {
       not has_own_type
     },
@@ -169,31 +181,38 @@ pub fn translate(
 
 // Whether all the parts that start at `offset` are kept, and start at `new_offset`, given that the
 // outermost is and does. The others lie between it and the innermost, so that one settles it.
-fn move_together(shape: Shape, offset: Size, new: Shape, new_offset: Size) -> Bool {
+fn move_together(
+  shape: Shape,
+  offset: Size,
+  new: Shape,
+  new_offset: Size,
+  pairing: Pairing,
+) -> Bool {
   claim result or any stray: Route {
     offset_along(shape, stray) == offset
-      and not (is_kept(shape, new, stray) and offset_along(new, stray) == new_offset)
+      and not (is_kept(shape, new, pairing, stray)
+        and new_offset_along(new, stray, pairing) == new_offset)
   }
 
   claim every outer: Route, other: Route {
     if result
-        and offset_along(new, outer) == new_offset
+        and new_offset_along(new, outer, pairing) == new_offset
         and outer.contains(other)
         and offset_along(shape, other) == offset {
-      is_kept(shape, new, other) and offset_along(new, other) == new_offset
+      is_kept(shape, new, pairing, other) and new_offset_along(new, other, pairing) == new_offset
     }
   } by {
-    routes.outer_is_kept_if_inner_is(shape, new, outer, other)
+    routes.outer_is_kept_if_inner_is(shape, new, pairing, outer, other)
     if routes.innermost(shape, offset) is some(inner) {
-      routes.outer_is_kept_if_inner_is(shape, new, other, inner)
+      routes.outer_is_kept_if_inner_is(shape, new, pairing, other, inner)
     }
   }
 
   route = routes.innermost(shape, offset) else panic("a part starts at this offset")
   part = routes.follow(shape, route) else panic("the route was found in this shape")
-  routes.follow(new, route) is some(new_part)
+  routes.follow(new, route, pairing) is some(new_part)
     and new_part.offset == new_offset
-    and part.shape.name.converts_to(new_part.shape.name)
+    and pairing.converts(part.shape.name, new_part.shape.name)
 }
 
 // Two elements share no byte in the target, unless one was a part of the other all along. What was
@@ -219,7 +238,8 @@ pub proof fn separate_elements_stay_separate(
     shapes.items_are_apart(one.index, block.count, block.element.size)
     shapes.items_are_apart(other.index, other_block.count, other_block.element.size)
     if one.block == other.block and one.index == other.index {
-      routes.parts_are_apart(block.element, one.route, other.route)
+      element = saved.blocks[one.block].element
+      routes.parts_are_apart(element, block.element, placed.pairing, one.route, other.route)
     }
   }
 }

@@ -1,5 +1,5 @@
 // What a saved pointer means: an element of the scene, named without any address.
-import ./routes { Route, offset_along, shape_along }
+import ./routes { Route, Wanted, offset_along, shape_along }
 import ./scene { Scene }
 import ./shapes { Shape }
 import ./type_names { TypeName }
@@ -41,12 +41,12 @@ pub spec fn Reference.contains(self, inner: Reference) -> Bool {
 }
 
 // Whether `reference` is the element that a pointer means. Of all those that start at its address,
-// that's the outermost one of type `pointee`, or the outermost of all if none has that type.
-pub spec fn means(saved: Scene, address: u64, pointee: TypeName, reference: Reference) -> Bool {
-  has_type = old_shape(saved, reference)?.name == pointee
+// that's the outermost one of the wanted type, or the outermost of all if none has that type.
+pub spec fn means(saved: Scene, address: u64, wanted: Wanted, reference: Reference) -> Bool {
+  has_type = old_shape(saved, reference) is some(own) and wanted.accepts(own)
   old_address(saved, reference) == address and every other: Reference {
     if old_address(saved, other) == address {
-      if old_shape(saved, other)?.name == pointee {
+      if old_shape(saved, other) is some(shape) and wanted.accepts(shape) {
         has_type and reference.contains(other)
       } else {
         has_type or reference.contains(other)
@@ -59,11 +59,11 @@ pub spec fn means(saved: Scene, address: u64, pointee: TypeName, reference: Refe
 pub proof fn meaning_is_unique(
   saved: Scene,
   address: u64,
-  pointee: TypeName,
+  wanted: Wanted,
   one: Reference,
   other: Reference,
 ) {
-  require means(saved, address, pointee, one), means(saved, address, pointee, other)
+  require means(saved, address, wanted, one), means(saved, address, wanted, other)
 
   claim one == other
 
@@ -98,17 +98,17 @@ pub spec fn is_end_pointer(saved: Scene, address: u64, pointee: TypeName) -> Boo
   ends_there(saved, address, pointee) and not starts_there(saved, address, pointee)
 }
 
-// Returns the element of type `pointee` that starts at `address`. If there's none, as with a
+// Returns the element of the wanted type that starts at `address`. If there's none, as with a
 // `*void` or a pointer that was cast, it returns the outermost element that starts there.
-pub fn resolve(saved: Scene, address: u64, pointee: TypeName) -> Reference {
+pub fn resolve(saved: Scene, address: u64, wanted: Wanted) -> Reference {
   from saved
 
   claim if succeeds { old_address(saved, result) == address }
-  claim if succeeds { means(saved, address, pointee, result) }
+  claim if succeeds { means(saved, address, wanted, result) }
   claim every other: Reference {
-    if succeeds and means(saved, address, pointee, other) { other == result }
+    if succeeds and means(saved, address, wanted, other) { other == result }
   } by {
-    meaning_is_unique(saved, address, pointee, other, result)
+    meaning_is_unique(saved, address, wanted, other, result)
   }
 
   claim if fails {
@@ -124,7 +124,7 @@ pub fn resolve(saved: Scene, address: u64, pointee: TypeName) -> Reference {
     if old_address(saved, other) == address { other.block == spot.block }
   }
 
-  route = routes.locate(element, offset, :of_type(pointee))
+  route = routes.locate(element, offset, wanted)
     else routes.locate(element, offset, :anything)
     else fail Miss.no_element
   Reference { block: spot.block, index, route }
@@ -155,13 +155,13 @@ pub fn referent(saved: Scene, address: u64, pointee: TypeName) -> Reference? {
   from saved
 
   claim match result {
-    some(reference) =>
-      means(saved, address, pointee, reference) and not is_end_pointer(saved, address, pointee)
+    some(reference) => means(saved, address, :of_type(pointee), reference)
+      and not is_end_pointer(saved, address, pointee)
     none => is_end_pointer(saved, address, pointee)
       or every other: Reference { old_address(saved, other) != address }
   }
 
-  reference = resolve(saved, address, pointee) catch _ { return none }
+  reference = resolve(saved, address, :of_type(pointee)) catch _ { return none }
   part = routes.follow(saved.blocks[reference.block].element, reference.route)
     else panic("a reference's route was found in its block's element")
   if part.shape.name != pointee and is_at_end(saved, address, pointee) { return none }

@@ -9,7 +9,8 @@ fn resolved(address: u64, pointee: Str) -> Text {
   ])
 
   saved = scene.decode(file)
-  resolve(saved, address, type_names.of_text(pointee)).spelling()
+  name = type_names.of_text(pointee)
+  resolve(saved, address, :of_type(name)).spelling()
 }
 
 test "a pointer means the element of its own type, or else the outermost" {

@@ -1,9 +1,10 @@
 // Chooses the type that each block's elements have in the target.
 //
-// A struct is found by its name. But no catalog mentions a loose block of numbers or pointers,
+// A struct is found by its new name. But no catalog mentions a loose block of numbers or pointers,
 // except through the pointers to it. So when `indices: *u16` becomes `indices: *u32`, the block
 // that it points to has to become one of u32s.
 import ./catalog { Catalog }
+import ./pairing { Pairing, same_names }
 import ./references
 import ./routes { Route }
 import ./scene { Scene }
@@ -12,11 +13,15 @@ import ./type_names { TypeName, max_nesting }
 
 // A loose block follows the first pointer that names its type, and keeps its type if none does. A
 // pointer to an item says nothing about the arrays around it, so a later one may still resize them.
-pub fn element_types(saved: Scene, target: Catalog) -> List<TypeName> {
+pub fn element_types(
+  saved: Scene,
+  target: Catalog,
+  pairing: Pairing = same_names,
+) -> List<TypeName> {
   claim result.size == saved.blocks.size
-  claim every i, block in saved.blocks { may_become(block.element.name, result[i]) }
+  claim every i, block in saved.blocks { may_become(pairing, block.element.name, result[i]) }
 
-  var types = saved.blocks.map(block => block.element.name)
+  var types = saved.blocks.map(block => pairing.new_type(block.element.name))
 
   // How many levels of each type, from the outside in, no pointer has decided yet.
   var open_levels = types.map(name => if is_loose(name) { level_count(name) } else { 0 })
@@ -30,27 +35,30 @@ pub fn element_types(saved: Scene, target: Catalog) -> List<TypeName> {
   }
 
   while open_count > 0 and queue.pop_front() is some(number) {
-    invariant every i, block in saved.blocks { may_become(block.element.name, types[i]) }
+    invariant every i, block in saved.blocks { may_become(pairing, block.element.name, types[i]) }
     invariant every i, block in saved.blocks {
       if open_levels[i] > 0 { not holds_structs(block.element.name) }
     }
 
     new_element = target.shape_of(types[number]) catch _ { continue }  // The block is dropped.
-    for pointer in kept_pointers(saved, number, new_element) {
-      invariant every i, block in saved.blocks { may_become(block.element.name, types[i]) }
+    for pointer in kept_pointers(saved, number, new_element, pairing) {
+      invariant every i, block in saved.blocks { may_become(pairing, block.element.name, types[i]) }
       invariant every i, block in saved.blocks {
         if open_levels[i] > 0 { not holds_structs(block.element.name) }
       }
 
-      reference = references.resolve(saved, pointer.address, pointer.pointee) catch _ { continue }
+      reference = references.resolve(saved, pointer.address, :of_type(pointer.pointee)) catch _ {
+        continue
+      }
+
       (block, open) = (reference.block, open_levels[reference.block])
       if open == 0 { continue }
 
       name = saved.blocks[block].element.name
       level = level_count(name) - level_count(pointer.pointee)
       if level >= open { continue }
-      proposed = retyped(name, reference.route, pointer) else continue
-      prove may_become(name, proposed)
+      proposed = retyped(name, reference.route, pointer, pairing) else continue
+      prove may_become(pairing, name, proposed)
       if open == level_count(name) {
         queue.push_back(block)
       } else if not agree_from(open, proposed, types[block]) {
@@ -79,9 +87,10 @@ fn agree_from(level: Int, one: TypeName, other: TypeName) -> Bool {
   }
 }
 
-// A block of structs keeps its type, and any other stays the same kind of value.
-pub spec fn may_become(name: TypeName, new: TypeName) -> Bool {
-  new == name or (not holds_structs(name) and name.converts_to(new))
+// A block of structs keeps its type, under its new name, and any other stays the same kind of
+// value.
+pub spec fn may_become(pairing: Pairing, name: TypeName, new: TypeName) -> Bool {
+  new == pairing.renamed(name) or (not holds_structs(name) and pairing.converts(name, new))
 }
 
 pub spec fn holds_structs(name: TypeName) -> Bool {
@@ -102,24 +111,35 @@ data Pointer { address: u64, pointee: read TypeName, new_pointee: read TypeName 
 
 // Returns `name` with the part at the end of `route` changed as the pointer's own type changed, or
 // none if the pointer says nothing about that part.
-fn retyped(name: TypeName, route: Route, pointer: Pointer, depth: Size = 0) -> TypeName? {
-  claim if result is some(new) { name.converts_to(new) }
+fn retyped(
+  name: TypeName,
+  route: Route,
+  pointer: Pointer,
+  pairing: Pairing,
+  depth: Size = 0,
+) -> TypeName? {
+  claim if result is some(new) { pairing.converts(name, new) }
 
   if route is :item(_, rest) and name is :array(length, item) {
-    return :array(length, try retyped(item, rest, pointer, depth + 1))
+    return :array(length, try retyped(item, rest, pointer, pairing, depth + 1))
   }
 
-  if name != pointer.pointee or not name.converts_to(pointer.new_pointee) { return none }
+  if name != pointer.pointee or not pairing.converts(name, pointer.new_pointee) { return none }
   if depth + pointer.new_pointee.depth() > max_nesting { return none }
   copy pointer.new_pointee
 }
 
 // Returns the pointers in a block that aren't null, and that the target still has a place for.
-fn kept_pointers(saved: Scene, number: Size, new_element: Shape) -> List<Pointer> {
+fn kept_pointers(
+  saved: Scene,
+  number: Size,
+  new_element: Shape,
+  pairing: Pairing,
+) -> List<Pointer> {
   block = saved.blocks[number]
   machine = saved.catalog.machine
   var slots = List<Slot>(), found = List<Pointer>()
-  add_slots(edit slots, block.element, new_element, 0)
+  add_slots(edit slots, block.element, new_element, pairing, 0)
   for index in 0..block.count() {
     for slot in slots {
       at = index * block.element.size + slot.offset
@@ -135,7 +155,7 @@ fn kept_pointers(saved: Scene, number: Size, new_element: Shape) -> List<Pointer
 // A place in an element that holds a pointer in both builds.
 data Slot { offset: Size, pointee: read TypeName, new_pointee: read TypeName }
 
-fn add_slots(edit slots: List<Slot>, shape: Shape, new: Shape, offset: Size) {
+fn add_slots(edit slots: List<Slot>, shape: Shape, new: Shape, pairing: Pairing, offset: Size) {
   from shape, new
 
   match (shape.parts, new.parts) {
@@ -143,12 +163,12 @@ fn add_slots(edit slots: List<Slot>, shape: Shape, new: Shape, offset: Size) {
     (:array(length, item), :array(new_length, new_item)) => for index in 0..min(
       length, new_length,
     ) {
-      add_slots(edit slots, item, new_item, offset + index * item.size)
+      add_slots(edit slots, item, new_item, pairing, offset + index * item.size)
     }
-    (:record(record), :record(new_record)) if record.name == new_record.name => {
+    (:record(record), :record(new_record)) if pairing.converts(shape.name, new.name) => {
       for field in record.fields {
-        partner = new_record.field_named(field.name) else continue
-        add_slots(edit slots, field.shape, partner.shape, offset + field.offset)
+        partner = pairing.partner(record.name, field.name, new_record) else continue
+        add_slots(edit slots, field.shape, partner.shape, pairing, offset + field.offset)
       }
     }
     else => {}

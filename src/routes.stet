@@ -1,48 +1,60 @@
 // A route names a part of a value by fields and indexes, as `.corners[2].x` does. Unlike an offset,
-// it means the same in every build, which is how a pointer keeps its meaning.
+// it means the same in every build, which is how a pointer keeps its meaning. Its names are the
+// saved scene's, so it takes a Pairing to follow it in the target.
+import ./pairing { Pairing, same_names }
 import ./shapes { Shape }
 import ./type_names { TypeName }
 
 pub type Route = here | item(index: Size, rest: Route) | field(record: Str, name: Str, rest: Route)
 
 // Several parts can start at one offset, as a struct and its first field do. This says which
-// counts.
-pub type Wanted = anything | scalar | of_type(read TypeName)
+// counts. The type in `becoming` is the target's.
+pub type Wanted = anything | scalar | of_type(read TypeName) | becoming(read TypeName, read Pairing)
 
 pub data Part { offset: Size, shape: read Shape }
 
 // What a route means in a build: how far into a value it leads, or none if there's no such part.
-pub spec fn offset_along(shape: Shape, route: Route) -> Int? {
+pub spec fn new_offset_along(shape: Shape, route: Route, pairing: Pairing) -> Int? {
   claim if result is some(offset) { 0 <= offset < shape.size }
 
   match (route, shape.parts) {
     (:here, _) => 0
     (:item(index, rest), :array(length, item)) if index < length =>
-      index * item.size + try offset_along(item, rest)
-    (:field(record_name, name, rest), :record(record)) if record.name == record_name => {
-      field = try record.field_named(name)
-      field.offset + try offset_along(field.shape, rest)
+      index * item.size + try new_offset_along(item, rest, pairing)
+    (:field(owner, name, rest), :record(record)) if record.name == pairing.struct_name(owner) => {
+      field = try pairing.partner(owner, name, record)
+      field.offset + try new_offset_along(field.shape, rest, pairing)
     }
     else => none
   }
 }
 
 // The part that a route leads to in a build, or none if there's no such part.
-pub spec fn shape_along(shape: Shape, route: Route) -> Shape? {
-  claim (result is none) == (offset_along(shape, route) is none)
+pub spec fn new_shape_along(shape: Shape, route: Route, pairing: Pairing) -> Shape? {
+  claim (result is none) == (new_offset_along(shape, route, pairing) is none)
 
   // A part is inside the whole.
-  claim if result is some(part) and offset_along(shape, route) is some(offset) {
+  claim if result is some(part) and new_offset_along(shape, route, pairing) is some(offset) {
     0 <= offset and offset + part.size <= shape.size
   }
 
   match (route, shape.parts) {
     (:here, _) => shape
-    (:item(index, rest), :array(length, item)) if index < length => shape_along(item, rest)
-    (:field(record_name, name, rest), :record(record)) if record.name == record_name =>
-      shape_along((try record.field_named(name)).shape, rest)
+    (:item(index, rest), :array(length, item)) if index < length =>
+      new_shape_along(item, rest, pairing)
+    (:field(owner, name, rest), :record(record)) if record.name == pairing.struct_name(owner) =>
+      new_shape_along((try pairing.partner(owner, name, record)).shape, rest, pairing)
     else => none
   }
+}
+
+// The same two for a saved value, whose names are the route's own.
+pub spec fn offset_along(shape: Shape, route: Route) -> Int? {
+  new_offset_along(shape, route, same_names)
+}
+
+pub spec fn shape_along(shape: Shape, route: Route) -> Shape? {
+  new_shape_along(shape, route, same_names)
 }
 
 // Whether `inner` leads to this route's part, or on to something inside it.
@@ -61,71 +73,83 @@ pub proof fn only_equals_contain_each_other(one: Route, other: Route) {
   claim (one.contains(other) and other.contains(one)) == (one == other)
 }
 
-// Two parts share no byte, unless one is inside the other.
-pub proof fn parts_are_apart(shape: Shape, one: Route, other: Route) {
+// Two of a saved value's parts share no byte in the target, unless one is inside the other.
+pub proof fn parts_are_apart(shape: Shape, new: Shape, pairing: Pairing, one: Route, other: Route) {
+  require offset_along(shape, one) is not none, offset_along(shape, other) is not none
   require not one.contains(other), not other.contains(one)
 
-  claim if offset_along(shape, one) is some(start)
-      and shape_along(shape, one) is some(part)
-      and offset_along(shape, other) is some(other_start)
-      and shape_along(shape, other) is some(other_part) {
+  claim if new_offset_along(new, one, pairing) is some(start)
+      and new_shape_along(new, one, pairing) is some(part)
+      and new_offset_along(new, other, pairing) is some(other_start)
+      and new_shape_along(new, other, pairing) is some(other_part) {
     start + part.size <= other_start or other_start + other_part.size <= start
   }
 
   if shape.parts is :array(_, item)
+      and new.parts is :array(_, new_item)
       and one is :item(index, rest)
       and other is :item(other_index, other_rest) {
-    if index == other_index { parts_are_apart(item, rest, other_rest) }
+    if index == other_index { parts_are_apart(item, new_item, pairing, rest, other_rest) }
   }
 
   if shape.parts is :record(record)
+      and new.parts is :record(new_record)
       and one is :field(owner, name, rest)
-      and other is :field(other_owner, other_name, other_rest) {
-    if owner == other_owner and name == other_name and record.field_named(name) is some(field) {
-      parts_are_apart(field.shape, rest, other_rest)
+      and other is :field(_, other_name, other_rest) {
+    if name == other_name
+        and record.field_named(name) is some(field)
+        and pairing.partner(owner, name, new_record) is some(partner) {
+      parts_are_apart(field.shape, partner.shape, pairing, rest, other_rest)
     }
   }
 }
 
 // A part that survives is never inside a field that was dropped for changing its kind.
-pub proof fn whole_converts_if_part_does(shape: Shape, new: Shape, route: Route) {
+pub proof fn whole_converts_if_part_does(shape: Shape, new: Shape, pairing: Pairing, route: Route) {
   claim if shape_along(shape, route) is some(part)
-      and shape_along(new, route) is some(new_part)
-      and part.name.converts_to(new_part.name) {
-    shape.name.converts_to(new.name)
+      and new_shape_along(new, route, pairing) is some(new_part)
+      and pairing.converts(part.name, new_part.name) {
+    pairing.converts(shape.name, new.name)
   }
 }
 
 // Whether `new` still has the part that a route leads to, as the same kind of value.
-pub spec fn is_kept(shape: Shape, new: Shape, route: Route) -> Bool {
+pub spec fn is_kept(shape: Shape, new: Shape, pairing: Pairing, route: Route) -> Bool {
   shape_along(shape, route) is some(part)
-    and shape_along(new, route) is some(new_part)
-    and part.name.converts_to(new_part.name)
+    and new_shape_along(new, route, pairing) is some(new_part)
+    and pairing.converts(part.name, new_part.name)
 }
 
 // If a part is kept, so is each that it's inside, and none of those starts after it.
-pub proof fn outer_is_kept_if_inner_is(shape: Shape, new: Shape, outer: Route, inner: Route) {
-  claim if outer.contains(inner) and is_kept(shape, new, inner) {
-    is_kept(shape, new, outer)
-      and offset_along(new, outer) is some(start)
-      and offset_along(new, inner) is some(inner_start)
+pub proof fn outer_is_kept_if_inner_is(
+  shape: Shape,
+  new: Shape,
+  pairing: Pairing,
+  outer: Route,
+  inner: Route,
+) {
+  claim if outer.contains(inner) and is_kept(shape, new, pairing, inner) {
+    is_kept(shape, new, pairing, outer)
+      and new_offset_along(new, outer, pairing) is some(start)
+      and new_offset_along(new, inner, pairing) is some(inner_start)
       and start <= inner_start
   }
 
-  whole_converts_if_part_does(shape, new, inner)
+  whole_converts_if_part_does(shape, new, pairing, inner)
   if shape.parts is :array(_, item)
       and new.parts is :array(_, new_item)
       and outer is :item(_, rest)
       and inner is :item(_, inner_rest) {
-    outer_is_kept_if_inner_is(item, new_item, rest, inner_rest)
+    outer_is_kept_if_inner_is(item, new_item, pairing, rest, inner_rest)
   }
 
   if shape.parts is :record(record)
       and new.parts is :record(new_record)
-      and outer is :field(_, name, rest)
+      and outer is :field(owner, name, rest)
       and inner is :field(_, _, inner_rest) {
-    if record.field_named(name) is some(field) and new_record.field_named(name) is some(partner) {
-      outer_is_kept_if_inner_is(field.shape, partner.shape, rest, inner_rest)
+    if record.field_named(name) is some(field)
+        and pairing.partner(owner, name, new_record) is some(partner) {
+      outer_is_kept_if_inner_is(field.shape, partner.shape, pairing, rest, inner_rest)
     }
   }
 }
@@ -214,33 +238,34 @@ pub fn array_ending(shape: Shape, last: Size, item: TypeName) -> Route? {
   }
 }
 
-pub fn follow(shape: Shape, route: Route) -> Part? {
+pub fn follow(shape: Shape, route: Route, pairing: Pairing = same_names) -> Part? {
   from shape
 
-  claim result?.offset == offset_along(shape, route)
+  claim result?.offset == new_offset_along(shape, route, pairing)
   claim if result is some(part) { part.offset + part.shape.size <= shape.size }
-  claim result?.shape.name == shape_along(shape, route)?.name
+  claim result?.shape.name == new_shape_along(shape, route, pairing)?.name
 
   match (route, shape.parts) {
     (:here, _) => Part { offset: 0, shape }
     (:item(index, rest), :array(length, item)) if index < length => {
-      part = try follow(item, rest)
+      part = try follow(item, rest, pairing)
       Part { offset: index * item.size + part.offset, shape: part.shape }
     }
-    (:field(record_name, name, rest), :record(record)) if record.name == record_name => {
-      field = try record.field_named(name)
-      part = try follow(field.shape, rest)
+    (:field(owner, name, rest), :record(record)) if record.name == pairing.struct_name(owner) => {
+      field = try pairing.partner(owner, name, record)
+      part = try follow(field.shape, rest, pairing)
       Part { offset: field.offset + part.offset, shape: part.shape }
     }
     else => none
   }
 }
 
-fn Wanted.accepts(self, shape: Shape) -> Bool {
+pub fn Wanted.accepts(self, shape: Shape) -> Bool {
   match self {
     :anything => true
     :scalar => shape.parts is :number(_) | :pointer(_)
     :of_type(name) => shape.name == name
+    :becoming(new, pairing) => pairing.becomes(shape.name, new)
   }
 }
 

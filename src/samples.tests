@@ -246,7 +246,7 @@ test "each pointer in a sample is resolved to the element that the model says" (
     pointee = element.type_name.strip_prefix("*") else continue
     address = sample.word_of(element)
     name = type_names.of_text(pointee)
-    found = references.resolve(saved, address, name) catch miss {
+    found = references.resolve(saved, address, :of_type(name)) catch miss {
       expect sample.referent(address, pointee) is none
       expect (miss == :no_element) == sample.is_saved(address)
       continue

@@ -32,24 +32,6 @@ pub fn TypeName.depth(self) -> Int {
   }
 }
 
-// Whether a value of this type has a meaning as a `target`. It may still lose some of its parts.
-pub fn TypeName.converts_to(self, target: TypeName) -> Bool {
-  // Other claims use this to say what survives, so it mustn't drop more than README.md says.
-  claim if self is :number(_) { result == (target is :number(_)) }
-  claim if self is :pointer(_) { result == (target is :pointer(_)) }
-  claim if self is :record(_) { result == (target == self) }
-  claim if self is :array(_, own) {
-    result == (target is :array(_, new) and own.converts_to(new))
-  }
-
-  match (self, target) {
-    (:number(_), :number(_)) | (:pointer(_), :pointer(_)) => true
-    (:record(name), :record(target_name)) => name == target_name
-    (:array(_, item), :array(_, target_item)) => item.converts_to(target_item)
-    else => false
-  }
-}
-
 const word_characters = ascii_set_where(c => c is 'a'..='z' | 'A'..='Z' | '0'..='9' | '_')
 
 pub fn parse_word(edit input: scan.Scanner) -> Str { input.eat_word(word_characters) }
@@ -111,11 +93,4 @@ test "a type is read from the outside in, and is spelled as it's read" {
 test "a malformed type is refused" {
   text = each("", "*", "[0]u8", "[4294967296]u8", "[3u8", "3d", "u8 u8", "*".repeat(256) + "u8")
   expect of_text(text) fails scan.ParseError { .. }
-}
-
-test "a value converts only to its own kind" {
-  expect of_text("[3]f32").converts_to(of_text("[4]i16"))
-  expect of_text("*Mesh").converts_to(of_text("*void"))
-  (source, target) = each(("u32", "*u8"), ("f32", "[1]f32"), ("[2]Mesh", "[2]Lamp"))
-  expect not of_text(source).converts_to(of_text(target))
 }

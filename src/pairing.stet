@@ -1,0 +1,125 @@
+// What the target calls each of one scene's structs and fields, once the rules are applied.
+import ./catalog { Catalog }
+import ./rules { BadRule, Changes, Rules }
+import ./shapes { Field, Record }
+import ./type_names { TypeName }
+
+pub type Pairing {
+  structs: Changes,
+
+  // For each saved struct that has rules for its fields, the new name of every field.
+  fields: Map<Text, Map<Text, Text>>,
+}
+  // No two of a struct's fields go to one place.
+  claim every _, names in @fields { are_distinct(names) }
+
+spec fn are_distinct(names: Map<Text, Text>) -> Bool {
+  every one, new in names, other, other_new in names {
+    if new == other_new { one == other }
+  }
+}
+
+// The pairing when there are no rules.
+pub const same_names = Pairing { structs: Changes {}, fields: Map() }
+
+// Refuses a rename that gives one name to two of the scene's structs, or to two fields of one.
+pub fn Pairing.new(rules: Rules, saved: Catalog) -> Pairing {
+  struct_names = new_names(saved.struct_names(), rules.structs)
+  var fields = Map<Text, Map<Text, Text>>()
+  for name, new_name in struct_names {
+    changes = rules.fields.get(new_name) else continue
+    record = saved.record_named(name) else panic("the catalog listed this struct")
+    fields[name] = new_names(record.fields.map(field => field.name), changes)
+  }
+
+  Pairing { structs: rules.structs, fields }
+}
+
+fn new_names(names: [Text], changes: Changes) -> Map<Text, Text> {
+  var renamed = Map<Text, Text>(), owners = Map<Text, Text>()
+  for name in names {
+    new_name = changes.new_name(name)
+    if owners.get(new_name) is some(owner) { fail clash(changes, owner, name) }
+    owners[new_name] = name
+    renamed[name] = new_name
+  }
+
+  renamed
+}
+
+// If both were renamed, it's the later rule that's wrong.
+fn clash(changes: Changes, one: Str, other: Str) -> BadRule {
+  lines = [one, other].filter_map(name => changes.renames.get(name)?.line)
+  BadRule {
+    line: lines.max() else panic("a catalog's own names are distinct"),
+    message: "the scene's {one} and {other} would both be named {changes.new_name(one)}",
+  }
+}
+
+pub fn Pairing.struct_name(self, name: Str) -> Str { @structs.new_name(name) }
+
+// `owner` is the struct's saved name.
+pub fn Pairing.field_name(self, owner: Str, name: Str) -> Str? {
+  names = @fields.get(owner) else return name
+  try names.get(name)
+}
+
+// Returns the field of `new` that's paired with a field of the saved struct `owner`.
+pub fn Pairing.partner(self, owner: Str, name: Str, new: Record) -> read Field? {
+  from new
+
+  new.field_named(try @field_name(owner, name))
+}
+
+// A saved type, as if it had been saved under the new names.
+pub spec fn Pairing.renamed(self, name: TypeName) -> TypeName {
+  match name {
+    :void | :number(_) => name
+    :record(tag) => :record(@struct_name(tag))
+    :pointer(pointee) => :pointer(@renamed(pointee))
+    :array(length, item) => :array(length, @renamed(item))
+  }
+}
+
+pub fn Pairing.new_type(self, name: TypeName) -> TypeName {
+  claim result == @renamed(name)
+
+  match name {
+    :void | :number(_) => name
+    :record(tag) => :record(@struct_name(tag))
+    :pointer(pointee) => :pointer(@new_type(pointee))
+    :array(length, item) => :array(length, @new_type(item))
+  }
+}
+
+// Whether a saved type is the target's `new` in all but its name. Each pointer asks this, so it
+// doesn't build the renamed type.
+pub fn Pairing.becomes(self, name: TypeName, new: TypeName) -> Bool {
+  claim result == (@renamed(name) == new)
+
+  match name {
+    :void | :number(_) => name == new
+    :record(tag) => new is :record(new_tag) and @struct_name(tag) == new_tag
+    :pointer(pointee) => new is :pointer(new_pointee) and @becomes(pointee, new_pointee)
+    :array(length, item) =>
+      new is :array(new_length, new_item) and length == new_length and @becomes(item, new_item)
+  }
+}
+
+// Whether a saved value of this type has a meaning as a `new`. It may still lose some of its parts.
+pub fn Pairing.converts(self, name: TypeName, new: TypeName) -> Bool {
+  // Other claims use this to say what survives, so it mustn't drop more than README.md says.
+  claim if name is :number(_) { result == (new is :number(_)) }
+  claim if name is :pointer(_) { result == (new is :pointer(_)) }
+  claim if name is :record(_) { result == (new == @renamed(name)) }
+  claim if name is :array(_, item) {
+    result == (new is :array(_, new_item) and @converts(item, new_item))
+  }
+
+  match (name, new) {
+    (:number(_), :number(_)) | (:pointer(_), :pointer(_)) => true
+    (:record(tag), :record(new_tag)) => @struct_name(tag) == new_tag
+    (:array(_, item), :array(_, new_item)) => @converts(item, new_item)
+    else => false
+  }
+}
