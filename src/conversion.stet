@@ -66,7 +66,7 @@ pub fn convert(saved: Scene, target: Catalog, pairing: Pairing = same_names) -> 
       spec before = writer.bytes
       converter.convert_block(block, new, edit writer)
       prove writer.bytes[..before.size] == before
-    } else {
+    } else if not pairing.drops_blocks_of(block.element.name) {
       converter.report.add(:elements(block.element.name), :no_type, block.count(), () => {
         "#{number}[0]"
       })
@@ -225,6 +225,7 @@ fn Converter.convert_record(
     }
 
     match pairing.partner(record.name, field.name, new) {
+      none if pairing.field_name(record.name, field.name) is none => {}  // A rule drops it.
       none => @lose(field_value, :no_field)
       some(partner) if pairing.converts(field.shape.name, partner.shape.name) => {
         spec before = memory

@@ -82,7 +82,8 @@ spec fn blocks_owe(
   site = Site.elements(block.element.name)
   blocks_owe(saved, placed, target, count - 1, notice) or match new_block(placed, count - 1) {
     some(new) => items_owe(job, 0, block.element, site, block.count(), new.element, notice)
-    none => notice == :lost(site, :no_type)
+    none =>
+      not placed.pairing.drops_blocks_of(block.element.name) and notice == :lost(site, :no_type)
   }
 }
 
@@ -205,7 +206,8 @@ spec fn fields_owe(
   any field in fields {
     site = Site.field(owner, field.name)
     match job.placed.pairing.partner(owner, field.name, new) {
-      none => notice == :lost(site, :no_field)
+      none => job.placed.pairing.field_name(owner, field.name) is not none
+        and notice == :lost(site, :no_field)
       some(partner) if job.are_paired(owner, field, partner) =>
         owes(job, at + field.offset, field.shape, site, partner.shape, notice)
       some(_) => notice == :lost(site, :other_kind)

@@ -340,6 +340,56 @@ test "a pointer that was cast is still a guess if a rename gives it its element'
   })
 }
 
+test "what a rule drops isn't reported, even if the target has a place for it" with scenarios {
+  with_tool(() => {
+    result = run_with_rules(
+      `struct Undo { n: u16 }  struct Ob { last: Undo  big: u16  gpu: *void }`,
+      `struct Undo { n: u8 }  struct Ob { last: Undo  big: u8  gpu: *void }`,
+      [
+        dump("Undo", 0x20, 1, "0100"),
+        dump("Ob", 0x10, 1, "0007 0100 00dead00"),
+        dump("[2]Undo", 0x30, 1, "0100 0100"),
+      ],
+      "drop Undo\ndrop Ob.big\ndrop Ob.gpu",
+    )
+
+    expect result == CommandResult {}
+    expect values_in("out") == "#0: 1 of Ob\n  [0] \{ last: \{ n: 7 }, big: 0, gpu: null }\n"
+  })
+}
+
+test "a drop hides no other loss" with scenarios {
+  with_tool(() => {
+    result = run_with_rules(
+      `struct U { n: u8 }  struct Ob { id: u8  held: U  any: *void  step: *U  at: *u8 }`,
+      `struct Ob { id: u8  any: *void  step: *U  at: *u8 }`,
+      [dump("U", 0x30, 1, "01"), dump("Ob", 0x10, 1, "01 02 0000 00000010 00000030 00000010")],
+      "drop U\ndrop Ob.id",
+    )
+
+    expect result.exit_code == 1
+    expect result.stderr.lines() == [
+      "Ob.held: dropped, as the target has no such field (#1[0].held)",
+      "Ob.any: kept, but what it points to is a guess (#1[0].any)",
+      "#1[0].step: now null, as 0x30 points to an element that the target doesn't have",
+      "#1[0].at: now null, as 0x10 points to an element that the target doesn't have",
+    ]
+  })
+}
+
+test "a pointer that a rule drops doesn't decide a loose block's type" with scenarios {
+  with_tool(() => {
+    result = run_with_rules(
+      `struct A { p: *u8 }  struct B { q: *u8 }`,
+      `struct A { p: *u16 }  struct B { r: *u32 }`,
+      [dump("u8", 0x20, 1, "07"), dump("A", 8, 1, "00000020"), dump("B", 16, 1, "00000020")],
+      "rename B.q to r\n{each("drop A", "drop A.p")}",
+    )
+
+    expect result == CommandResult {} and values_in("out").starts_with("#0: 1 of u32\n")
+  })
+}
+
 test "a bad rule is refused with its file and line, and nothing is saved" with scenarios {
   with_tool(() => {
     (lines, message) = each(
@@ -348,8 +398,8 @@ test "a bad rule is refused with its file and line, and nothing is saved" with s
         "2: the scene's loc and position would both be named position",
       ),
       ("# Wrong for any scene\n\nrename Ob.old to new", "3: the target has no field Ob.new"),
-      ("{mark}{mark}rename A to Ob", "1: expected `rename`"),
-      ("\n{mark}", "2: expected `rename`"),
+      ("{mark}{mark}rename A to Ob", "1: expected `rename` or `drop`"),
+      ("\n{mark}", "2: expected `rename` or `drop`"),
     )
 
     result = run_with_rules(

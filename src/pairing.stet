@@ -5,9 +5,9 @@ import ./shapes { Field, Record }
 import ./type_names { TypeName }
 
 pub type Pairing {
-  structs: Changes,
+  pub readonly structs: Changes,
 
-  // For each saved struct that has rules for its fields, the new name of every field.
+  // For each saved struct that has rules for its fields, the new name of each that isn't dropped.
   fields: Map<Text, Map<Text, Text>>,
 }
   // No two of a struct's fields go to one place.
@@ -22,14 +22,16 @@ spec fn are_distinct(names: Map<Text, Text>) -> Bool {
 // The pairing when there are no rules.
 pub const same_names = Pairing { structs: Changes {}, fields: Map() }
 
-// Refuses a rename that gives one name to two of the scene's structs, or to two fields of one.
+// Refuses a rename that gives one name to two of the scene's structs, or to two undropped fields
+// of one. A struct that's dropped still counts, since another may hold it.
 pub fn Pairing.new(rules: Rules, saved: Catalog) -> Pairing {
   struct_names = new_names(saved.struct_names(), rules.structs)
   var fields = Map<Text, Map<Text, Text>>()
   for name, new_name in struct_names {
     changes = rules.fields.get(new_name) else continue
     record = saved.record_named(name) else panic("the catalog listed this struct")
-    fields[name] = new_names(record.fields.map(field => field.name), changes)
+    kept = record.fields.map(field => field.name).filter(field => not changes.drops.has(field))
+    fields[name] = new_names(kept, changes)
   }
 
   Pairing { structs: rules.structs, fields }
@@ -58,10 +60,23 @@ fn clash(changes: Changes, one: Str, other: Str) -> BadRule {
 
 pub fn Pairing.struct_name(self, name: Str) -> Str { @structs.new_name(name) }
 
-// `owner` is the struct's saved name.
+// `owner` is the struct's saved name. This is none if a rule drops the field.
 pub fn Pairing.field_name(self, owner: Str, name: Str) -> Str? {
   names = @fields.get(owner) else return name
   try names.get(name)
+}
+
+// Whether a rule drops the blocks whose elements have this saved type.
+pub fn Pairing.drops_blocks_of(self, name: TypeName) -> Bool {
+  claim if name is :record(tag) { result == @structs.drops.has(tag) }
+  claim if name is :array(_, item) { result == @drops_blocks_of(item) }
+  claim if name is :number(_) | :pointer(_) { not result }
+
+  match name {
+    :record(tag) => @structs.drops.has(tag)
+    :array(_, item) => @drops_blocks_of(item)
+    :void | :number(_) | :pointer(_) => false
+  }
 }
 
 // Returns the field of `new` that's paired with a field of the saved struct `owner`.

@@ -11,7 +11,7 @@ pub data NewBlock { address: Size, count: Size, element: Frozen<Shape> }
 
 pub spec fn NewBlock.end(self) -> Int { @address + @count * @element.size }
 
-// It has an entry for each saved block, which is none if the target has no type for that block.
+// It has an entry for each saved block, which is none if the block is dropped.
 pub type Placement { pub readonly blocks: List<NewBlock?>, pub readonly pairing: Pairing }
   // No block is at null, and no two share an address.
   claim every entry in @blocks {
@@ -32,8 +32,13 @@ pub spec fn Placement.is_of(self, saved: Scene) -> Bool {
 }
 
 // The bytes that a block takes as this type in the target. One that's dropped takes none.
-spec fn new_size(block: Block, name: type_names.TypeName, target: Catalog) -> Int {
-  if not target.shape_of(name) returns _ { return 0 }
+spec fn new_size(
+  block: Block,
+  name: type_names.TypeName,
+  target: Catalog,
+  pairing: Pairing,
+) -> Int {
+  if pairing.drops_blocks_of(block.element.name) or not target.shape_of(name) returns _ { return 0 }
   (block.count() * target.shape_of(name).size) catch _ { 0 }
 }
 
@@ -42,12 +47,15 @@ pub type OutOfAddresses {}
 pub fn Placement.new(saved: Scene, target: Catalog, pairing: Pairing = same_names) -> Placement {
   claim if succeeds { result.is_of(saved) and identical(result.pairing, pairing) }
 
-  // A block is kept, in the target's layout, exactly when the target has a layout for its type.
+  // A block is kept, in the target's layout, exactly when the target has a layout for its type and
+  // no rule drops it.
   claim if succeeds {
     every i, name in retyping.element_types(saved, target, pairing) {
+      is_dropped = pairing.drops_blocks_of(saved.blocks[i].element.name)
       match result.blocks[i] {
-        some(block) => target.shape_of(name) returns shape and identical(block.element, shape)
-        none => target.shape_of(name) fails
+        some(block) =>
+          not is_dropped and target.shape_of(name) returns shape and identical(block.element, shape)
+        none => is_dropped or target.shape_of(name) fails
       }
     }
   }
@@ -61,18 +69,22 @@ pub fn Placement.new(saved: Scene, target: Catalog, pairing: Pairing = same_name
   // It only gives up if the blocks, with a small gap after each, really are too large.
   claim if fails {
     names = retyping.element_types(saved, target, pairing)
-    total = range_list(0, names.size).sum(i => new_size(saved.blocks[i], names[i], target))
+    total = range_list(0, names.size).sum(i => new_size(saved.blocks[i], names[i], target, pairing))
     0x1000 + total + 16 * names.size > addresses.space_size(target.machine.pointer)
   }
 
   types = retyping.element_types(saved, target, pairing)
-  elements = types.map(name => some(target.shape_of(name)) catch _ { none })
+  elements = List.filled_by(types.size, i => {
+    if pairing.drops_blocks_of(saved.blocks[i].element.name) { return none }
+    some(target.shape_of(types[i])) catch _ { none }
+  })
+
   counts = saved.blocks.map(block => block.count())
   sizes =
     List.filled_by(elements.size, i => BlockSize(i128(counts[i]) * (elements[i]?.size else 0)))
-  prove every i, size in sizes { size == new_size(saved.blocks[i], types[i], target) }
+  prove every i, size in sizes { size == new_size(saved.blocks[i], types[i], target, pairing) }
   prove sizes.sum()
-    == range_list(0, types.size).sum(i => new_size(saved.blocks[i], types[i], target))
+    == range_list(0, types.size).sum(i => new_size(saved.blocks[i], types[i], target, pairing))
   starts = addresses.allocate(sizes, target.machine.pointer) else fail OutOfAddresses {}
   Placement {
     blocks: List.filled_by(elements.size, i => {

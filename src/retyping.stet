@@ -40,7 +40,9 @@ pub fn element_types(
       if open_levels[i] > 0 { not holds_structs(block.element.name) }
     }
 
-    new_element = target.shape_of(types[number]) catch _ { continue }  // The block is dropped.
+    // The pointers in a block that's dropped decide nothing.
+    if pairing.drops_blocks_of(saved.blocks[number].element.name) { continue }
+    new_element = target.shape_of(types[number]) catch _ { continue }
     for pointer in kept_pointers(saved, number, new_element, pairing) {
       invariant every i, block in saved.blocks { may_become(pairing, block.element.name, types[i]) }
       invariant every i, block in saved.blocks {

@@ -9,7 +9,7 @@ pub data BadRule { line: Int, message: Text }
 pub data Rename { new_name: Text, line: Int }
 
 // The rules for the saved structs, or for one struct's saved fields, by their saved names.
-pub data Changes { renames: Map<Text, Rename> = Map() }
+pub data Changes { renames: Map<Text, Rename> = Map(), drops: Set<Text> = Set() }
 
 pub data Rules {
   structs: Changes = Changes {},
@@ -39,7 +39,11 @@ pub fn parse(file: [u8], target: Catalog) -> Rules {
 fn Rules.parse_rule(edit self, edit input: scan.Scanner, target: Catalog, line: Int) {
   match parse_word(edit input) {
     "rename" => @parse_rename(edit input, target, line)
-    else => fail input.error("expected `rename`")
+    "drop" => {
+      saved = @parse_saved_name(edit input, target)
+      @changes_for(saved).drops.add(saved.name)
+    }
+    else => fail input.error("expected `rename` or `drop`")
   }
 
   if input.skip_to_token() is not none { fail input.error("expected the end of the line") }
@@ -69,8 +73,9 @@ fn Rules.parse_saved_name(edit self, edit input: scan.Scanner, target: Catalog) 
     saved = SavedName { owner: owner.name, name: parse_identifier(edit input, "a field's name") }
   }
 
-  if @changes_for(saved).renames.has(saved.name) {
-    fail input.error("{saved.name} has already been renamed")
+  earlier = @changes_for(saved)
+  if earlier.renames.has(saved.name) or earlier.drops.has(saved.name) {
+    fail input.error("{saved.name} has already been renamed or dropped")
   }
 
   saved

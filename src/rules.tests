@@ -27,7 +27,7 @@ test "a keyword can be a name" {
 }
 
 test "a line that isn't a rule is refused" {
-  expect complaint("\nrenameLamp to Light") == "2: expected `rename`"
+  expect complaint("\nrenameLamp to Light") == "2: expected `rename` or `drop`"
   expect complaint("rename") == "1: expected a struct's name"
   expect complaint("rename Light.") == "1: expected a field's name"
   expect complaint(each("rename Lamp Light", "rename Lamp\nto Light", "rename Light.a.b to power"))
@@ -47,8 +47,22 @@ test "a name that the target lacks is refused" {
 
 test "a second rename of one saved name is refused, even if it's the same" {
   expect complaint("rename A to Light\nrename A to {each("Light", "to")}")
-    == "2: A has already been renamed"
+    == "2: A has already been renamed or dropped"
   expect complaint("rename Light.a to power\nrename Light.a to to")
-    == "2: a has already been renamed"
+    == "2: a has already been renamed or dropped"
   expect complaint("rename a to Light\nrename Light.a to to\nrename to.a to to") == "accepted"
+}
+
+test "a drop names a saved struct, or a saved field of one of the target's" {
+  rules = parsed("drop Undo\ndrop Light.cache")
+  expect rules.structs.drops.keys() == ["Undo"] and rules.fields["Light"].drops.keys() == ["cache"]
+  expect complaint("drop Undo.step") == "1: the target has no struct Undo"
+  expect complaint("drop Undo Redo") == "1: expected the end of the line"
+}
+
+test "a name that's dropped can have no other rule" {
+  (name, new_name) = each(("a", "Light"), ("Light.a", "power"))
+  (drop, rename) = ("drop {name}", "rename {name} to {new_name}")
+  expect complaint(each("{drop}\n{drop}", "{drop}\n{rename}", "{rename}\n{drop}"))
+    == "2: a has already been renamed or dropped"
 }
