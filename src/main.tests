@@ -398,8 +398,8 @@ test "a bad rule is refused with its file and line, and nothing is saved" with s
         "2: the scene's loc and position would both be named position",
       ),
       ("# Wrong for any scene\n\nrename Ob.old to new", "3: the target has no field Ob.new"),
-      ("{mark}{mark}rename A to Ob", "1: expected `rename` or `drop`"),
-      ("\n{mark}", "2: expected `rename` or `drop`"),
+      ("{mark}{mark}rename A to Ob", "1: expected `rename`, `default` or `drop`"),
+      ("\n{mark}", "2: expected `rename`, `default` or `drop`"),
     )
 
     result = run_with_rules(

@@ -128,6 +128,19 @@ pub fn Number.show(self, word: u64) -> Text {
   }
 }
 
+// Returns the word for a decimal such as `-3`, or none if that's out of range. A float takes the
+// nearest, and an integer takes no decimal point.
+pub fn Number.of_decimal(self, decimal: Str) -> u64? {
+  match self {
+    :f32 => u64((try decimal.to_f32()).bits())
+    :f64 => (try decimal.to_float()).bits()
+    else => {
+      size = i128(try decimal.trim_prefix("-").to_u64())
+      @integer_word(if decimal.starts_with("-") { -size } else { size })
+    }
+  }
+}
+
 fn Number.highest(self) -> i128 {
   if @encoding == :signed { @width.largest / 2 } else { @width.largest }
 }

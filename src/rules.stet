@@ -1,6 +1,7 @@
 // A rules file says what a release changed that its catalog can't show. README.md has the syntax.
 import scan
 import ./catalog { Catalog }
+import ./defaults { Defaults }
 import ./shapes { Field, Record }
 import ./type_names { parse_identifier, parse_word }
 
@@ -14,6 +15,7 @@ pub data Changes { renames: Map<Text, Rename> = Map(), drops: Set<Text> = Set() 
 pub data Rules {
   structs: Changes = Changes {},
   fields: Map<Text, Changes> = Map(),  // by the struct's name in the target
+  defaults: Defaults = Defaults {},
 }
 
 // It's looked up once, so renames never chain.
@@ -39,11 +41,12 @@ pub fn parse(file: [u8], target: Catalog) -> Rules {
 fn Rules.parse_rule(edit self, edit input: scan.Scanner, target: Catalog, line: Int) {
   match parse_word(edit input) {
     "rename" => @parse_rename(edit input, target, line)
+    "default" => @parse_default(edit input, target)
     "drop" => {
       saved = @parse_saved_name(edit input, target)
       @changes_for(saved).drops.add(saved.name)
     }
-    else => fail input.error("expected `rename` or `drop`")
+    else => fail input.error("expected `rename`, `default` or `drop`")
   }
 
   if input.skip_to_token() is not none { fail input.error("expected the end of the line") }
@@ -60,6 +63,20 @@ fn Rules.parse_rename(edit self, edit input: scan.Scanner, target: Catalog, line
   }
 
   @changes_for(saved).renames[saved.name] = Rename { new_name, line }
+}
+
+fn Rules.parse_default(edit self, edit input: scan.Scanner, target: Catalog) {
+  owner_name = parse_identifier(edit input, "a struct's name")
+  if not input.eat_token(".") { fail input.error("expected `.`") }
+  name = parse_identifier(edit input, "a field's name")
+  field = target_field(input, target_struct(input, target, owner_name), name)
+  if @defaults.of(owner_name, name) is not none {
+    fail input.error("{owner_name}.{name} already has a default")
+  }
+
+  if not input.eat_token("=") { fail input.error("expected `=`") }
+  value = defaults.parse_value(edit input, field.shape)
+  @defaults.values.get_or_insert(owner_name, Map())[name] = value
 }
 
 // A saved struct, or a saved field of the struct that the target calls `owner`.

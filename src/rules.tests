@@ -27,7 +27,7 @@ test "a keyword can be a name" {
 }
 
 test "a line that isn't a rule is refused" {
-  expect complaint("\nrenameLamp to Light") == "2: expected `rename` or `drop`"
+  expect complaint("\nrenameLamp to Light") == "2: expected `rename`, `default` or `drop`"
   expect complaint("rename") == "1: expected a struct's name"
   expect complaint("rename Light.") == "1: expected a field's name"
   expect complaint(each("rename Lamp Light", "rename Lamp\nto Light", "rename Light.a.b to power"))
@@ -65,4 +65,18 @@ test "a name that's dropped can have no other rule" {
   (drop, rename) = ("drop {name}", "rename {name} to {new_name}")
   expect complaint(each("{drop}\n{drop}", "{drop}\n{rename}", "{rename}\n{drop}"))
     == "2: a has already been renamed or dropped"
+}
+
+test "a default is for one of the target's fields, which has only one" {
+  rules = parsed("default Light.to=7\ndrop Light.to\ndefault to.to = 8 # Another struct's")
+  expect rules.defaults.of("Light", "to") == :number(7)
+    and rules.defaults.of("to", "to") == :number(8)
+  expect complaint("default Light.to = 1\ndefault Light.to = 1")
+    == "2: Light.to already has a default"
+  expect complaint("default Lamp.to = 1") == "1: the target has no struct Lamp"
+  expect complaint("default Light.energy = 1") == "1: the target has no field Light.energy"
+  expect complaint("default Light = 1") == "1: expected `.`"
+  expect complaint("default Light.to 1") == "1: expected `=`"
+  expect complaint("default Light.power = 1e3") == "1: expected the end of the line"
+  expect complaint("\n\ndefault Light.to = 256") == "3: 256 doesn't fit in u8"
 }
