@@ -9,7 +9,9 @@ import ./pointers { Translated }
 import ./references { Reference }
 import ./routes { Route, new_offset_along, new_shape_along, offset_along, shape_along }
 import ./scene { Block, Scene }
-import ./shapes { Field, Record, Shape }
+import ./shapes {
+  Field, Record, Shape, bytes_at, field_bytes, holds_start, is_zero_from, item_bytes,
+}
 import ./type_names { TypeName }
 
 part conversion_rules

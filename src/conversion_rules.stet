@@ -248,10 +248,6 @@ spec fn is_text_converted(text: [u8], memory: [u8]) -> Bool {
   }
 }
 
-spec fn holds_start(text: [u8], size: Int, memory: [u8]) -> Bool {
-  bytes_at(memory, 0, size) == bytes_at(text, 0, size) and is_zero_from(memory, size)
-}
-
 spec fn Job.word_at(self, at: Int, width: Width) -> u64 {
   claim result <= width.largest
 
@@ -305,23 +301,6 @@ spec fn Job.guesses(self, at: Int, pointee: TypeName, new: TypeName) -> Bool {
 
 spec fn pointer_in(memory: [u8], target: Machine) -> Int {
   target.order.word_in(bytes_at(memory, 0, target.pointer.bytes))
-}
-
-// This is empty unless all of the bytes are there.
-spec fn bytes_at(memory: [u8], at: Int, size: Int) -> [u8] {
-  if 0 <= at <= at + size <= memory.size { memory[at..at + size] } else { [] }
-}
-
-spec fn item_bytes(memory: [u8], index: Int, item: Shape) -> [u8] {
-  bytes_at(memory, index * item.size, item.size)
-}
-
-spec fn field_bytes(memory: [u8], field: Field) -> [u8] {
-  bytes_at(memory, field.offset, field.shape.size)
-}
-
-spec fn is_zero_from(memory: [u8], start: Int) -> Bool {
-  every i in max(start, 0)..memory.size { memory[i] == 0 }
 }
 
 // Values and pointers agree: where a route leads in the target, which is where a translated pointer

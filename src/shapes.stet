@@ -144,3 +144,24 @@ pub proof fn items_are_apart(one: Int, other: Int, size: Int) {
   claim if one < other { one * size + size <= other * size }
   claim if other < one { other * size + size <= one * size }
 }
+
+pub spec fn holds_start(text: [u8], size: Int, memory: [u8]) -> Bool {
+  bytes_at(memory, 0, size) == bytes_at(text, 0, size) and is_zero_from(memory, size)
+}
+
+// This is empty unless all of the bytes are there.
+pub spec fn bytes_at(memory: [u8], at: Int, size: Int) -> [u8] {
+  if 0 <= at <= at + size <= memory.size { memory[at..at + size] } else { [] }
+}
+
+pub spec fn item_bytes(memory: [u8], index: Int, item: Shape) -> [u8] {
+  bytes_at(memory, index * item.size, item.size)
+}
+
+pub spec fn field_bytes(memory: [u8], field: Field) -> [u8] {
+  bytes_at(memory, field.offset, field.shape.size)
+}
+
+pub spec fn is_zero_from(memory: [u8], start: Int) -> Bool {
+  every i in max(start, 0)..memory.size { memory[i] == 0 }
+}
