@@ -1,5 +1,6 @@
 // Rewrites a whole scene for a target catalog.
 import ./catalog { Catalog }
+import ./defaults { Defaults }
 import ./losses { Loss, Notice, Nulled, Report, Site }
 import ./machine { Machine, Width }
 import ./numbers { Number }
@@ -20,11 +21,16 @@ pub data Converted { file: List<u8>, losses: List<Text> }
 
 pub data NumberTooLarge { place: Text, value: Text, target: Number }
 
-pub fn convert(saved: Scene, target: Catalog, pairing: Pairing = same_names) -> Converted {
-  // The file has each block that's kept, and each of its values is in the field that's paired with
-  // it.
+pub fn convert(
+  saved: Scene,
+  target: Catalog,
+  pairing: Pairing = same_names,
+  defaults: Defaults = Defaults {},
+) -> Converted {
+  // The file has each block that's kept, and each of its values is in the field that it pairs with.
+  // What gets no saved value has its default, or is zero.
   claim if succeeds and Placement(saved, target, pairing) returns plan {
-    holds_blocks(result.file, saved, plan, target, saved.blocks.size)
+    holds_blocks(result.file, saved, plan, target, defaults, saved.blocks.size)
   }
 
   // A number that's too large stops the whole conversion. Once the blocks have been placed, nothing
@@ -58,7 +64,7 @@ pub fn convert(saved: Scene, target: Catalog, pairing: Pairing = same_names) -> 
   for number, block in saved.blocks {
     invariant identical(converter.saved, saved) and identical(converter.placed, placed)
     invariant converter.target == target.machine and writer.machine == target.machine
-    invariant holds_blocks(writer.bytes, saved, placed, target, number)
+    invariant holds_blocks(writer.bytes, saved, placed, target, defaults, number)
     invariant not has_too_large_block(saved, placed, target.machine, number)
     invariant every notice: Notice {
       converter.report.has(notice) == blocks_owe(saved, placed, target.machine, number, notice)
@@ -66,7 +72,7 @@ pub fn convert(saved: Scene, target: Catalog, pairing: Pairing = same_names) -> 
 
     if placed.blocks[number] is some(new) {
       spec before = writer.bytes
-      converter.convert_block(block, new, edit writer)
+      converter.convert_block(block, new, defaults, edit writer)
       prove writer.bytes[..before.size] == before
     } else if not pairing.drops_blocks_of(block.element.name) {
       converter.report.add(:elements(block.element.name), :no_type, block.count(), () => {
@@ -83,7 +89,13 @@ type Converter { saved: read Scene, placed: read Placement, target: Machine, rep
 // A saved value, which starts `at` that many bytes into its block.
 data Value { block: read Block, at: Size, shape: read Shape, site: Site }
 
-fn Converter.convert_block(edit self, block: Block, new: NewBlock, edit writer: scene.Writer) {
+fn Converter.convert_block(
+  edit self,
+  block: Block,
+  new: NewBlock,
+  defaults: Defaults,
+  edit writer: scene.Writer,
+) {
   from block
 
   spec job = (old self).job(block)
@@ -93,7 +105,7 @@ fn Converter.convert_block(edit self, block: Block, new: NewBlock, edit writer: 
   claim if succeeds {
     (old writer.bytes).is_prefix_of(writer.bytes)
       and writer.bytes.size == old writer.bytes.size + size_in_file(new, job.target)
-      and is_block_converted(job, new, writer.bytes[old writer.bytes.size..])
+      and is_block_converted(job, new, defaults, writer.bytes[old writer.bytes.size..])
   }
 
   claim fails == has_too_large_item(job, 0, block.element, block.count(), new.element)
@@ -107,6 +119,8 @@ fn Converter.convert_block(edit self, block: Block, new: NewBlock, edit writer: 
 
   first = Value { block, at: 0, shape: block.element, site: :elements(block.element.name) }
   writer.add_block(u64(new.address), new.element, new.count, (edit memory) => {
+    // The saved values go in last, so that no default can replace one.
+    defaults.fill(new.element, new.count, @target.order, edit memory)
     @convert_items(first, block.count(), new.element, edit memory)
   })
 }
@@ -117,9 +131,11 @@ fn Converter.convert_items(edit self, first: Value, count: Size, new: Shape, edi
 
   spec job = (old self).job(first.block)
   spec item = first.shape
-  proved require is_zero_from(memory, 0)
 
-  claim if succeeds { are_items_converted(job, first.at, item, count, new, memory) }
+  claim if succeeds {
+    are_items_converted(job, first.at, item, count, new, old memory, memory)
+  }
+
   claim fails == has_too_large_item(job, first.at, item, count, new)
   claim if succeeds {
     every notice: Notice {
@@ -130,7 +146,7 @@ fn Converter.convert_items(edit self, first: Value, count: Size, new: Shape, edi
   }
 
   for index in 0..count {
-    invariant are_items_converted(job, first.at, item, index, new, memory)
+    invariant are_items_converted(job, first.at, item, index, new, old memory, memory)
     invariant not has_too_large_item(job, first.at, item, index, new)
     invariant every notice: Notice {
       @report.has(notice)
@@ -148,14 +164,17 @@ fn Converter.convert_items(edit self, first: Value, count: Size, new: Shape, edi
   }
 }
 
-// Writes the value in `memory`, which holds zeros. What isn't written stays zero.
+// Writes the value over `memory`. Whatever gets nothing from the value stays as it was.
 fn Converter.convert_value(edit self, value: Value, new: Shape, edit memory: [u8]) {
   from value
 
   spec job = (old self).job(value.block)
-  proved require memory.size == new.size and is_zero_from(memory, 0)
+  proved require memory.size == new.size
 
-  claim if succeeds { is_converted(job, value.at, value.shape, new, memory) }
+  claim if succeeds {
+    is_converted(job, value.at, value.shape, new, old memory, memory)
+  }
+
   claim fails == is_too_large(job, value.at, value.shape, new)
   claim if succeeds {
     every notice: Notice {
@@ -163,6 +182,9 @@ fn Converter.convert_value(edit self, value: Value, new: Shape, edit memory: [u8
         == ((old @report).has(notice) or owes(job, value.at, value.shape, value.site, new, notice))
     }
   }
+
+  // A text takes nothing from its default, even if it grows.
+  if new.parts is :array(_, own) and own.parts is :number(:char) { memory.fill(0) }
 
   match (value.shape.parts, new.parts) {
     (:number(number), :number(new_number)) =>
@@ -192,11 +214,10 @@ fn Converter.convert_record(
   from value, record
 
   spec job = (old self).job(value.block)
-  proved require is_zero_from(memory, 0)
-    and every partner in new.fields { partner.end() <= memory.size }
+  proved require every partner in new.fields { partner.end() <= memory.size }
 
   claim if succeeds {
-    are_fields_converted(job, value.at, record.name, record.fields, new, memory)
+    are_fields_converted(job, value.at, record.name, record.fields, new, old memory, memory)
   }
 
   claim fails == has_too_large_field(job, value.at, record.name, record.fields, new)
@@ -210,7 +231,15 @@ fn Converter.convert_record(
 
   pairing = @placed.pairing
   for done, field in record.fields {
-    invariant are_fields_converted(job, value.at, record.name, record.fields[..done], new, memory)
+    invariant are_fields_converted(
+      job,
+      value.at,
+      record.name,
+      record.fields[..done],
+      new,
+      old memory,
+      memory,
+    )
     invariant not has_too_large_field(job, value.at, record.name, record.fields[..done], new)
     invariant every notice: Notice {
       @report.has(notice)
@@ -231,7 +260,7 @@ fn Converter.convert_record(
       none => @lose(field_value, :no_field)
       some(partner) if pairing.converts(field.shape.name, partner.shape.name) => {
         spec before = memory
-        prove is_zero_from(field_bytes(memory, partner), 0)
+        prove field_bytes(memory, partner) == field_bytes(old memory, partner)
         @convert_value(field_value, partner.shape, edit memory[partner.offset..partner.end()])
         prove every other in new.fields {
           if other.name != partner.name { field_bytes(memory, other) == field_bytes(before, other) }

@@ -15,6 +15,7 @@ spec fn holds_blocks(
   saved: Scene,
   placed: Placement,
   target: Catalog,
+  defaults: Defaults,
   count: Int,
 ) -> Bool {
   decreases count
@@ -27,27 +28,36 @@ spec fn holds_blocks(
 
   block = saved.blocks.get(count - 1) else return false
   new = new_block(placed, count - 1)
-    else return holds_blocks(file, saved, placed, target, count - 1)
+    else return holds_blocks(file, saved, placed, target, defaults, count - 1)
   start = file.size - size_in_file(new, target.machine)
   0 <= start <= file.size
-    and holds_blocks(file[..start], saved, placed, target, count - 1)
-    and is_block_converted(Job { saved, placed, target: target.machine, block }, new, file[start..])
+    and holds_blocks(file[..start], saved, placed, target, defaults, count - 1)
+    and is_block_converted(
+      Job { saved, placed, target: target.machine, block },
+      new,
+      defaults,
+      file[start..],
+    )
 }
 
-spec fn is_block_converted(job: Job, new: NewBlock, bytes: [u8]) -> Bool {
+spec fn is_block_converted(job: Job, new: NewBlock, defaults: Defaults, bytes: [u8]) -> Bool {
   opaque
 
   start = scene.label_size(job.target, type_text(new))
   start <= bytes.size
     and scene.is_label(bytes[..start], job.target, type_text(new), new.address, new.count)
-    and are_items_converted(
-      job,
-      0,
-      job.block.element,
-      job.block.count(),
-      new.element,
-      bytes[start..],
-    )
+    and any blank: List<u8> {
+      defaults.are_blank(new.element, new.count, job.target.order, blank)
+        and are_items_converted(
+          job,
+          0,
+          job.block.element,
+          job.block.count(),
+          new.element,
+          blank,
+          bytes[start..],
+        )
+    }
 }
 
 spec fn size_in_file(new: NewBlock, target: Machine) -> Int {
@@ -89,8 +99,16 @@ spec fn blocks_owe(
 
 spec fn new_block(placed: Placement, number: Int) -> NewBlock? { try placed.blocks.get(number) }
 
-// Whether `memory` holds the saved value that starts `at` that far into the block, as a `new`.
-spec fn is_converted(job: Job, at: Int, shape: Shape, new: Shape, memory: [u8]) -> Bool {
+// Whether `memory` holds the saved value that starts `at` that far into the block, as a `new`. Each
+// field or item that gets nothing from the value is as it is in `blank`.
+spec fn is_converted(
+  job: Job,
+  at: Int,
+  shape: Shape,
+  new: Shape,
+  blank: [u8],
+  memory: [u8],
+) -> Bool {
   memory.size == new.size and match (shape.parts, new.parts) {
     (:number(number), :number(new_number)) =>
       job.number_at(at, number, new_number)?.word == job.target.order.word_in(memory)
@@ -99,44 +117,68 @@ spec fn is_converted(job: Job, at: Int, shape: Shape, new: Shape, memory: [u8]) 
     (:array(length, item), :array(new_length, new_item)) => if are_texts(item, new_item) {
       is_text_converted(bytes_at(job.block.bytes, at, length), memory)
     } else {
-      are_items_converted(job, at, item, min(length, new_length), new_item, memory)
+      filler = array_filler(new_item, blank)
+      are_items_converted(job, at, item, min(length, new_length), new_item, filler, memory)
     }
     (:record(record), :record(new_record)) =>
-      are_fields_converted(job, at, record.name, record.fields, new_record, memory)
+      are_fields_converted(job, at, record.name, record.fields, new_record, blank, memory)
     else => false
   }
 }
 
-// Each item keeps its index, and any that are new are zero.
+// A text grows with zeros, whatever its default.
+spec fn array_filler(new_item: Shape, blank: [u8]) -> [u8] {
+  if new_item.parts is :number(:char) { repeated_byte(0, blank.size) } else { blank }
+}
+
+// Each item keeps its index, and any that are new are blank.
 spec fn are_items_converted(
   job: Job,
   at: Int,
   item: Shape,
   count: Int,
   new: Shape,
+  blank: [u8],
   memory: [u8],
 ) -> Bool {
-  is_zero_from(memory, count * new.size) and every i in 0..count {
-    is_converted(job, at + i * item.size, item, new, item_bytes(memory, i, new))
-  }
+  blank.size == memory.size
+    and (every i in max(count * new.size, 0)..memory.size { memory[i] == blank[i] })
+    and every i in 0..count {
+      is_converted(
+        job,
+        at + i * item.size,
+        item,
+        new,
+        item_bytes(blank, i, new),
+        item_bytes(memory, i, new),
+      )
+    }
 }
 
-// Each of the target's fields holds the saved one that's paired with it, or else is zero.
+// Each of the target's fields holds the saved one that's paired with it, or else is blank.
 spec fn are_fields_converted(
   job: Job,
   at: Int,
   owner: Str,
   fields: [Field],
   new: Record,
+  blank: [u8],
   memory: [u8],
 ) -> Bool {
   (every field in fields, partner in new.fields {
     if job.are_paired(owner, field, partner) {
-      is_converted(job, at + field.offset, field.shape, partner.shape, field_bytes(memory, partner))
+      is_converted(
+        job,
+        at + field.offset,
+        field.shape,
+        partner.shape,
+        field_bytes(blank, partner),
+        field_bytes(memory, partner),
+      )
     }
   })
     and every partner in new.fields {
-      is_zero_from(field_bytes(memory, partner), 0)
+      field_bytes(memory, partner) == field_bytes(blank, partner)
         or any field in fields { job.are_paired(owner, field, partner) }
     }
 }
@@ -311,12 +353,13 @@ pub proof fn each_part_is_converted(
   at: Int,
   shape: Shape,
   new: Shape,
+  blank: [u8],
   memory: [u8],
   route: Route,
 ) {
   spec pairing = job.placed.pairing
 
-  require is_converted(job, at, shape, new, memory)
+  require is_converted(job, at, shape, new, blank, memory)
 
   claim if shape_along(shape, route) is some(part)
       and new_shape_along(new, route, pairing) is some(new_part)
@@ -324,7 +367,16 @@ pub proof fn each_part_is_converted(
       and new_offset_along(new, route, pairing) is some(new_offset)
       and pairing.converts(part.name, new_part.name)
       and not are_texts(part, new_part) {
-    is_converted(job, at + offset, part, new_part, bytes_at(memory, new_offset, new_part.size))
+    any part_blank: List<u8> {
+      is_converted(
+        job,
+        at + offset,
+        part,
+        new_part,
+        part_blank,
+        bytes_at(memory, new_offset, new_part.size),
+      )
+    }
   }
 
   if route is :item(index, rest)
@@ -332,7 +384,8 @@ pub proof fn each_part_is_converted(
       and new.parts is :array(new_length, new_item) {
     if index < min(length, new_length) and not are_texts(item, new_item) {
       bytes = item_bytes(memory, index, new_item)
-      each_part_is_converted(job, at + index * item.size, item, new_item, bytes, rest)
+      item_blank = item_bytes(array_filler(new_item, blank), index, new_item)
+      each_part_is_converted(job, at + index * item.size, item, new_item, item_blank, bytes, rest)
     }
   }
 
@@ -344,7 +397,15 @@ pub proof fn each_part_is_converted(
       routes.whole_converts_if_part_does(field.shape, partner.shape, pairing, rest)
       if job.are_paired(owner, field, partner) {
         bytes = field_bytes(memory, partner)
-        each_part_is_converted(job, at + field.offset, field.shape, partner.shape, bytes, rest)
+        each_part_is_converted(
+          job,
+          at + field.offset,
+          field.shape,
+          partner.shape,
+          field_bytes(blank, partner),
+          bytes,
+          rest,
+        )
       }
     }
   }

@@ -1,7 +1,9 @@
 // The values that rules give to the target's fields, for when the scene has none.
 import scan
+import ./machine { Order }
 import ./numbers { Number }
-import ./shapes { Shape }
+import ./retyping
+import ./shapes { Shape, field_bytes, holds_start, is_zero_from, item_bytes }
 
 // A number is kept as the word that its field's type holds it in.
 pub type Value = number(u64) | text(Text) | list(List<Value>)
@@ -13,6 +15,83 @@ pub fn Defaults.of(self, owner: Str, name: Str) -> read Value? {
   from self
 
   (try @values.get(owner)).get(name)
+}
+
+// Whether `memory` is a `shape` that has been given nothing from the scene. Each field in it, at
+// any depth, holds its default, or else is zero.
+pub spec fn Defaults.is_blank(self, shape: Shape, order: Order, memory: [u8]) -> Bool {
+  if @values.is_empty() or not retyping.holds_structs(shape.name) { return is_zero_from(memory, 0) }
+  match shape.parts {
+    :array(length, item) => @are_blank(item, length, order, memory)
+    :record(record) => every field in record.fields {
+      match @of(record.name, field.name) {
+        some(value) => value.is_in(field.shape, order, field_bytes(memory, field))
+        none => @is_blank(field.shape, order, field_bytes(memory, field))
+      }
+    }
+    :number(_) | :pointer(_) => false
+  }
+}
+
+pub spec fn Defaults.are_blank(self, item: Shape, count: Int, order: Order, memory: [u8]) -> Bool {
+  every i in 0..count { @is_blank(item, order, item_bytes(memory, i, item)) }
+}
+
+spec fn Value.is_in(self, shape: Shape, order: Order, memory: [u8]) -> Bool {
+  match (self, shape.parts) {
+    (:number(word), :number(_)) => order.word_in(memory) == word
+    (:text(text), :array(_, _)) => holds_start(text, text.size, memory)
+    (:list(values), :array(_, item)) => every i, value in values {
+      value.is_in(item, order, item_bytes(memory, i, item))
+    }
+    else => false
+  }
+}
+
+// Writes the defaults of `count` values that lie end to end, as in a block or an array.
+pub fn Defaults.fill(self, item: Shape, count: Size, order: Order, edit memory: [u8]) {
+  proved require memory.size == count * item.size and is_zero_from(memory, 0)
+
+  claim @are_blank(item, count, order, memory)
+
+  if @values.is_empty() or retyping.is_loose(item.name) { return }
+  for index in 0..count {
+    start = index * item.size
+    @fill_one(item, order, edit memory[start..start + item.size])
+  }
+}
+
+fn Defaults.fill_one(self, shape: Shape, order: Order, edit memory: [u8]) {
+  proved require memory.size == shape.size and is_zero_from(memory, 0)
+
+  claim @is_blank(shape, order, memory)
+
+  match shape.parts {
+    :array(length, item) => @fill(item, length, order, edit memory)
+    :record(record) => for field in record.fields {
+      match @of(record.name, field.name) {
+        some(value) => value.write(field.shape, order, edit memory[field.offset..field.end()])
+        none => @fill_one(field.shape, order, edit memory[field.offset..field.end()])
+      }
+    }
+    :number(_) | :pointer(_) => {}
+  }
+}
+
+fn Value.write(self, shape: Shape, order: Order, edit memory: [u8]) {
+  proved require memory.size == shape.size and is_zero_from(memory, 0)
+
+  claim @is_in(shape, order, memory)
+
+  match (self, shape.parts) {
+    (:number(word), :number(number)) => order.store(edit memory, 0, number.width, word)
+    (:text(text), :array(_, _)) => memory[..text.size].copy_from(text)
+    (:list(values), :array(_, item)) => for index, value in values {
+      start = index * item.size
+      value.write(item, order, edit memory[start..start + item.size])
+    }
+    else => panic("a default is read for its field's type")
+  }
 }
 
 // Reads a value that a `shape` can hold.

@@ -5,6 +5,7 @@ import system
 import unix { Stderr }
 import ./catalog { Catalog }
 import ./conversion { NumberTooLarge }
+import ./defaults { Defaults }
 import ./listing
 import ./pairing { Pairing }
 import ./placement { OutOfAddresses }
@@ -39,7 +40,7 @@ const byte_order_mark = "\u{feff}"
 // Nothing is ever saved but the whole of a conversion that succeeded, and not until standard error
 // has taken all of its report.
 claim before save(_, contents) {
-  any conversion.convert(_, _, _) returned converted {
+  any conversion.convert(_, _, _, _) returned converted {
     converted.file == contents
       and (converted.losses.is_empty()
         or any Stderr.write(report) returned :done { report == "{converted.losses.join("\n")}\n" })
@@ -47,7 +48,9 @@ claim before save(_, contents) {
 }
 
 // A scene is never converted for a catalog that its file couldn't hold.
-claim before conversion.convert(_, target, _) { target.spelling().size <= scene.max_catalog_size }
+claim before conversion.convert(_, target, _, _) {
+  target.spelling().size <= scene.max_catalog_size
+}
 
 claim never uses files except [files.read, save]
 
@@ -71,10 +74,13 @@ fn read_target(file: cli.File) -> Catalog {
   }
 }
 
-fn read_rules(file: cli.File, target: Catalog, saved: Scene) -> Pairing {
+fn read_rules(given: cli.File?, target: Catalog, saved: Scene) -> (Pairing, Defaults) {
+  file = given else return (pairing.same_names, Defaults {})
   contents = io.read(file.path())
-  unmarked = contents.strip_prefix(byte_order_mark) else contents
-  Pairing(rules.parse(unmarked, target), saved.catalog) catch BadRule(e) {
+  {
+    parsed = rules.parse(contents.strip_prefix(byte_order_mark) else contents, target)
+    (Pairing(parsed, saved.catalog), parsed.defaults)
+  } catch BadRule(e) {
     fail trouble("{file}:{e.line}: {e.message}")
   }
 }
@@ -95,7 +101,7 @@ fn convert(file: cli.File, destination: Destination) -> u8 {
 
   // A command that succeeds has saved the scene, and its code is 0 only if nothing was lost.
   claim if succeeds {
-    save returned _ and any conversion.convert(_, _, _) returned done {
+    save returned _ and any conversion.convert(_, _, _, _) returned done {
       result == (if done.losses.is_empty() { 0 } else { 1 })
     }
   }
@@ -114,13 +120,8 @@ fn convert(file: cli.File, destination: Destination) -> u8 {
 
   contents = io.read(file.path())
   saved = decode_scene(file, contents)
-  names = if destination.rules is some(input) {
-    read_rules(input, target, saved)
-  } else {
-    pairing.same_names
-  }
-
-  converted = conversion.convert(saved, target, names) catch failure {
+  (names, values) = read_rules(destination.rules, target, saved)
+  converted = conversion.convert(saved, target, names, values) catch failure {
     message = match failure {
       NumberTooLarge(e) =>
         "{e.place} is {e.value}, which doesn't fit in the target's {e.target.name}"

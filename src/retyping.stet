@@ -99,7 +99,7 @@ pub spec fn holds_structs(name: TypeName) -> Bool {
   if name is :array(_, item) { holds_structs(item) } else { name is :record(_) }
 }
 
-fn is_loose(name: TypeName) -> Bool {
+pub fn is_loose(name: TypeName) -> Bool {
   claim result == not holds_structs(name)
 
   match name {
