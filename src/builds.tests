@@ -121,16 +121,16 @@ pub fn random_build(edit rng: Rng) -> Build {
 }
 
 // Returns a type of the same kind, whose lengths, numbers and pointees may be different.
-fn revised(edit rng: Rng, type_name: Str) -> Text {
+fn revised(edit rng: Rng, type_name: Str, growth: Int) -> Text {
   if array_parts(type_name) is some((length, item)) {
-    return "[{1 + rng.below(length + 1)}]{revised(edit rng, item)}"
+    return "[{1 + rng.below(length + growth)}]{revised(edit rng, item, growth)}"
   }
 
   if type_name.strip_prefix("*") is some(pointee) {
     return match rng.below(8) {
       0 => "*void"
       1 => "*{random_type(edit rng, struct_names, depth: 1)}"
-      else => "*{revised(edit rng, pointee)}"
+      else => "*{revised(edit rng, pointee, growth)}"
     }
   }
 
@@ -139,8 +139,9 @@ fn revised(edit rng: Rng, type_name: Str) -> Text {
 }
 
 // Returns another release of `source`, on any machine. Its structs and fields may have been
-// dropped, and its fields added, moved, revised or given any other type.
-pub fn random_release(edit rng: Rng, source: Build) -> Build {
+// dropped, and its fields added, moved, revised or given any other type. An array that's revised
+// gains at most `growth` items.
+pub fn random_release(edit rng: Rng, source: Build, growth: Int = 1) -> Build {
   var build = random_machine(edit rng)
   for name, layout in source.structs {
     var fields = List<(Text, Text)>()
@@ -148,7 +149,7 @@ pub fn random_release(edit rng: Rng, source: Build) -> Build {
       type_name = match rng.below(12) {
         0 => continue
         1 => random_type(edit rng, build.structs.keys())
-        2..=7 => revised(edit rng, member.type_name)
+        2..=7 => revised(edit rng, member.type_name, growth)
         else => member.type_name
       }
 

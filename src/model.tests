@@ -7,12 +7,17 @@ import ./builds { Build, array_parts, is_loose, is_number, kind }
 import ./catalog
 import ./conversion { NumberTooLarge }
 import ./dumps { scene_file }
+import ./pairing { Pairing }
+import ./rule_sets { RuleSet }
+import ./rules
 import ./samples { Element, Sample, float_word, range_of }
 import ./scene
 
 data Model {
   saved: Sample,
   expected: Sample,
+  rule_set: RuleSet,
+  originals: Map<Text, Element>,          // Each element under its saved names, for the report.
   partners: Map<Text, Element>,           // The target's element, for each path that survives.
   losses: Map<Text, List<Text>> = Map(),  // The paths that each line of the report stands for.
   null_lines: List<Text> = [],
@@ -21,26 +26,32 @@ data Model {
 }
 
 // `types` has the new type of each block.
-fn Model.new(saved: Sample, target: Build, types: [Text]) -> Model {
+fn Model.new(saved: Sample, target: Build, rule_set: RuleSet, types: [Text]) -> Model {
   var new = Sample(target), partners = Map<Text, Element>()
   for i, block in saved.blocks { new.add_block(types[i], Int(block.count), 0) }
 
   by_path = Map.of(new.elements, element => (element.path, element))
   for element in saved.elements {
     partner = by_path.get(element.path) else continue
+    if rule_set.drops(element) { continue }
     if element.parent is some(parent) and not partners.has(parent) { continue }
     if kind(partner.type_name) == kind(element.type_name) { partners[element.path] = partner }
   }
 
-  Model { saved, expected: new, partners }
+  var originals = Map<Text, Element>()
+  for i, element in rule_set.as_saved(saved).elements {
+    originals[saved.elements[i].path] = element
+  }
+
+  Model { saved, expected: new, rule_set, originals, partners }
 }
 
 // A loose block takes its type from the first pointer that names it. Those in structs come first. A
 // later pointer may name more of the type, if it agrees about what has been decided.
-fn new_types(saved: Sample, target: Build) -> List<Text> {
+fn new_types(saved: Sample, target: Build, rule_set: RuleSet) -> List<Text> {
   var types = saved.blocks.map(block => block.type_name)
   var settled = List.filled_by(types.size, i => Int(i)).filter(i => not is_loose(types[i]))
-  var partners = Model(saved, target, types).partners
+  var partners = Model(saved, target, rule_set, types).partners
   var decided = Map<Int, Text>()  // The end of each loose block's new type.
   for turn in 0..types.size {
     block = settled.get(turn) else break
@@ -56,7 +67,7 @@ fn new_types(saved: Sample, target: Build) -> List<Text> {
       types[referent.block] = old_type.trim_suffix(pointee) + new_pointee
       decided[referent.block] = new_pointee
       _ = settled.push_unique(referent.block)
-      partners = Model(saved, target, types).partners
+      partners = Model(saved, target, rule_set, types).partners
     }
   }
 
@@ -89,6 +100,27 @@ fn Model.convert(edit self) {
       @convert_number(element, partner)
     }
   }
+
+  for element in copy @expected.elements { @give_default(element) }
+}
+
+fn Model.give_default(edit self, element: Element) {
+  word = @rule_set.default_of(element) else return
+  parent = element.parent else panic("a default is in a struct")
+  if @partners.has(element.path) {
+    if @expected.word_of(element) == 0 and word != 0 { @seen.add("a saved zero has a default") }
+    return
+  }
+
+  is_gained = @partners.has(parent) and element.path.ends_with("]")
+  if is_gained and element.type_name == "char" { return @seen.add("a text with a default grows") }
+
+  @expected.put_word(element, word)
+  if is_gained { @seen.add("an array gains items from its default") }
+  if @rule_set.drops(element) { @seen.add("a dropped field takes its default") }
+  if not @partners.has(element.path.cut_last('.').0) and @partners.has(element.path.cut('.').0) {
+    @seen.add("a new struct takes its defaults")
+  }
 }
 
 // Whether a path is that of an array of chars in both builds.
@@ -99,12 +131,19 @@ fn Model.is_text(self, path: Str) -> Bool {
 }
 
 fn Model.lose(edit self, element: Element, explanation: Str) {
-  @losses.get_or_insert("{element.site}: {explanation}", []).push(element.path)
+  original = @originals[element.path]
+  @losses.get_or_insert("{original.site}: {explanation}", []).push(original.path)
   @seen.add(explanation)
 }
 
 // Only the outermost element that's dropped is reported, and an array is reported for its items.
 fn Model.drop(edit self, element: Element) {
+  if @rule_set.drops(element) {
+    return @seen.add(
+      if element.parent is none { "a rule drops a block" } else { "a rule drops a field" }
+    )
+  }
+
   parent =
     element.parent else return @lose(element, "dropped, as the target can't lay out this type")
   if not @partners.has(parent) or element.path.ends_with("]") { return }
@@ -198,6 +237,7 @@ fn Model.convert_pointer(edit self, element: Element, partner: Element) {
   if not @saved.is_saved(address) { return @null(element, "points to nothing saved") }
   referent = @saved.referent(address, if pointee == "void" { new_pointee } else { pointee })
     else return @null(element, "points into padding, or into the middle of a value")
+  if @rule_set.drops(referent) { @seen.add("a pointer points to what a rule drops") }
   moved = copy @partners.get(referent.path)
     else return @null(element, "points to an element that the target doesn't have")
   is_as_before = pointee == new_pointee and referent.type_name == moved.type_name
@@ -231,11 +271,14 @@ fn Model.come_apart(edit self, address: u64, moved: Element) -> Bool {
 
 fn Model.null(edit self, element: Element, explanation: Str) {
   address = @saved.word_of(element).hex(1)
-  @null_lines.push("{element.path}: now null, as 0x{address} {explanation}")
+  @null_lines.push("{@originals[element.path].path}: now null, as 0x{address} {explanation}")
   @seen.add(explanation)
 }
 
 fn Model.note_kept_pointer(edit self, pointee: Str, referent: Element, moved: Element) {
+  original = @originals[referent.path]
+  if original.path != referent.path { @seen.add("a pointer follows a renamed field") }
+  if original.type_name != referent.type_name { @seen.add("a pointer follows a renamed struct") }
   if pointee != referent.type_name {
     @seen.add(if pointee == "void" { "a *void is kept" } else { "a cast pointer is kept" })
     return
@@ -258,21 +301,34 @@ fn Model.report(self) -> List<Text> {
   loss_lines + @null_lines
 }
 
+fn is_kept(block_type: Str, target: Build, rule_set: RuleSet) -> Bool {
+  target.can_hold(block_type) and not rule_set.dropped.has(builds.innermost(block_type))
+}
+
 // Returns the cases that this conversion put to the test.
-fn check_conversion(seed: u64) -> List<Text> {
+fn check_conversion(seed: u64, has_rules: Bool = false) -> List<Text> {
   var rng = random.new(seed)
   saved = samples.random_sample(edit rng)
-  target = builds.random_release(edit rng, saved.build)
-  var model = Model(saved, target, new_types(saved, target))
 
-  file = saved.file()
-  result = conversion.convert(
-    scene.decode(file),
-    catalog.parse(target.catalog_text()),
-  ) catch NumberTooLarge(e) {
+  // A text has to grow by more than its last zero to tell zeros from a default.
+  target = builds.random_release(edit rng, saved.build, growth: if has_rules { 3 } else { 1 })
+  rule_set = if has_rules {
+    rule_sets.random_rules(edit rng, saved.build, target)
+  } else {
+    RuleSet {}
+  }
+
+  var model = Model(saved, target, rule_set, new_types(saved, target, rule_set))
+
+  file = rule_set.as_saved(saved).file()
+  (input, new_catalog) = (scene.decode(file), catalog.parse(target.catalog_text()))
+  parsed = rules.parse(rule_set.lines.join("\n"), new_catalog)
+  names = Pairing(parsed, input.catalog)
+  result = conversion.convert(input, new_catalog, names, parsed.defaults) catch NumberTooLarge(e) {
     model.convert()
-    expect e.place == model.too_large.first()?.path
-    expect e.target.name == model.partners[e.place].type_name
+    first = model.too_large.first() else panic("{e.place} isn't too large")
+    expect e.place == model.originals[first.path].path
+    expect e.target.name == model.partners[first.path].type_name
     what = if model.too_large[0].type_name.starts_with("f") { "a float" } else { "an integer" }
     return ["stopped", "{what} is too large"]
   }
@@ -280,13 +336,13 @@ fn check_conversion(seed: u64) -> List<Text> {
   // The converter may choose any addresses. Every other byte has only one right value.
   var addresses = scene.decode(result.file).blocks.map(block => block.address).reversed()
   for edit block in model.expected.blocks {
-    if target.can_hold(block.type_name) {
+    if is_kept(block.type_name, target, rule_set) {
       block.address = addresses.pop() else panic("a block is missing")
     }
   }
 
   model.convert()
-  kept = model.expected.blocks.filter(block => target.can_hold(block.type_name))
+  kept = model.expected.blocks.filter(block => is_kept(block.type_name, target, rule_set))
   expect model.too_large == []
   expect result.losses == model.report()
   expect result.file == scene_file(target.catalog_text(states_all: true), kept)
@@ -296,6 +352,10 @@ fn check_conversion(seed: u64) -> List<Text> {
 }
 
 test "a conversion agrees with the model" (seed: u64) { _ = check_conversion(seed) }
+
+test "a conversion with rules agrees with the model" (seed: u64) {
+  _ = check_conversion(seed, has_rules: true)
+}
 
 const cases: List<Text> = [
   "nothing is lost",
@@ -342,4 +402,27 @@ test "the model's scenes both convert and stop, and reach each case" {
 
   expect counts["converted"] > 300 and counts["stopped"] > 30
   expect cases.filter(name => (counts.get(name) else 0) < 5) == []
+}
+
+const rule_cases: List<Text> = [
+  "a pointer follows a renamed field",
+  "a pointer follows a renamed struct",
+  "a rule drops a block",
+  "a rule drops a field",
+  "a pointer points to what a rule drops",
+  "a saved zero has a default",
+  "a text with a default grows",
+  "an array gains items from its default",
+  "a dropped field takes its default",
+  "a new struct takes its defaults",
+]
+
+test "the model's rules reach each case, and meet each of the others" {
+  set_time_limit(120s)
+  var counts = Map<Text, Int>()
+  for seed in 0..1200 {
+    for name in check_conversion(u64(seed), has_rules: true) { counts.increment(name) }
+  }
+
+  expect (rule_cases + cases).filter(name => (counts.get(name) else 0) < 5) == []
 }
