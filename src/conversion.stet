@@ -183,9 +183,6 @@ fn Converter.convert_value(edit self, value: Value, new: Shape, edit memory: [u8
     }
   }
 
-  // A text takes nothing from its default, even if it grows.
-  if new.parts is :array(_, own) and own.parts is :number(:char) { memory.fill(0) }
-
   match (value.shape.parts, new.parts) {
     (:number(number), :number(new_number)) =>
       @convert_number(value, number, new_number, edit memory)
@@ -198,6 +195,9 @@ fn Converter.convert_value(edit self, value: Value, new: Shape, edit memory: [u8
         @convert_text(value, edit memory)
     (:array(length, item), :array(new_length, new_item)) => {
       if new_length < length { @lose(value, :shortened) }
+
+      // A text takes nothing from its default, even if it was saved as other numbers.
+      if new_item.parts is :number(:char) { memory.fill(0) }
       @convert_items(Value { ..value, shape: item }, min(length, new_length), new_item, edit memory)
     }
     else => panic("a value is only paired with a type that it converts to")
@@ -340,7 +340,6 @@ fn Converter.convert_text(edit self, value: Value, edit memory: [u8]) {
   from value
 
   spec saved_text = bytes_at(value.block.bytes, value.at, value.shape.size)
-  proved require is_zero_from(memory, 0)
 
   claim is_text_converted(saved_text, memory)
   claim every notice: Notice {
@@ -366,6 +365,7 @@ fn Converter.convert_text(edit self, value: Value, edit memory: [u8]) {
   }
 
   memory[..kept.size].copy_from(kept)
+  memory[kept.size..].fill(0)  // It may hold a default.
   prove holds_start(text, kept.size, memory)
 }
 

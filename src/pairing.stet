@@ -61,7 +61,8 @@ fn clash(changes: Changes, one: Str, other: Str) -> BadRule {
 pub fn Pairing.struct_name(self, name: Str) -> Str { @structs.new_name(name) }
 
 // `owner` is the struct's saved name. This is none if a rule drops the field.
-pub fn Pairing.field_name(self, owner: Str, name: Str) -> Str? {
+pub inline fn Pairing.field_name(self, owner: Str, name: Str) -> Str? {
+  if @fields.is_empty() { return name }  // This saves a search for each value.
   names = @fields.get(owner) else return name
   try names.get(name)
 }
@@ -80,7 +81,7 @@ pub fn Pairing.drops_blocks_of(self, name: TypeName) -> Bool {
 }
 
 // Returns the field of `new` that's paired with a field of the saved struct `owner`.
-pub fn Pairing.partner(self, owner: Str, name: Str, new: Record) -> read Field? {
+pub inline fn Pairing.partner(self, owner: Str, name: Str, new: Record) -> read Field? {
   from new
 
   new.field_named(try @field_name(owner, name))

@@ -64,10 +64,10 @@ pub fn translate(
   pointee: TypeName,
   new_pointee: TypeName,
 ) -> Translated {
-  spec wanted = if pointee is :void {
-    Wanted.becoming(new_pointee, placed.pairing)
-  } else {
-    Wanted.of_type(pointee)
+  spec wanted = match (pointee, new_pointee) {
+    (:void, :void) => Wanted.anything
+    (:void, _) => Wanted.becoming(new_pointee, placed.pairing)
+    else => Wanted.of_type(pointee)
   }
 
   spec seeks_element = address != 0 and not is_end_pointer(saved, address, pointee)
@@ -135,7 +135,12 @@ pub fn translate(
 
   // Where the saved pointer has no type, the target's may still say which element is meant.
   pairing = placed.pairing
-  meant: Wanted = if pointee is :void { :becoming(new_pointee, pairing) } else { :of_type(pointee) }
+  meant: Wanted = match (pointee, new_pointee) {
+    (:void, :void) => :anything
+    (:void, _) => :becoming(new_pointee, pairing)
+    else => :of_type(pointee)
+  }
+
   reference = references.resolve(saved, address, meant) catch miss {
     if references.is_at_end(saved, address, pointee) { fail Dangling.past_end }
     match miss {

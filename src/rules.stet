@@ -19,7 +19,8 @@ pub data Rules {
 }
 
 // It's looked up once, so renames never chain.
-pub fn Changes.new_name(self, name: Str) -> Str {
+pub inline fn Changes.new_name(self, name: Str) -> Str {
+  if @renames.is_empty() { return name }  // This saves a search for each pointer.
   if @renames.get(name) is some(rename) { rename.new_name } else { name }
 }
 
