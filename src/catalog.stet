@@ -42,6 +42,8 @@ pub fn Catalog.struct_names(self) -> List<Text> { @structs.keys() }
 pub fn Catalog.record_named(self, name: Str) -> read Record? {
   from self
 
+  claim if result is some(record) { record.name == name }
+
   :record(record) = (try @structs.get(name)).parts else panic("`structs` holds only records")
   record
 }

@@ -217,34 +217,25 @@ fn Converter.convert_record(
   proved require every partner in new.fields { partner.end() <= memory.size }
 
   claim if succeeds {
-    are_fields_converted(job, value.at, record.name, record.fields, new, old memory, memory)
+    are_fields_converted(job, value.at, record, record.fields.size, new, old memory, memory)
   }
 
-  claim fails == has_too_large_field(job, value.at, record.name, record.fields, new)
+  claim fails == has_too_large_field(job, value.at, record, record.fields.size, new)
   claim if succeeds {
     every notice: Notice {
       @report.has(notice)
         == ((old @report).has(notice)
-          or fields_owe(job, value.at, record.name, record.fields, new, notice))
+          or fields_owe(job, value.at, record, record.fields.size, new, notice))
     }
   }
 
   pairing = @placed.pairing
   for done, field in record.fields {
-    invariant are_fields_converted(
-      job,
-      value.at,
-      record.name,
-      record.fields[..done],
-      new,
-      old memory,
-      memory,
-    )
-    invariant not has_too_large_field(job, value.at, record.name, record.fields[..done], new)
+    invariant are_fields_converted(job, value.at, record, done, new, old memory, memory)
+    invariant not has_too_large_field(job, value.at, record, done, new)
     invariant every notice: Notice {
       @report.has(notice)
-        == ((old @report).has(notice)
-          or fields_owe(job, value.at, record.name, record.fields[..done], new, notice))
+        == ((old @report).has(notice) or fields_owe(job, value.at, record, done, new, notice))
     }
 
     site = Site.field(record.name, field.name)

@@ -121,7 +121,7 @@ spec fn is_converted(
       are_items_converted(job, at, item, min(length, new_length), new_item, filler, memory)
     }
     (:record(record), :record(new_record)) =>
-      are_fields_converted(job, at, record.name, record.fields, new_record, blank, memory)
+      are_fields_converted(job, at, record, record.fields.size, new_record, blank, memory)
     else => false
   }
 }
@@ -159,13 +159,13 @@ spec fn are_items_converted(
 spec fn are_fields_converted(
   job: Job,
   at: Int,
-  owner: Str,
-  fields: [Field],
+  owner: Record,
+  count: Size,
   new: Record,
   blank: [u8],
   memory: [u8],
 ) -> Bool {
-  (every field in fields, partner in new.fields {
+  (every field in owner.fields.first_items(count), partner in new.fields {
     if job.are_paired(owner, field, partner) {
       is_converted(
         job,
@@ -179,7 +179,7 @@ spec fn are_fields_converted(
   })
     and every partner in new.fields {
       field_bytes(memory, partner) == field_bytes(blank, partner)
-        or any field in fields { job.are_paired(owner, field, partner) }
+        or any field in owner.fields.first_items(count) { job.are_paired(owner, field, partner) }
     }
 }
 
@@ -190,7 +190,7 @@ spec fn is_too_large(job: Job, at: Int, shape: Shape, new: Shape) -> Bool {
     (:array(length, item), :array(new_length, new_item)) if not are_texts(item, new_item) =>
       has_too_large_item(job, at, item, min(length, new_length), new_item)
     (:record(record), :record(new_record)) =>
-      has_too_large_field(job, at, record.name, record.fields, new_record)
+      has_too_large_field(job, at, record, record.fields.size, new_record)
     else => false
   }
 }
@@ -199,8 +199,8 @@ spec fn has_too_large_item(job: Job, at: Int, item: Shape, count: Int, new: Shap
   any i in 0..count { is_too_large(job, at + i * item.size, item, new) }
 }
 
-spec fn has_too_large_field(job: Job, at: Int, owner: Str, fields: [Field], new: Record) -> Bool {
-  any field in fields, partner in new.fields {
+spec fn has_too_large_field(job: Job, at: Int, owner: Record, count: Size, new: Record) -> Bool {
+  any field in owner.fields.first_items(count), partner in new.fields {
     job.are_paired(owner, field, partner)
       and is_too_large(job, at + field.offset, field.shape, partner.shape)
   }
@@ -220,7 +220,7 @@ spec fn owes(job: Job, at: Int, shape: Shape, site: Site, new: Shape, notice: No
         or items_owe(job, at, item, site, min(length, new_length), new_item, notice)
     }
     (:record(record), :record(new_record)) =>
-      fields_owe(job, at, record.name, record.fields, new_record, notice)
+      fields_owe(job, at, record, record.fields.size, new_record, notice)
     else => false
   }
 }
@@ -240,25 +240,27 @@ spec fn items_owe(
 spec fn fields_owe(
   job: Job,
   at: Int,
-  owner: Str,
-  fields: [Field],
+  owner: Record,
+  count: Size,
   new: Record,
   notice: Notice,
 ) -> Bool {
-  any field in fields {
-    site = Site.field(owner, field.name)
-    match job.placed.pairing.partner(owner, field.name, new) {
-      none => job.placed.pairing.field_name(owner, field.name) is not none
-        and notice == :lost(site, :no_field)
-      some(partner) if job.are_paired(owner, field, partner) =>
-        owes(job, at + field.offset, field.shape, site, partner.shape, notice)
-      some(_) => notice == :lost(site, :other_kind)
-    }
+  any field in owner.fields.first_items(count) {
+    site = Site.field(owner.name, field.name)
+
+    // A field that a rule drops owes nothing.
+    job.placed.pairing.field_name(owner.name, field.name) is some(name)
+      and match new.field_named(name) {
+        none => notice == :lost(site, :no_field)
+        some(partner) if job.are_paired(owner, field, partner) =>
+          owes(job, at + field.offset, field.shape, site, partner.shape, notice)
+        some(_) => notice == :lost(site, :other_kind)
+      }
   }
 }
 
-spec fn Job.are_paired(self, owner: Str, field: Field, partner: Field) -> Bool {
-  @placed.pairing.field_name(owner, field.name) == partner.name
+spec fn Job.are_paired(self, owner: Record, field: Field, partner: Field) -> Bool {
+  @placed.pairing.field_name(owner.name, field.name) == partner.name
     and @placed.pairing.converts(field.shape.name, partner.shape.name)
 }
 
@@ -359,7 +361,7 @@ pub proof fn each_part_is_converted(
 ) {
   spec pairing = job.placed.pairing
 
-  require is_converted(job, at, shape, new, blank, memory)
+  require blank.size == memory.size, is_converted(job, at, shape, new, blank, memory)
 
   claim if shape_along(shape, route) is some(part)
       and new_shape_along(new, route, pairing) is some(new_part)
@@ -367,16 +369,14 @@ pub proof fn each_part_is_converted(
       and new_offset_along(new, route, pairing) is some(new_offset)
       and pairing.converts(part.name, new_part.name)
       and not are_texts(part, new_part) {
-    any part_blank: List<u8> {
-      is_converted(
-        job,
-        at + offset,
-        part,
-        new_part,
-        part_blank,
-        bytes_at(memory, new_offset, new_part.size),
-      )
-    }
+    is_converted(
+      job,
+      at + offset,
+      part,
+      new_part,
+      bytes_at(blank, new_offset, new_part.size),
+      bytes_at(memory, new_offset, new_part.size),
+    )
   }
 
   if route is :item(index, rest)
@@ -395,7 +395,7 @@ pub proof fn each_part_is_converted(
     if record.field_named(name) is some(field)
         and pairing.partner(owner, name, new_record) is some(partner) {
       routes.whole_converts_if_part_does(field.shape, partner.shape, pairing, rest)
-      if job.are_paired(owner, field, partner) {
+      if job.are_paired(record, field, partner) {
         bytes = field_bytes(memory, partner)
         each_part_is_converted(
           job,

@@ -3,7 +3,7 @@ import scan
 import ./machine { Order }
 import ./numbers { Number }
 import ./retyping
-import ./shapes { Shape, field_bytes, holds_start, is_zero_from, item_bytes }
+import ./shapes { Field, Record, Shape, field_bytes, holds_start, is_zero_from, item_bytes }
 
 // A number is kept as the word that its field's type holds it in.
 pub type Value = number(u64) | text(Text) | list(List<Value>)
@@ -24,10 +24,7 @@ pub spec fn Defaults.is_blank(self, shape: Shape, order: Order, memory: [u8]) ->
   match shape.parts {
     :array(length, item) => @are_blank(item, length, order, memory)
     :record(record) => every field in record.fields {
-      match @of(record.name, field.name) {
-        some(value) => value.is_in(field.shape, order, field_bytes(memory, field))
-        none => @is_blank(field.shape, order, field_bytes(memory, field))
-      }
+      @is_blank_field(field, record, order, field_bytes(memory, field))
     }
     :number(_) | :pointer(_) => false
   }
@@ -35,6 +32,19 @@ pub spec fn Defaults.is_blank(self, shape: Shape, order: Order, memory: [u8]) ->
 
 pub spec fn Defaults.are_blank(self, item: Shape, count: Int, order: Order, memory: [u8]) -> Bool {
   every i in 0..count { @is_blank(item, order, item_bytes(memory, i, item)) }
+}
+
+spec fn Defaults.is_blank_field(
+  self,
+  field: Field,
+  owner: Record,
+  order: Order,
+  memory: [u8],
+) -> Bool {
+  match @of(owner.name, field.name) {
+    some(value) => value.is_in(field.shape, order, memory)
+    none => @is_blank(field.shape, order, memory)
+  }
 }
 
 spec fn Value.is_in(self, shape: Shape, order: Order, memory: [u8]) -> Bool {
@@ -66,12 +76,24 @@ fn Defaults.fill_one(self, shape: Shape, order: Order, edit memory: [u8]) {
 
   claim @is_blank(shape, order, memory)
 
+  if @values.is_empty() or retyping.is_loose(shape.name) { return }
   match shape.parts {
     :array(length, item) => @fill(item, length, order, edit memory)
-    :record(record) => for field in record.fields {
+    :record(record) => for done, field in record.fields {
+      invariant every each in record.fields[..done] {
+        @is_blank_field(each, record, order, field_bytes(memory, each))
+      }
+
+      invariant is_zero_from(memory, if done == 0 { 0 } else { record.fields[done - 1].end() })
+
+      spec before = memory
       match @of(record.name, field.name) {
         some(value) => value.write(field.shape, order, edit memory[field.offset..field.end()])
         none => @fill_one(field.shape, order, edit memory[field.offset..field.end()])
+      }
+
+      prove every each in record.fields[..done] {
+        field_bytes(memory, each) == field_bytes(before, each)
       }
     }
     :number(_) | :pointer(_) => {}

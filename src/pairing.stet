@@ -25,10 +25,33 @@ pub const same_names = Pairing { structs: Changes {}, fields: Map() }
 // Refuses a rename that gives one name to two of the scene's structs, or to two undropped fields
 // of one. A struct that's dropped still counts, since another may hold it.
 pub fn Pairing.new(rules: Rules, saved: Catalog) -> Pairing {
-  struct_names = new_names(saved.struct_names(), rules.structs)
+  // Each saved struct and field gets the name that the rules give it, and only a rule drops one.
+  claim if succeeds {
+    identical(result.structs, rules.structs) and every name in saved.struct_names() {
+      if saved.record_named(name) is some(record) {
+        every field in record.fields {
+          result.field_name(name, field.name) == rules.new_field_name(record, field)
+        }
+      }
+    }
+  }
+
+  names = saved.struct_names()
+  _ = new_names(names, rules.structs)
   var fields = Map<Text, Map<Text, Text>>()
-  for name, new_name in struct_names {
-    changes = rules.fields.get(new_name) else continue
+  for done, name in names {
+    invariant every _, each in fields { are_distinct(each) }
+    invariant every owner, _ in fields { rules.fields.has(rules.structs.new_name(owner)) }
+    invariant every owner in names[..done] {
+      if rules.fields.has(rules.structs.new_name(owner))
+          and saved.record_named(owner) is some(record) {
+        fields.get(owner) is some(own) and every field in record.fields {
+          own.get(field.name) == rules.new_field_name(record, field)
+        }
+      }
+    }
+
+    changes = rules.fields.get(rules.structs.new_name(name)) else continue
     record = saved.record_named(name) else panic("the catalog listed this struct")
     kept = record.fields.map(field => field.name).filter(field => not changes.drops.has(field))
     fields[name] = new_names(kept, changes)
@@ -38,8 +61,29 @@ pub fn Pairing.new(rules: Rules, saved: Catalog) -> Pairing {
 }
 
 fn new_names(names: [Text], changes: Changes) -> Map<Text, Text> {
+  claim if succeeds {
+    are_distinct(result)
+      and (every name in names { result.get(name) == changes.new_name(name) })
+      and every name, _ in result { names.has(name) }
+  }
+
+  // It's refused exactly when two of them would have one name.
+  claim fails == any i in 0..names.size, j in 0..i {
+    changes.new_name(names[i]) == changes.new_name(names[j])
+  }
+
   var renamed = Map<Text, Text>(), owners = Map<Text, Text>()
-  for name in names {
+  for done, name in names {
+    invariant every own, new in renamed {
+      owners.get(new) == own and new == changes.new_name(own) and names[..done].has(own)
+    }
+
+    invariant every own in names[..done] { renamed.has(own) }
+    invariant every new, own in owners { renamed.get(own) == new }
+    invariant every i in 0..done, j in 0..i {
+      changes.new_name(names[i]) != changes.new_name(names[j])
+    }
+
     new_name = changes.new_name(name)
     if owners.get(new_name) is some(owner) { fail clash(changes, owner, name) }
     owners[new_name] = name
@@ -138,4 +182,10 @@ pub fn Pairing.converts(self, name: TypeName, new: TypeName) -> Bool {
     (:array(_, item), :array(_, new_item)) => @converts(item, new_item)
     else => false
   }
+}
+
+// With no rules, everything keeps its name and nothing is dropped.
+pub proof fn same_names_change_nothing(name: TypeName, owner: Record, field: Field) {
+  claim same_names.renamed(name) == name and not same_names.drops_blocks_of(name)
+  claim same_names.field_name(owner.name, field.name) == field.name
 }

@@ -24,7 +24,10 @@ pub fn element_types(
   var types = saved.blocks.map(block => pairing.new_type(block.element.name))
 
   // How many levels of each type, from the outside in, no pointer has decided yet.
-  var open_levels = types.map(name => if is_loose(name) { level_count(name) } else { 0 })
+  var open_levels = saved.blocks.map(block => {
+    if is_loose(block.element.name) { level_count(block.element.name) } else { 0 }
+  })
+
   var open_count = open_levels.count(levels => levels > 0)
 
   // A loose block joins the queue once its innermost type is decided, since its own pointers then

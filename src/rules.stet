@@ -24,6 +24,12 @@ pub inline fn Changes.new_name(self, name: Str) -> Str {
   if @renames.get(name) is some(rename) { rename.new_name } else { name }
 }
 
+// What the rules call a field of the saved struct `owner`, or none if they drop it.
+pub spec fn Rules.new_field_name(self, owner: Record, field: Field) -> Str? {
+  changes = @fields.get(@structs.new_name(owner.name)) else return field.name
+  if changes.drops.has(field.name) { none } else { changes.new_name(field.name) }
+}
+
 // Refuses every mistake that doesn't depend on the scene.
 pub fn parse(file: [u8], target: Catalog) -> Rules {
   var rules = Rules {}, line = 0
