@@ -16,6 +16,18 @@ NEW = b"""pointer 8 order little
 struct Vertex { id: i64  position: [3]f64 }
 struct Node { indices: *u32  height: *f64  next: *Node }"""
 
+RENAMED = b"""pointer 8 order little
+struct Point { id: i64  place: [4]f64 }
+struct Link { indices: *u32  height: *f64  next: *Link }"""
+
+RULES = b"""rename Vertex to Point
+rename Node to Link
+rename Point.position to place
+default Point.place = [9, 9, 9, 1]
+default Point.id = 7
+drop Point.id
+drop Link.indices"""
+
 
 def text(value):
     return struct.pack(">I", len(value)) + value
@@ -29,15 +41,20 @@ def write_scene(path, catalog, blocks):
             file.write(text(type_name) + struct.pack(">II", address, count) + memory)
 
 
-def convert(catalog, report=b""):
+def convert(catalog, report=b"", rules=None):
     """Returns the (type, address, count, memory) of each block, for a 64-bit, little-endian build."""
     with open("target", "wb") as file:
         file.write(catalog)
     command = [os.environ["PROGRAM"], "convert", "in", "--to", "target", "-o", "out"]
+    if rules is not None:
+        with open("rules", "wb") as file:
+            file.write(rules)
+        command += ["--rules", "rules"]
     run = subprocess.run(command, stderr=subprocess.PIPE)
     assert (run.returncode, run.stderr) == (1 if report else 0, report), run
 
-    sizes = {b"Vertex": 32, b"Node": 24, b"u32": 4, b"S255": 8, b"Wide": 100_000}
+    sizes = {b"Vertex": 32, b"Node": 24, b"u16": 2, b"u32": 4, b"S255": 8, b"Wide": 100_000,
+             b"Point": 40, b"Link": 24}
     with open("out", "rb") as file:
         assert file.read(8) == b"SDSCENE1"
         file.read(int.from_bytes(file.read(4), "big"))
@@ -71,6 +88,13 @@ def many_blocks():
         expected = (indices[1] + 4 * i, vertices[1] + 32 * 5 * i + 16, nodes[(i + 1) % NODES][1])
         assert struct.unpack("<3Q", node[3]) == expected, i
 
+    points, _, *links = convert(RENAMED, rules=RULES)
+    assert points[3] == b"".join(struct.pack("<q4d", 7, 0.5, i, -1, 1) for i in range(VERTICES))
+    assert len(links) == NODES
+    for i, link in enumerate(links):
+        expected = (0, points[1] + 40 * 5 * i + 16, links[(i + 1) % NODES][1])
+        assert struct.unpack("<3Q", link[3]) == expected, i
+
 
 def deepest_struct():
     structs = b"struct S1 { p: **void }" + b"".join(
@@ -91,7 +115,23 @@ def widest_struct():
     [block] = convert(b"pointer 8 order little " + wide(reversed(range(100_000))))
     assert block[3] == memory[::-1]
 
+    # Every field trades names with another, and has a default that it doesn't take.
+    rules = b"".join(b"rename Wide.f%d to f%d\ndefault Wide.f%d = 255\n" % (i, 99_999 - i, i)
+                     for i in range(100_000))
+    [block] = convert(b"pointer 8 order little " + wide(range(100_000)), rules=rules)
+    assert block[3] == memory[::-1]
+
+
+def largest_defaults():
+    write_scene("in", b"pointer 4 order big struct Wide { a: u8 }", [(b"Wide", 8, 1, b"\0")])
+    values = [1 + i % 251 for i in range(100_000)]
+    deepest = b"[" * 253 + b"%a" % values + b"]" * 253
+    target = b"pointer 8 order little struct Wide { b: " + b"[1]" * 253 + b"[100000]u8 }"
+    [block] = convert(target, rules=b"drop Wide.a\ndefault Wide.b = " + deepest)
+    assert block[3] == bytes(values)
+
 
 deepest_struct()
 widest_struct()
+largest_defaults()
 many_blocks()

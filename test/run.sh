@@ -17,6 +17,10 @@ grep -qF 'gpu_buffer: now null, as 0xdead00 points to nothing saved' losses
 
 "$PROGRAM" convert new.scene --to new.scene -o /dev/stdout | cmp - new.scene
 
+# With the sample's rules, nothing is left to report.
+"$PROGRAM" convert room.scene --to "$examples/new.catalog" --rules "$examples/new.rules" -o ruled
+"$PROGRAM" show ruled | grep -qF '{ weight: 1, position: [1, 0, 0.5] }'
+
 # The original is safe even under another name.
 ln -s room.scene link
 code=0
