@@ -162,6 +162,8 @@ pub fn referent(saved: Scene, address: u64, pointee: TypeName) -> Reference? {
   }
 
   reference = resolve(saved, address, :of_type(pointee)) catch _ { return none }
+  if pointee is :void { return reference }
+
   part = routes.follow(saved.blocks[reference.block].element, reference.route)
     else panic("a reference's route was found in its block's element")
   if part.shape.name != pointee and is_at_end(saved, address, pointee) { return none }
