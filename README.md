@@ -19,15 +19,17 @@ Before it saves, `convert` reports on standard error what it couldn't keep, or h
 
 | Exit code | Meaning | Output |
 |-|-|-|
-| 0 | Nothing was lost or guessed | saved |
+| 0 | Nothing was lost or guessed, but for what a rule drops | saved |
 | 1 | Something was lost or guessed, and has been reported | saved |
-| 2 | A wrong command line, a damaged input, or a file or a report that can't be read or written | not saved |
+| 2 | A wrong command line, a damaged input, a wrong rule, or a file or a report that can't be read or written | not saved |
 | 3 | A number is too large for its new field, or the scene for the target's addresses | not saved |
 
 Both scenes are held in memory. One of 330 MB, with three million blocks, takes about 7 s and 1.2 GB.
-If memory runs out, the exit code is 102 and nothing is saved.
+It takes twice as long if it has a loose block that no pointer gives a type, as when a rule drops
+that pointer. If memory runs out, the exit code is 102 and nothing is saved.
 
 ## What converts to what
+This is what happens where no rule says otherwise.
 - **Structs and fields** pair by name. A new field is zero. A field or a struct that the target
   lacks is dropped and reported, as is a field that changes kind (number, pointer, array or struct).
 - **Numbers** convert between any two types. One that has to be rounded is reported, and one that's
@@ -48,6 +50,39 @@ If memory runs out, the exit code is 102 and nothing is saved.
   a `*void`, unless every element that started at its old address survives and starts at its new one.
 - **Loose blocks** of numbers or pointers follow the pointers to them. If `indices: *u16` becomes
   `indices: *u32`, the block that it points to is widened.
+
+## Rules
+`convert --rules FILE` says what a release changed that its catalog can't show. With
+`--rules examples/new.rules`, the sample above has nothing left to report. The file has one rule to a
+line, in any order. Blank lines, `#` comments and a byte-order mark are as in a catalog.
+
+    rename Lamp to Light
+    rename Light.energy to power
+    default Object.scale = [1, 1, 1]
+    drop Mesh.gpu_buffer
+    drop UndoStep
+
+Before a dot, a struct has the target's name. Renaming or dropping what a scene lacks does nothing,
+so one file can serve scenes from many releases.
+
+- **rename** pairs a saved struct or field with the target's of the new name, in blocks, fields,
+  arrays and pointers' types. Renames apply all at once, so they can swap two names, and never chain.
+  The report, and the message for a number that's too large, keep the saved names.
+- **default** gives a value to a target's field that gets none from the scene, wherever its struct
+  occurs, and isn't reported. An array that grows takes just its new items from it, but a text grows
+  with zeros. A number takes a decimal, such as `-3` or `0.5`, and a float the nearest that it can
+  hold. An array of `char` takes a text in double quotes, with no escapes. Any other array takes a
+  list, with a value for each item. Pointers and structs take no value.
+- **drop** leaves out a saved field, or every block of a saved struct or of arrays of it, with no line
+  in the report. A pointer to or into what's dropped still becomes null, and is reported.
+
+These are refused with code 2, and a message that names the line, as in `my.rules:3:`
+- a line that isn't a rule;
+- a new name, a default's field, or a struct before a dot, that the target lacks;
+- a second default for one field, or a second rename or drop of one saved name;
+- a value of the wrong form, out of its field's range, with a decimal point for an integer, or a text
+  with no room for its zero;
+- a rename that gives one name to two of the scene's structs, or to two undropped fields of one struct.
 
 ## Catalogs
     pointer 4                # 4 or 8 bytes
@@ -79,9 +114,10 @@ bytes, and then that much UTF-8. examples/old_editor.py writes such a file.
 A block has at least one element, isn't at address 0 and overlaps no other.
 
 ## What's proved, and what's only tested
-The proofs start from a scene and a catalog that have been read, and end at the bytes that are handed
-over to be saved and the report that's handed over to be printed. They cover every run that doesn't
-panic or run out of memory. src/conversion_rules.stet defines a correct conversion for them.
+The proofs start from a scene, a catalog and any rules that have been read, and end at the bytes that
+are handed over to be saved and the report that's handed over to be printed. They cover every run
+that doesn't panic or run out of memory. src/conversion_rules.stet defines a correct conversion for
+them. Wherever they compare a saved name or type with the target's, it's after any renames.
 
 **Proved of pointers**
 - A pointer that's kept goes to the new address of the very element that it meant. Of those at its old
@@ -94,9 +130,9 @@ panic or run out of memory. src/conversion_rules.stet defines a correct conversi
   and something that started at its old address doesn't survive or doesn't start at its new one.
 - An element has one new address, so what was shared stays shared. Two elements share no byte unless
   one was a part of the other, and all of the element that a pointer reaches is inside its new block.
-- A block is kept, with all its elements, exactly when the target can lay out its new type, which it
-  can unless it lacks the struct or the type is too large or too deep. A block of structs keeps its
-  type, and a loose block keeps its kind.
+- A block is kept, with all its elements, exactly when no rule drops it and the target can lay out
+  its new type, which it can unless it lacks the struct or the type is too large or too deep. A block
+  of structs keeps its type, and a loose block keeps its kind.
 - The new blocks aren't at null, don't overlap and fit in the target's pointers. They're only refused
   if, with 16 bytes after each, they wouldn't fit between 0x1000 and the end of its addresses.
 
@@ -110,13 +146,17 @@ panic or run out of memory. src/conversion_rules.stet defines a correct conversi
 **Proved of the whole conversion**
 - The new file is a header and then each kept block, in order, with its type, address and count.
 - Each number, pointer and text that's kept is written in the field of the same name, at the same
-  indexes, in the target's byte order. A new field or item is zero. A struct's fields are inside it
-  and don't overlap.
+  indexes, in the target's byte order. A struct's fields are inside it and don't overlap.
+- A field or an item that gets no saved value has its default, at any depth, or else is zero. A text
+  grows with zeros. No default replaces a saved value that's kept.
+- Each saved struct and field has the name that the rules give it, and no two fields of a struct go
+  to one place.
 - If any number that's kept is too large, the conversion stops, nothing is saved, and the command
   fails with code 3. Once the blocks have addresses, nothing else stops the conversion.
 - Each pointer that becomes null has a line in the report. Each field or type of block that's
-  dropped, shortened, cut, rounded or guessed has one too. If none of that happened, the report is
-  empty. A text loses nothing but zeros without a line. That counts as cut short if the target has
+  dropped, shortened, cut, rounded or guessed has one too, under its saved name, except for just
+  the fields and blocks that a rule drops. If none of that happened, the report is empty.
+- A text that's kept loses nothing but zeros without a line. That counts as cut short if the target has
   no room for its first zero. Otherwise it counts as bytes after that zero, and all before it is kept.
 - Nothing is saved until standard error has taken the whole report. Once the file is saved, the code
   is 0 if the report is empty and 1 if it isn't.
@@ -125,6 +165,8 @@ panic or run out of memory. src/conversion_rules.stet defines a correct conversi
 **Only tested**
 - Reading the two formats, C's padding, and how a catalog or a type is spelled in the new file. So
   it's only tested that the new file reads back.
+- Reading a rules file, including the number that a decimal stands for, and which rules are refused.
+- That a renamed scene gives the very same file as one that was saved under the new names.
 - Which pointer decides a loose block's type, that padding is zero, and that a text is cut at a whole
   character.
 - The exact `f64` at which an `f32` overflows, and where the target's addresses end.
@@ -135,9 +177,9 @@ panic or run out of memory. src/conversion_rules.stet defines a correct conversi
 - That an input is never overwritten, that a crash or a failing disk leaves the old output or the new
   one, and that no input causes a panic.
 
-src/model.tests works out the new file and the report with a plain model, on random builds and
-scenes, and compares every byte and every line. It takes only the blocks' new addresses from the
-program. Its list of `cases` says what the random scenes have to reach.
+src/model.tests works out the new file and the report with a plain model, on random builds,
+scenes and rules, and compares every byte and every line. It takes only the blocks' new addresses from
+the program. Its lists of `cases` and `rule_cases` say what the random scenes have to reach.
 
 **Checked at run time:** that a block holds a whole number of elements, and any index or sum that the
 compiler couldn't prove safe. A failure there is a panic, with exit code 101.
