@@ -1,12 +1,10 @@
 # Notes
 
 ## Open questions
-- **May a struct be both renamed and dropped?** It's refused, as "a second rename or drop of one
-  saved name". The alternative is to drop its blocks, and rename it where another struct holds it.
-- **Does a struct that only pointers name count as one of the scene's?** A rename applies to those
-  pointers' types, but is only refused if it gives one name to two structs that the scene's catalog
-  defines. If such a pointer comes to name the struct that it points to, it was still cast, so it's
-  reported as a guess. There rule 9 outranks rule 11. The alternative is to refuse the rename.
+- **Should a purge take a block that a kept pointer also reaches,** as when `Mesh.co` and a purged
+  `Mesh.cache` share their floats? The block stays, whole and with no line in the report. The ticket
+  says that each block that a purged pointer reaches goes, but there rule 1 outranks it. The
+  alternative is to leave the block out, and null and report the kept pointer, as `drop` does.
 
 ## Rules that must always hold
 1. Every pointer reaches the same element afterward, even in the middle of an array or a struct.
@@ -26,6 +24,8 @@
     pointer to or into it.
 12. A default never replaces a saved value that's kept, even a zero.
 13. A rule hides no loss but the one that it names.
+14. A purge leaves out no block but those that `drop` would, and blocks of numbers that the purged
+    pointers reach.
 
 ## Other rules
 - A pointer was cast if no element of its type starts at its address, and it isn't an end pointer.
@@ -64,7 +64,17 @@
 - Only the first number that's too large is named, and no losses are reported with it.
 - `drop` of a struct leaves out only blocks. Where another struct holds it, it converts as usual. A
   rule that names a type of number, as in `drop u8`, does nothing, since no scene has such a struct.
-- A pointer that a rule drops doesn't decide a loose block's type, and the block is kept.
+- A struct can't be both renamed and dropped or purged.
+- A rename applies to a struct that only pointers name, but that's never a reason to refuse it. If
+  such a pointer comes to name the struct that it points to, it was still cast, so it's reported as a
+  guess. There rule 9 outranks rule 11.
+- A pointer that a rule drops doesn't decide a loose block's type. After a `drop`, the block is kept.
+- `purge` of a field goes for every saved value of its struct, even one in a block or a field that's
+  dropped. `purge` of a struct goes only for its blocks, as `drop` does.
+- Only a pointer that's kept, even as a guess, saves a block from a purge. One that's dropped doesn't,
+  and nor does one that would become null anyway. If that's for its element's new type, it's reported
+  as pointing to an element that the target doesn't have.
+- A number in a block that's purged can't stop the conversion, and nor can the block's size.
 - An end pointer, or one into padding or the middle of a value, keeps that reason even if a rule
   drops what's there. A `*void` to a struct whose first field a rule drops is a guess.
 - A field that's dropped for changing its kind takes its default, and is still reported.
@@ -72,4 +82,5 @@
 - A decimal is digits, with an optional `-` before them and an optional point between them. So `+1`,
   `.5`, `5.` and `1e3` are refused. A float's default is out of range if it would be infinite.
 - Only the first wrong line of a rules file is named. One that isn't UTF-8 isn't a rule. If two
-  renames give one name, the later is named.
+  renames give one name, the later is named. The message for an unknown first word doesn't list
+  `purge`, since a file with no `purge` rule has to get the answer that it always did.
