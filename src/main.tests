@@ -501,6 +501,19 @@ test "a default hides neither a change of kind nor a number that's too large" wi
   })
 }
 
+test "a purge and a drop of one name are refused" with scenarios {
+  with_tool(() => {
+    result = run_with_rules(
+      `struct Mesh { cache: *u8  n: u8 }`,
+      `struct Mesh { n: u8 }`,
+      [dump("Mesh", 8, 1, "00000000 01000000")],
+      "purge Mesh.cache\n\ndrop Mesh.cache\n",
+    )
+
+    expect result == refusal(2, "my.rules:3: cache has already been renamed or dropped")
+  })
+}
+
 test "a bad rule is refused with its file and line, and nothing is saved" with scenarios {
   with_tool(() => {
     (lines, message) = each(

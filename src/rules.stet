@@ -12,9 +12,13 @@ pub data Rename { new_name: Text, line: Int }
 // The rules for the saved structs, or for one struct's saved fields, by their saved names.
 pub data Changes { renames: Map<Text, Rename> = Map(), drops: Set<Text> = Set() }
 
+// The drops that take their pointers' data along. Each is in a Changes too, under the same names.
+pub data Purges { structs: Set<Text> = Set(), fields: Map<Text, Set<Text>> = Map() }
+
 pub data Rules {
   structs: Changes = Changes {},
   fields: Map<Text, Changes> = Map(),  // by the struct's name in the target
+  purges: Purges = Purges {},
   defaults: Defaults = Defaults {},
 }
 
@@ -49,10 +53,8 @@ fn Rules.parse_rule(edit self, edit input: scan.Scanner, target: Catalog, line: 
   match parse_word(edit input) {
     "rename" => @parse_rename(edit input, target, line)
     "default" => @parse_default(edit input, target)
-    "drop" => {
-      saved = @parse_saved_name(edit input, target)
-      @changes_for(saved).drops.add(saved.name)
-    }
+    "drop" => _ = @parse_drop(edit input, target)
+    "purge" => @parse_purge(edit input, target)
     else => fail input.error("expected `rename`, `default` or `drop`")
   }
 
@@ -70,6 +72,21 @@ fn Rules.parse_rename(edit self, edit input: scan.Scanner, target: Catalog, line
   }
 
   @changes_for(saved).renames[saved.name] = Rename { new_name, line }
+}
+
+fn Rules.parse_drop(edit self, edit input: scan.Scanner, target: Catalog) -> SavedName {
+  saved = @parse_saved_name(edit input, target)
+  @changes_for(saved).drops.add(saved.name)
+  saved
+}
+
+fn Rules.parse_purge(edit self, edit input: scan.Scanner, target: Catalog) {
+  saved = @parse_drop(edit input, target)
+  if saved.owner is some(owner) {
+    @purges.fields.get_or_insert(owner, Set()).add(saved.name)
+  } else {
+    @purges.structs.add(saved.name)
+  }
 }
 
 fn Rules.parse_default(edit self, edit input: scan.Scanner, target: Catalog) {

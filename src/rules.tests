@@ -67,6 +67,34 @@ test "a name that's dropped can have no other rule" {
     == "2: a has already been renamed or dropped"
 }
 
+test "a purge is a drop, and is also listed as a purge" {
+  rules = parsed("purge Undo\ndrop Redo\npurge Light.cache\ndrop Light.gpu")
+  expect rules.purges.structs.keys() == ["Undo"]
+  expect rules.purges.fields.size == 1 and rules.purges.fields["Light"].keys() == ["cache"]
+  expect Rules { ..rules, purges: Purges {} }
+    == parsed("drop Undo\ndrop Redo\ndrop Light.cache\ndrop Light.gpu")
+}
+
+test "a purge is refused wherever a drop would be" {
+  lines = each(
+    "drop",
+    "drop Light.",
+    "drop Undo.step",
+    "drop Undo Redo",
+    "drop a\ndrop a",
+    "drop a\nrename a to Light",
+    "rename Light.a to power\ndrop Light.a",
+  )
+
+  expect complaint(lines) != "accepted"
+  expect complaint(lines.replace("drop", "purge")) == complaint(lines)
+}
+
+test "a name can't be both dropped and purged" {
+  (name, (first, second)) = (each("a", "Light.a"), each(("drop", "purge"), ("purge", "drop")))
+  expect complaint("{first} {name}\n{second} {name}") == "2: a has already been renamed or dropped"
+}
+
 test "a default is for one of the target's fields, which has only one" {
   rules = parsed("default Light.to=7\ndrop Light.to\ndefault to.to = 8 # Another struct's")
   expect rules.defaults.of("Light", "to") == :number(7)
