@@ -1,11 +1,12 @@
 // What the target calls each of one scene's structs and fields, once the rules are applied.
 import ./catalog { Catalog }
-import ./rules { BadRule, Changes, Rules }
+import ./rules { BadRule, Changes, Purges, Rules }
 import ./shapes { Field, Record }
 import ./type_names { TypeName }
 
 pub type Pairing {
   pub readonly structs: Changes,
+  pub readonly purges: Purges,
 
   // For each saved struct that has rules for its fields, the new name of each that isn't dropped.
   fields: Map<Text, Map<Text, Text>>,
@@ -20,7 +21,7 @@ spec fn are_distinct(names: Map<Text, Text>) -> Bool {
 }
 
 // The pairing when there are no rules.
-pub const same_names = Pairing { structs: Changes {}, fields: Map() }
+pub const same_names = Pairing { structs: Changes {}, purges: Purges {}, fields: Map() }
 
 // Refuses a rename that gives one name to two of the scene's structs, or to two undropped fields
 // of one. A struct that's dropped still counts, since another may hold it.
@@ -35,6 +36,8 @@ pub fn Pairing.new(rules: Rules, saved: Catalog) -> Pairing {
       }
     }
   }
+
+  claim if succeeds { identical(result.purges, rules.purges) }
 
   names = saved.struct_names()
   _ = new_names(names, rules.structs)
@@ -57,7 +60,7 @@ pub fn Pairing.new(rules: Rules, saved: Catalog) -> Pairing {
     fields[name] = new_names(kept, changes)
   }
 
-  Pairing { structs: rules.structs, fields }
+  Pairing { structs: rules.structs, purges: rules.purges, fields }
 }
 
 fn new_names(names: [Text], changes: Changes) -> Map<Text, Text> {
@@ -122,6 +125,23 @@ pub fn Pairing.drops_blocks_of(self, name: TypeName) -> Bool {
     :array(_, item) => @drops_blocks_of(item)
     :void | :number(_) | :pointer(_) => false
   }
+}
+
+pub fn Pairing.purges_blocks_of(self, name: TypeName) -> Bool {
+  claim if name is :record(tag) { result == @purges.structs.has(tag) }
+  claim if name is :array(_, item) { result == @purges_blocks_of(item) }
+  claim if name is :number(_) | :pointer(_) { not result }
+
+  match name {
+    :record(tag) => @purges.structs.has(tag)
+    :array(_, item) => @purges_blocks_of(item)
+    :void | :number(_) | :pointer(_) => false
+  }
+}
+
+// Both names are the saved ones.
+pub fn Pairing.purges_field(self, owner: Str, name: Str) -> Bool {
+  @purges.fields.get(@struct_name(owner)) is some(names) and names.has(name)
 }
 
 // Returns the field of `new` that's paired with a field of the saved struct `owner`.
