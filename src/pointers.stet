@@ -2,7 +2,7 @@
 import ./pairing { Pairing }
 import ./placement { Placement }
 import ./references { Miss, Reference, is_end_pointer, is_saved, means, old_address, old_shape }
-import ./routes { Route, Wanted, is_kept, new_offset_along, new_shape_along, offset_along }
+import ./routes { Part, Route, Wanted, is_kept, new_offset_along, new_shape_along, offset_along }
 import ./scene { Scene }
 import ./shapes { Shape }
 import ./type_names { TypeName }
@@ -133,8 +133,40 @@ pub fn translate(
 
   if address == 0 { return Translated { address: 0, is_guess: false } }
 
-  // Where the saved pointer has no type, the target's may still say which element is meant.
   pairing = placed.pairing
+  (reference, part) = meant_element(saved, pairing, address, pointee, new_pointee)
+  block = placed.blocks[reference.block] else fail Dangling.element_dropped
+  new_part = kept_part(part.shape, block.element, reference.route, pairing, pointee, new_pointee)
+  element = saved.blocks[reference.block].element
+
+  // Each part of the block's element that starts there is something that a `*void` may have meant.
+  prove every route: Route {
+    meaning = Reference { ..reference, route }
+    if offset_along(element, route) == part.offset { old_address(saved, meaning) == address }
+  }
+
+  Translated {
+    address: u64(block.address + reference.index * block.element.size + new_part.offset),
+    is_guess: if pointee is :void {
+      new_pointee is :void
+        and not move_together(element, part.offset, block.element, new_part.offset, pairing)
+    } else {
+      part.shape.name != pointee
+    },
+  }
+}
+
+// Returns the saved element that a pointer means, and where that is in its block's element.
+inline fn meant_element(
+  saved: Scene,
+  pairing: Pairing,
+  address: u64,
+  pointee: TypeName,
+  new_pointee: TypeName,
+) -> (Reference, Part) {
+  from saved
+
+  // Where the saved pointer has no type, the target's may still say which element is meant.
   meant: Wanted = match (pointee, new_pointee) {
     (:void, :void) => :anything
     (:void, _) => :becoming(new_pointee, pairing)
@@ -149,39 +181,34 @@ pub fn translate(
     }
   }
 
-  element = saved.blocks[reference.block].element
-  part = routes.follow(element, reference.route)
+  part = routes.follow(saved.blocks[reference.block].element, reference.route)
     else panic("a reference's route was found in its block's element")
   has_own_type = part.shape.name == pointee
   if not has_own_type and references.is_at_end(saved, address, pointee) { fail Dangling.past_end }
+  (reference, part)
+}
 
-  block = placed.blocks[reference.block] else fail Dangling.element_dropped
-  new_part =
-    routes.follow(block.element, reference.route, pairing) else fail Dangling.element_dropped
-  if not pairing.converts(part.shape.name, new_part.shape.name) { fail Dangling.element_dropped }
+// Returns what the saved `shape` at the end of `route` becomes in its block's new element, or fails
+// if the pointer can't point there.
+inline fn kept_part(
+  shape: Shape,
+  new_element: Shape,
+  route: Route,
+  pairing: Pairing,
+  pointee: TypeName,
+  new_pointee: TypeName,
+) -> Part {
+  from new_element
+
+  new_part = routes.follow(new_element, route, pairing) else fail Dangling.element_dropped
+  if not pairing.converts(shape.name, new_part.shape.name) { fail Dangling.element_dropped }
 
   // A pointer that was cast is kept, as a guess, so long as neither type has changed.
   is_allowed = new_pointee is :void
     or new_pointee == new_part.shape.name
-    or (pairing.becomes(pointee, new_pointee)
-      and pairing.becomes(part.shape.name, new_part.shape.name))
+    or (pairing.becomes(pointee, new_pointee) and pairing.becomes(shape.name, new_part.shape.name))
   if not is_allowed { fail Dangling.wrong_type }
-
-  // Each part of the block's element that starts there is something that a `*void` may have meant.
-  prove every route: Route {
-    meaning = Reference { ..reference, route }
-    if offset_along(element, route) == part.offset { old_address(saved, meaning) == address }
-  }
-
-  Translated {
-    address: u64(block.address + reference.index * block.element.size + new_part.offset),
-    is_guess: if pointee is :void {
-      new_pointee is :void
-        and not move_together(element, part.offset, block.element, new_part.offset, pairing)
-    } else {
-      not has_own_type
-    },
-  }
+  new_part
 }
 
 // Whether all the parts that start at `offset` are kept, and start at `new_offset`, given that the
