@@ -74,7 +74,6 @@
 - Only a pointer that's kept, even as a guess, saves a block from a purge. One that's dropped doesn't,
   and nor does one that would become null anyway. If that's for its element's new type, it's reported
   as pointing to an element that the target doesn't have.
-- A number in a block that's purged can't stop the conversion, and nor can the block's size.
 - An end pointer, or one into padding or the middle of a value, keeps that reason even if a rule
   drops what's there. A `*void` to a struct whose first field a rule drops is a guess.
 - A field that's dropped for changing its kind takes its default, and is still reported.

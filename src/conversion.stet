@@ -74,7 +74,7 @@ pub fn convert(
       spec before = writer.bytes
       converter.convert_block(block, new, defaults, edit writer)
       prove writer.bytes[..before.size] == before
-    } else if not pairing.drops_blocks_of(block.element.name) {
+    } else if not placed.is_ruled_out(number, block) {
       converter.report.add(:elements(block.element.name), :no_type, block.count(), () => {
         "#{number}[0]"
       })

@@ -92,8 +92,7 @@ spec fn blocks_owe(
   site = Site.elements(block.element.name)
   blocks_owe(saved, placed, target, count - 1, notice) or match new_block(placed, count - 1) {
     some(new) => items_owe(job, 0, block.element, site, block.count(), new.element, notice)
-    none =>
-      not placed.pairing.drops_blocks_of(block.element.name) and notice == :lost(site, :no_type)
+    none => not placed.is_ruled_out(count - 1, block) and notice == :lost(site, :no_type)
   }
 }
 

@@ -2,6 +2,7 @@
 import ./addresses { BlockSize }
 import ./catalog { Catalog }
 import ./pairing { Pairing, same_names }
+import ./purging
 import ./retyping
 import ./scene { Block, Scene }
 import ./shapes { Shape }
@@ -12,7 +13,11 @@ pub data NewBlock { address: Size, count: Size, element: Frozen<Shape> }
 pub spec fn NewBlock.end(self) -> Int { @address + @count * @element.size }
 
 // It has an entry for each saved block, which is none if the block is dropped.
-pub type Placement { pub readonly blocks: List<NewBlock?>, pub readonly pairing: Pairing }
+pub type Placement {
+  pub readonly blocks: List<NewBlock?>,
+  pub readonly pairing: Pairing,
+  pub readonly purged: List<Bool>,  // whether a purged pointer took each block along
+}
   // No block is at null, and no two share an address.
   claim every entry in @blocks {
     if entry is some(block) { block.address > 0 }
@@ -29,6 +34,11 @@ pub spec fn Placement.is_of(self, saved: Scene) -> Bool {
         and retyping.may_become(@pairing, block.element.name, new.element.name)
     }
   }
+}
+
+// Whether it's a rule that leaves out a saved block, which is then no loss.
+pub fn Placement.is_ruled_out(self, number: Int, block: Block) -> Bool {
+  @pairing.drops_blocks_of(block.element.name) or @purged.get(number) == true
 }
 
 // The bytes that a block takes as this type in the target. One that's dropped takes none.
@@ -74,10 +84,15 @@ pub fn Placement.new(saved: Scene, target: Catalog, pairing: Pairing = same_name
   }
 
   types = retyping.element_types(saved, target, pairing)
-  elements = List.filled_by(types.size, i => {
+  var elements = List.filled_by(types.size, i => {
     if pairing.drops_blocks_of(saved.blocks[i].element.name) { return none }
     some(target.shape_of(types[i])) catch _ { none }
   })
+
+  purged = purging.purged_blocks(saved, elements, pairing)
+  for i, is_purged in purged {
+    if is_purged { elements[i] = none }
+  }
 
   counts = saved.blocks.map(block => block.count())
   sizes =
@@ -91,5 +106,6 @@ pub fn Placement.new(saved: Scene, target: Catalog, pairing: Pairing = same_name
       some(NewBlock { address: starts[i], count: counts[i], element: try elements[i] })
     }),
     pairing,
+    purged,
   }
 }

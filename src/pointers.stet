@@ -2,6 +2,7 @@
 import ./pairing { Pairing }
 import ./placement { Placement }
 import ./references { Miss, Reference, is_end_pointer, is_saved, means, old_address, old_shape }
+import ./retyping { Pointer }
 import ./routes { Part, Route, Wanted, is_kept, new_offset_along, new_shape_along, offset_along }
 import ./scene { Scene }
 import ./shapes { Shape }
@@ -153,6 +154,18 @@ pub fn translate(
     } else {
       part.shape.name != pointee
     },
+  }
+}
+
+// Whether `translate` would keep a pointer, were its block placed with elements of `new_element`.
+pub fn would_be_kept(saved: Scene, pairing: Pairing, pointer: Pointer, new_element: Shape) -> Bool {
+  (pointee, new_pointee) = (pointer.pointee, pointer.new_pointee)
+  {
+    (reference, part) = meant_element(saved, pairing, pointer.address, pointee, new_pointee)
+    _ = kept_part(part.shape, new_element, reference.route, pairing, pointee, new_pointee)
+    true
+  } catch _ {
+    false
   }
 }
 

@@ -1,9 +1,32 @@
 // Finds the blocks of numbers that `purge` rules take along with the pointers that they drop.
 import ./pairing { Pairing }
+import ./pointers
 import ./references
+import ./retyping
 import ./scene { Scene }
 import ./shapes { Shape }
 import ./type_names { TypeName }
+
+// Says of each saved block whether a purge takes it along. `elements` has what each block's
+// elements would be in the target if the purges were only drops.
+pub fn purged_blocks(saved: Scene, elements: [Frozen<Shape>?], pairing: Pairing) -> List<Bool> {
+  if pairing.purges.is_empty() { return List.filled(saved.blocks.size, false) }
+
+  // Every pointer that's kept has to reach its element, so a block that one shares has to stay.
+  var purged = reached_blocks(saved, pairing)
+  for number, element in elements {
+    for pointer in retyping.kept_pointers(saved, number, element else continue, pairing) {
+      home = saved.addresses.find(pointer.address)?.block else continue
+      if purged[home]
+          and elements[home] is some(new_element)
+          and pointers.would_be_kept(saved, pairing, pointer, new_element) {
+        purged[home] = false
+      }
+    }
+  }
+
+  purged
+}
 
 // Says of each saved block whether it's one of numbers that a purged pointer points to or into.
 fn reached_blocks(saved: Scene, pairing: Pairing) -> List<Bool> {

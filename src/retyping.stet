@@ -112,7 +112,7 @@ pub fn is_loose(name: TypeName) -> Bool {
   }
 }
 
-data Pointer { address: u64, pointee: read TypeName, new_pointee: read TypeName }
+pub data Pointer { address: u64, pointee: read TypeName, new_pointee: read TypeName }
 
 // Returns `name` with the part at the end of `route` changed as the pointer's own type changed, or
 // none if the pointer says nothing about that part.
@@ -135,7 +135,7 @@ fn retyped(
 }
 
 // Returns the pointers in a block that aren't null, and that the target still has a place for.
-fn kept_pointers(
+pub fn kept_pointers(
   saved: Scene,
   number: Size,
   new_element: Shape,

@@ -15,6 +15,8 @@ pub data Changes { renames: Map<Text, Rename> = Map(), drops: Set<Text> = Set() 
 // The drops that take their pointers' data along. Each is in a Changes too, under the same names.
 pub data Purges { structs: Set<Text> = Set(), fields: Map<Text, Set<Text>> = Map() }
 
+pub fn Purges.is_empty(self) -> Bool { @structs.is_empty() and @fields.is_empty() }
+
 pub data Rules {
   structs: Changes = Changes {},
   fields: Map<Text, Changes> = Map(),  // by the struct's name in the target
