@@ -22,7 +22,9 @@ data Model {
   losses: Map<Text, List<Text>> = Map(),  // The paths that each line of the report stands for.
   null_lines: List<Text> = [],
   too_large: List<Element> = [],
-  seen: Set<Text> = Set(),  // The cases that came up.
+  pointed_to: Set<Int> = Set(),  // The blocks that the pointers reach afterward.
+  purged: Set<Int> = Set(),      // The blocks that purged pointers take along.
+  seen: Set<Text> = Set(),       // The cases that came up.
 }
 
 // `types` has the new type of each block.
@@ -77,6 +79,55 @@ fn new_types(saved: Sample, target: Build, rule_set: RuleSet) -> List<Text> {
 // Whether a type is an array of `item`, of one dimension or more.
 fn is_array_of(type_name: Str, item: Str) -> Bool {
   array_parts(type_name) is some((_, inner)) and (inner == item or is_array_of(inner, item))
+}
+
+// Leaves out each block of numbers that a purged pointer reaches, unless a pointer would still
+// reach it if the purges were drops.
+fn Model.purge(edit self) {
+  if @rule_set.purged.is_empty() { return }
+
+  var as_drops = copy self, gone = Set<Text>()
+  as_drops.convert()
+  for element in copy @saved.elements {
+    is_inside = element.parent is some(parent) and gone.has(parent)
+    if not is_inside and not @rule_set.purges(element) { continue }
+
+    gone.add(element.path)
+    block = @block_reached_by(element) else continue
+    if not is_number(builds.innermost(@saved.blocks[block].type_name)) {
+      @seen.add("a purged pointer reaches structs or pointers")
+    } else if as_drops.pointed_to.has(block) {
+      @seen.add("a kept pointer shares a purged one's block")
+    } else {
+      @purged.add(block)
+      @seen.add(
+        "a purged {if element.type_name == "*void" { "*void" } else { "pointer" }} takes a block"
+      )
+      if @rule_set.purged.has(builds.innermost(@saved.blocks[element.block].type_name)) {
+        @seen.add("a purged struct takes a block")
+      }
+
+      if element.path.ends_with("]") { @seen.add("a purged array takes a block") }
+      if element.path.count(".") > 1 { @seen.add("an inner struct's pointer takes a block") }
+    }
+  }
+
+  for element in @saved.elements {
+    if @purged.has(element.block) { _ = @partners.swap_remove(element.path) }
+  }
+}
+
+// This is none unless the element is a pointer that's neither null nor dangling.
+fn Model.block_reached_by(edit self, element: Element) -> Int? {
+  pointee = try element.type_name.strip_prefix("*")
+  address = @saved.word_of(element)
+  referent = try @saved.referent(address, pointee)
+  if referent.type_name == pointee or not @saved.is_at_end(address, pointee) {
+    return referent.block
+  }
+
+  @seen.add("a purged end pointer is at another element")
+  none
 }
 
 fn Model.convert(edit self) {
@@ -138,6 +189,7 @@ fn Model.lose(edit self, element: Element, explanation: Str) {
 
 // Only the outermost element that's dropped is reported, and an array is reported for its items.
 fn Model.drop(edit self, element: Element) {
+  if @purged.has(element.block) { return }
   if @rule_set.drops(element) {
     return @seen.add(
       if element.parent is none { "a rule drops a block" } else { "a rule drops a field" }
@@ -238,6 +290,10 @@ fn Model.convert_pointer(edit self, element: Element, partner: Element) {
   referent = @saved.referent(address, if pointee == "void" { new_pointee } else { pointee })
     else return @null(element, "points into padding, or into the middle of a value")
   if @rule_set.drops(referent) { @seen.add("a pointer points to what a rule drops") }
+  if @purged.has(referent.block) {
+    @seen.add("a pointer of the wrong type points to a purged block")
+  }
+
   moved = copy @partners.get(referent.path)
     else return @null(element, "points to an element that the target doesn't have")
   is_as_before = pointee == new_pointee and referent.type_name == moved.type_name
@@ -246,6 +302,7 @@ fn Model.convert_pointer(edit self, element: Element, partner: Element) {
   }
 
   @expected.put_word(partner, @expected.address_of(moved))
+  @pointed_to.add(moved.block)
   @note_kept_pointer(pointee, referent, moved)
 
   is_cast = pointee != "void" and pointee != referent.type_name
@@ -301,24 +358,28 @@ fn Model.report(self) -> List<Text> {
   loss_lines + @null_lines
 }
 
-fn is_kept(block_type: Str, target: Build, rule_set: RuleSet) -> Bool {
-  target.can_hold(block_type) and not rule_set.dropped.has(builds.innermost(block_type))
+fn Model.keeps(self, block: Int) -> Bool {
+  block_type = @expected.blocks[block].type_name
+  @expected.build.can_hold(block_type)
+    and not @rule_set.dropped.has(builds.innermost(block_type))
+    and not @purged.has(block)
 }
 
 // Returns the cases that this conversion put to the test.
-fn check_conversion(seed: u64, has_rules: Bool = false) -> List<Text> {
+fn check_conversion(seed: u64, has_rules: Bool = false, has_purges: Bool = false) -> List<Text> {
   var rng = random.new(seed)
   saved = samples.random_sample(edit rng)
 
   // A text has to grow by more than its last zero to tell zeros from a default.
   target = builds.random_release(edit rng, saved.build, growth: if has_rules { 3 } else { 1 })
   rule_set = if has_rules {
-    rule_sets.random_rules(edit rng, saved.build, target)
+    rule_sets.random_rules(edit rng, saved.build, target, has_purges)
   } else {
     RuleSet {}
   }
 
   var model = Model(saved, target, rule_set, new_types(saved, target, rule_set))
+  model.purge()
 
   file = rule_set.as_saved(saved).file()
   (input, new_catalog) = (scene.decode(file), catalog.parse(target.catalog_text()))
@@ -335,14 +396,13 @@ fn check_conversion(seed: u64, has_rules: Bool = false) -> List<Text> {
 
   // The converter may choose any addresses. Every other byte has only one right value.
   var addresses = scene.decode(result.file).blocks.map(block => block.address).reversed()
-  for edit block in model.expected.blocks {
-    if is_kept(block.type_name, target, rule_set) {
-      block.address = addresses.pop() else panic("a block is missing")
-    }
+  kept_numbers = List.filled_by(saved.blocks.size, i => i).filter(i => model.keeps(i))
+  for i in kept_numbers {
+    model.expected.blocks[i].address = addresses.pop() else panic("a block is missing")
   }
 
   model.convert()
-  kept = model.expected.blocks.filter(block => is_kept(block.type_name, target, rule_set))
+  kept = kept_numbers.map(i => model.expected.blocks[i])
   expect model.too_large == []
   expect result.losses == model.report()
   expect result.file == scene_file(target.catalog_text(states_all: true), kept)
@@ -355,6 +415,10 @@ test "a conversion agrees with the model" (seed: u64) { _ = check_conversion(see
 
 test "a conversion with rules agrees with the model" (seed: u64) {
   _ = check_conversion(seed, has_rules: true)
+}
+
+test "a conversion with purges agrees with the model" (seed: u64) {
+  _ = check_conversion(seed, has_rules: true, has_purges: true)
 }
 
 const cases: List<Text> = [
@@ -425,4 +489,28 @@ test "the model's rules reach each case, and meet each of the others" {
   }
 
   expect (rule_cases + cases).filter(name => (counts.get(name) else 0) < 5) == []
+}
+
+const purge_cases: List<Text> = [
+  "a purged pointer takes a block",
+  "a purged *void takes a block",
+  "a purged struct takes a block",
+  "a purged array takes a block",
+  "an inner struct's pointer takes a block",
+  "a purged pointer reaches structs or pointers",
+  "a purged end pointer is at another element",
+  "a kept pointer shares a purged one's block",
+  "a pointer of the wrong type points to a purged block",
+]
+
+test "the model's purges reach each case" {
+  set_time_limit(120s)
+  var counts = Map<Text, Int>()
+  for seed in 0..1200 {
+    for name in check_conversion(u64(seed), has_rules: true, has_purges: true) {
+      counts.increment(name)
+    }
+  }
+
+  expect purge_cases.filter(name => (counts.get(name) else 0) < 5) == []
 }

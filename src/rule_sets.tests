@@ -12,11 +12,13 @@ pub data RuleSet {
   lines: List<Text> = [],
   saved_names: Map<Text, Text> = Map(),
   dropped: Set<Text> = Set(),
+  purged: Set<Text> = Set(),  // Each of these is dropped too.
   defaults: Map<Text, u64> = Map(),
+  has_purges: Bool = false,
 }
 
-pub fn random_rules(edit rng: Rng, source: Build, target: Build) -> RuleSet {
-  var set = RuleSet {}
+pub fn random_rules(edit rng: Rng, source: Build, target: Build, has_purges: Bool) -> RuleSet {
+  var set = RuleSet { has_purges }
   set.add_changes(edit rng, "", source.structs.keys(), target.structs.keys())
   for name, layout in target.structs {
     fields = source.structs[name].members.map(member => member.name)
@@ -43,16 +45,21 @@ fn RuleSet.add_changes(edit self, edit rng: Rng, prefix: Str, names: [Text], in_
     @saved_names["{prefix}{name}"] = saved
 
     // One struct can't be both renamed and dropped.
-    if (prefix != "" or saved == name) and rng.below(if prefix == "" { 3 } else { 8 }) == 0 {
+    can_drop = prefix != "" or saved == name
+    if can_drop and rng.below(if prefix == "" { 3 } else { 8 }) == 0 {
       @dropped.add("{prefix}{name}")
       @lines.push("drop {prefix}{saved}")
+    } else if can_drop and @has_purges and rng.below(3) == 0 {
+      @dropped.add("{prefix}{name}")
+      @purged.add("{prefix}{name}")
+      @lines.push("purge {prefix}{saved}")
     } else if saved != name {
       @lines.push("rename {prefix}{saved} to {name}")
     }
   }
 
   // The scene lacks these.
-  @lines.push("drop {prefix}{pool[0]}")
+  @lines.push("{if @has_purges { "purge" } else { "drop" }} {prefix}{pool[0]}")
   if not in_target.is_empty() {
     @lines.push("rename {prefix}{pool[1]} to {pick(edit rng, in_target)}")
   }
@@ -83,12 +90,14 @@ fn RuleSet.add_default(edit self, edit rng: Rng, key: Str, type_name: Str) -> Te
   "{value}"
 }
 
-// Whether a rule names this field, or this element's block.
-pub fn RuleSet.drops(self, element: Element) -> Bool {
-  @dropped.has(
-    if element.parent is none { builds.innermost(element.type_name) } else { element.site }
-  )
+// What a rule would call this field, or this element's block.
+fn key_of(element: Element) -> Text {
+  if element.parent is none { builds.innermost(element.type_name) } else { element.site }
 }
+
+pub fn RuleSet.drops(self, element: Element) -> Bool { @dropped.has(key_of(element)) }
+
+pub fn RuleSet.purges(self, element: Element) -> Bool { @purged.has(key_of(element)) }
 
 pub fn RuleSet.default_of(self, element: Element) -> u64? {
   (_, field_and_indexes) = element.path.cut_last('.')
