@@ -54,7 +54,7 @@ def convert(catalog, report=b"", rules=None):
     assert (run.returncode, run.stderr) == (1 if report else 0, report), run
 
     sizes = {b"Vertex": 32, b"Node": 24, b"u16": 2, b"u32": 4, b"S255": 8, b"Wide": 100_000,
-             b"Point": 40, b"Link": 24}
+             b"Point": 40, b"Link": 24, b"Mesh": 8, b"f32": 4}
     with open("out", "rb") as file:
         assert file.read(8) == b"SDSCENE1"
         file.read(int.from_bytes(file.read(4), "big"))
@@ -96,6 +96,34 @@ def many_blocks():
         assert struct.unpack("<3Q", link[3]) == expected, i
 
 
+def many_caches():
+    """Meshes that are mostly cache. Every tenth shares its cache with the next one's `co`."""
+    def floats(order, i):
+        return struct.pack(order + "40f", *[i] * 40)
+
+    def co_address(i):
+        return 0x1000_0000 + 256 * (i * 7919 % NODES)
+
+    meshes, blocks, expected = [], [], []
+    for i in range(NODES):
+        co = co_address(i - 1) + 16 if i % 10 == 1 else co_address(i)
+        meshes.append(struct.pack(">2I", co, co_address(i) + 20))
+        blocks.append((b"f32", co_address(i), 4, floats(">", i)[:16]))
+        blocks.append((b"f32", co_address(i) + 16, 40, floats(">", -i)))
+        expected.append(floats("<", i)[:16])
+        if i % 10 == 0 and i + 1 < NODES:
+            expected.append(floats("<", -i))
+    catalog = b"pointer 4 order big struct Mesh { co: *f32  cache: *f32 }"
+    write_scene("in", catalog, [(b"Mesh", 8, NODES, b"".join(meshes))] + blocks)
+
+    target = b"pointer 8 order little struct Mesh { co: *f32 }"
+    meshes, *kept = convert(target, rules=b"purge Mesh.cache")
+    assert [block[3] for block in kept] == expected
+    memory_at = {block[1]: block[3] for block in kept}
+    for i, (co,) in enumerate(struct.iter_unpack("<Q", meshes[3])):
+        assert memory_at[co] == (floats("<", 1 - i) if i % 10 == 1 else floats("<", i)[:16]), i
+
+
 def deepest_struct():
     structs = b"struct S1 { p: **void }" + b"".join(
         b" struct S%d { inner: S%d }" % (i + 1, i) for i in range(1, 255))
@@ -134,4 +162,5 @@ def largest_defaults():
 deepest_struct()
 widest_struct()
 largest_defaults()
+many_caches()
 many_blocks()
