@@ -72,6 +72,8 @@ pub fn Report.add_pointer(edit self, pointer: Nulled) {
 
 // Whether one of `lines` is for this notice. A loss's count and its first place aren't covered.
 pub spec fn tells(lines: [Text], notice: Notice) -> Bool {
+  opaque
+
   match notice {
     :lost(site, loss) => any tally: Tally { lines.has(tally.line(site, loss)) }
     :nulled(pointer) => lines.has(pointer.line())

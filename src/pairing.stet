@@ -130,7 +130,7 @@ pub fn Pairing.drops_blocks_of(self, name: TypeName) -> Bool {
 pub fn Pairing.purges_blocks_of(self, name: TypeName) -> Bool {
   claim if name is :record(tag) { result == @purges.structs.has(tag) }
   claim if name is :array(_, item) { result == @purges_blocks_of(item) }
-  claim if name is :number(_) | :pointer(_) { not result }
+  claim if name is :void | :number(_) | :pointer(_) { not result }
 
   match name {
     :record(tag) => @purges.structs.has(tag)

@@ -2,11 +2,12 @@
 import ./addresses { BlockSize }
 import ./catalog { Catalog }
 import ./pairing { Pairing, same_names }
+import ./pointers
 import ./purging
-import ./retyping
+import ./references { Reference }
+import ./retyping { Pointer }
 import ./scene { Block, Scene }
 import ./shapes { Shape }
-import ./type_names
 
 pub data NewBlock { address: Size, count: Size, element: Frozen<Shape> }
 
@@ -41,15 +42,30 @@ pub fn Placement.is_ruled_out(self, number: Int, block: Block) -> Bool {
   @pairing.drops_blocks_of(block.element.name) or @purged.get(number) == true
 }
 
-// The bytes that a block takes as this type in the target. One that's dropped takes none.
-spec fn new_size(
-  block: Block,
-  name: type_names.TypeName,
-  target: Catalog,
-  pairing: Pairing,
-) -> Int {
-  if pairing.drops_blocks_of(block.element.name) or not target.shape_of(name) returns _ { return 0 }
-  (block.count() * target.shape_of(name).size) catch _ { 0 }
+// The bytes that a block takes in the target. One that's left out takes none.
+spec fn new_size(block: Block, element: Frozen<Shape>?, is_purged: Bool) -> Int {
+  if is_purged { 0 } else { block.count() * (element?.size else 0) }
+}
+
+// Returns the layout that each block's elements have in the target, before any block is purged.
+fn new_elements(saved: Scene, target: Catalog, pairing: Pairing) -> List<Frozen<Shape>?> {
+  claim result.size == saved.blocks.size
+
+  // There is one exactly when the target has a layout for the block's type and no rule drops it.
+  claim every i, name in retyping.element_types(saved, target, pairing) {
+    is_dropped = pairing.drops_blocks_of(saved.blocks[i].element.name)
+    match result[i] {
+      some(element) =>
+        not is_dropped and target.shape_of(name) returns shape and identical(element, shape)
+      none => is_dropped or target.shape_of(name) fails
+    }
+  }
+
+  types = retyping.element_types(saved, target, pairing)
+  List.filled_by(types.size, i => {
+    if pairing.drops_blocks_of(saved.blocks[i].element.name) { return none }
+    some(target.shape_of(types[i])) catch _ { none }
+  })
 }
 
 pub type OutOfAddresses {}
@@ -57,11 +73,24 @@ pub type OutOfAddresses {}
 pub fn Placement.new(saved: Scene, target: Catalog, pairing: Pairing = same_names) -> Placement {
   claim if succeeds { result.is_of(saved) and identical(result.pairing, pairing) }
 
+  // A block is purged exactly when it's one of numbers that a purged pointer reaches, and that no
+  // kept pointer does.
+  claim if succeeds {
+    layouts = new_elements(saved, target, pairing)
+    result.purged.size == saved.blocks.size and every i, is_purged in result.purged {
+      is_purged
+        == (purging.is_reached(saved, pairing, i)
+          and not purging.is_shared(saved, layouts, pairing, i))
+    }
+  }
+
+  claim if succeeds and pairing.purges.is_empty() { not result.purged.has(true) }
+
   // A block is kept, in the target's layout, exactly when the target has a layout for its type and
-  // no rule drops it.
+  // no rule drops or purges it.
   claim if succeeds {
     every i, name in retyping.element_types(saved, target, pairing) {
-      is_dropped = pairing.drops_blocks_of(saved.blocks[i].element.name)
+      is_dropped = pairing.drops_blocks_of(saved.blocks[i].element.name) or result.purged[i]
       match result.blocks[i] {
         some(block) =>
           not is_dropped and target.shape_of(name) returns shape and identical(block.element, shape)
@@ -78,34 +107,48 @@ pub fn Placement.new(saved: Scene, target: Catalog, pairing: Pairing = same_name
 
   // It only gives up if the blocks, with a small gap after each, really are too large.
   claim if fails {
-    names = retyping.element_types(saved, target, pairing)
-    total = range_list(0, names.size).sum(i => new_size(saved.blocks[i], names[i], target, pairing))
-    0x1000 + total + 16 * names.size > addresses.space_size(target.machine.pointer)
+    layouts = new_elements(saved, target, pairing)
+    gone = purging.purged_blocks(saved, layouts, pairing)
+    total = range_list(0, gone.size).sum(i => new_size(saved.blocks[i], layouts[i], gone[i]))
+    0x1000 + total + 16 * gone.size > addresses.space_size(target.machine.pointer)
   }
 
-  types = retyping.element_types(saved, target, pairing)
-  var elements = List.filled_by(types.size, i => {
-    if pairing.drops_blocks_of(saved.blocks[i].element.name) { return none }
-    some(target.shape_of(types[i])) catch _ { none }
+  elements = new_elements(saved, target, pairing)
+  purged = purging.purged_blocks(saved, elements, pairing)
+  counts = saved.blocks.map(block => block.count())
+  sizes = List.filled_by(elements.size, i => {
+    BlockSize(if purged[i] { 0 } else { i128(counts[i]) * (elements[i]?.size else 0) })
   })
 
-  purged = purging.purged_blocks(saved, elements, pairing)
-  for i, is_purged in purged {
-    if is_purged { elements[i] = none }
-  }
-
-  counts = saved.blocks.map(block => block.count())
-  sizes =
-    List.filled_by(elements.size, i => BlockSize(i128(counts[i]) * (elements[i]?.size else 0)))
-  prove every i, size in sizes { size == new_size(saved.blocks[i], types[i], target, pairing) }
+  prove every i, size in sizes { size == new_size(saved.blocks[i], elements[i], purged[i]) }
   prove sizes.sum()
-    == range_list(0, types.size).sum(i => new_size(saved.blocks[i], types[i], target, pairing))
+    == range_list(0, purged.size).sum(i => new_size(saved.blocks[i], elements[i], purged[i]))
   starts = addresses.allocate(sizes, target.machine.pointer) else fail OutOfAddresses {}
   Placement {
     blocks: List.filled_by(elements.size, i => {
+      if purged[i] { return none }
       some(NewBlock { address: starts[i], count: counts[i], element: try elements[i] })
     }),
     pairing,
     purged,
+  }
+}
+
+// A purge nulls no pointer in the new file that would have been kept if no block had been purged.
+pub proof fn purge_nulls_no_pointer(
+  saved: Scene,
+  target: Catalog,
+  pairing: Pairing,
+  place: Reference,
+  pointer: Pointer,
+  home: Size,
+) {
+  claim if Placement(saved, target, pairing) returns placed
+      and placed.blocks.get(place.block) is some(some(holder))
+      and retyping.is_pointer_at(saved, place, holder.element, pairing, pointer)
+      and purging.is_kept_in(saved, new_elements(saved, target, pairing), pairing, pointer, home) {
+    not pointers.translate(
+      saved, placed, pointer.address, pointer.pointee, pointer.new_pointee,
+    ) fails
   }
 }

@@ -56,6 +56,29 @@ pub spec fn is_guess(
   }
 }
 
+// Whether a pointer's element survives with a type that the pointer allows, if the elements of the
+// block that it's in become `new_element`s.
+pub spec fn can_keep(saved: Scene, pairing: Pairing, pointer: Pointer, new_element: Shape) -> Bool {
+  opaque
+
+  (pointee, new_pointee) = (pointer.pointee, pointer.new_pointee)
+  wanted = match (pointee, new_pointee) {
+    (:void, :void) => Wanted.anything
+    (:void, _) => Wanted.becoming(new_pointee, pairing)
+    else => Wanted.of_type(pointee)
+  }
+
+  not is_end_pointer(saved, pointer.address, pointee) and any reference: Reference {
+    means(saved, pointer.address, wanted, reference)
+      and old_shape(saved, reference) is some(own)
+      and new_shape_along(new_element, reference.route, pairing) is some(new)
+      and pairing.converts(own.name, new.name)
+      and (new_pointee is :void
+        or new_pointee == new.name
+        or (new_pointee == pairing.renamed(pointee) and new.name == pairing.renamed(own.name)))
+  }
+}
+
 // `pointee` is the type that the saved pointer was declared to point to, and `new_pointee` is the
 // one that the target declares.
 pub fn translate(
@@ -98,6 +121,14 @@ pub fn translate(
       } else {
         fails Dangling.wrong_type
       }
+    }
+  }
+
+  // So a purge, which has to know before the blocks are placed, can tell which pointers are kept.
+  claim every number, block in saved.blocks {
+    if address != 0 and block.has(address) and placed.blocks.get(number) is some(some(new)) {
+      pointer = Pointer { address, pointee, new_pointee }
+      succeeds == can_keep(saved, placed.pairing, pointer, new.element)
     }
   }
 
@@ -159,6 +190,8 @@ pub fn translate(
 
 // Whether `translate` would keep a pointer, were its block placed with elements of `new_element`.
 pub fn would_be_kept(saved: Scene, pairing: Pairing, pointer: Pointer, new_element: Shape) -> Bool {
+  claim result == can_keep(saved, pairing, pointer, new_element)
+
   (pointee, new_pointee) = (pointer.pointee, pointer.new_pointee)
   {
     (reference, part) = meant_element(saved, pairing, pointer.address, pointee, new_pointee)

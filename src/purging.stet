@@ -1,59 +1,231 @@
 // Finds the blocks of numbers that `purge` rules take along with the pointers that they drop.
-import ./pairing { Pairing }
+import ./pairing { Pairing, same_names }
 import ./pointers
-import ./references
-import ./retyping
-import ./scene { Scene }
+import ./references { Reference, address_in, is_end_pointer, old_address }
+import ./retyping { Pointer }
+import ./routes { Route, offset_along, pointee_along }
+import ./scene { Block, Scene }
 import ./shapes { Shape }
 import ./type_names { TypeName }
+
+part purging_rules
 
 // Says of each saved block whether a purge takes it along. `elements` has what each block's
 // elements would be in the target if the purges were only drops.
 pub fn purged_blocks(saved: Scene, elements: [Frozen<Shape>?], pairing: Pairing) -> List<Bool> {
-  if pairing.purges.is_empty() { return List.filled(saved.blocks.size, false) }
+  claim result.size == saved.blocks.size
+  claim every home, is_purged in result {
+    is_purged
+      == (is_reached(saved, pairing, home) and not is_shared(saved, elements, pairing, home))
+  }
+
+  claim if pairing.purges.is_empty() { not result.has(true) }
+
+  if pairing.purges.is_empty() {
+    prove every home: Size { not is_reached(saved, pairing, home) } by {
+      prove every place: Reference { not is_purged_pointer_into(saved, pairing, place, home) } by {
+        if saved.blocks.get(place.block) is some(block) {
+          no_struct_is_purged(pairing, block.element.name)
+          no_field_is_purged(pairing, place.route)
+        }
+      }
+    }
+
+    return List.filled(saved.blocks.size, false)
+  }
 
   // Every pointer that's kept has to reach its element, so a block that one shares has to stay.
   var purged = reached_blocks(saved, pairing)
-  for number, element in elements {
-    for pointer in retyping.kept_pointers(saved, number, element else continue, pairing) {
-      home = saved.addresses.find(pointer.address)?.block else continue
-      if purged[home]
-          and elements[home] is some(new_element)
-          and pointers.would_be_kept(saved, pairing, pointer, new_element) {
-        purged[home] = false
-      }
+  for number in 0..elements.size {
+    invariant purged.size == saved.blocks.size
+    invariant every home, flag in purged {
+      flag
+        == (is_reached(saved, pairing, home) and not any other: Size {
+          other < number and is_shared_by(saved, elements, pairing, other, home)
+        })
     }
+
+    spare_shared(saved, elements, pairing, number, edit purged)
   }
 
   purged
 }
 
+// Takes out of `purged` each block that a pointer in the block `number` is kept in.
+fn spare_shared(
+  saved: Scene,
+  elements: [Frozen<Shape>?],
+  pairing: Pairing,
+  number: Size,
+  edit purged: [Bool],
+) {
+  claim every home, flag in purged {
+    flag == ((old purged)[home] and not is_shared_by(saved, elements, pairing, number, home))
+  }
+
+  new_element = elements[number] else return
+  found = retyping.kept_pointers(saved, number, new_element, pairing)
+  for done, pointer in found {
+    invariant every home, flag in purged {
+      flag
+        == ((old purged)[home]
+          and not any each in found[..done] { is_kept_in(saved, elements, pairing, each, home) })
+    }
+
+    spec spot = saved.addresses.find(pointer.address)
+    prove every other: Size {
+      if is_kept_in(saved, elements, pairing, pointer, other) { spot?.block == other }
+    }
+
+    home = saved.addresses.find(pointer.address)?.block else continue
+    prove saved.blocks.get(home) is some(block) and block.has(pointer.address)
+    if purged[home]
+        and elements[home] is some(element)
+        and pointers.would_be_kept(saved, pairing, pointer, element) {
+      purged[home] = false
+    }
+  }
+}
+
 // Says of each saved block whether it's one of numbers that a purged pointer points to or into.
 fn reached_blocks(saved: Scene, pairing: Pairing) -> List<Bool> {
-  machine = saved.catalog.machine
+  claim result.size == saved.blocks.size
+  claim every home, flag in result { flag == is_reached(saved, pairing, home) }
+
   var reached = List.filled(saved.blocks.size, false)
-  for block in saved.blocks {
-    var slots = List<Slot>()
-    add_slots(edit slots, block.element, pairing, pairing.purges_blocks_of(block.element.name), 0)
-    for slot in slots {
-      for index in 0..block.count() {
-        at = index * block.element.size + slot.offset
-        address = machine.order.load(block.bytes, at, machine.pointer)
-        home = references.referent(saved, address, slot.pointee)?.block else continue
-        if holds_numbers(saved.blocks[home].element.name) { reached[home] = true }
+  for number in 0..saved.blocks.size {
+    invariant every home, flag in reached {
+      flag == any place: Reference {
+        place.block < number and is_purged_pointer_into(saved, pairing, place, home)
       }
+    }
+
+    spec before = reached
+    homes = blocks_pointed_into(saved, number, pairing)
+    for done, home in homes {
+      invariant every i, flag in reached { flag == (before[i] or homes[..done].has(i)) }
+
+      reached[home] = true
     }
   }
 
-  reached
+  List.filled_by(reached.size, i => reached[i] and holds_numbers(saved.blocks[i].element.name))
+}
+
+// Returns the blocks that the purged pointers in one block point to or into.
+fn blocks_pointed_into(saved: Scene, number: Size, pairing: Pairing) -> List<Size> {
+  claim every home in result {
+    any place: Reference {
+      place.block == number and is_purged_pointer_into(saved, pairing, place, home)
+    }
+  }
+
+  claim every place: Reference, home: Size {
+    if place.block == number and is_purged_pointer_into(saved, pairing, place, home) {
+      result.has(home)
+    }
+  }
+
+  block = saved.blocks[number]
+  machine = saved.catalog.machine
+  is_purged = pairing.purges_blocks_of(block.element.name)
+  var slots = List<Slot>(), found = List<Size>()
+  add_slots(edit slots, block.element, pairing, is_purged, 0)
+  for done, slot in slots {
+    invariant every home in found {
+      any place: Reference {
+        place.block == number and is_purged_pointer_into(saved, pairing, place, home)
+      }
+    }
+
+    invariant every each in slots[..done], i in 0..block.count(), home: Size {
+      if slot_points_into(saved, block, i, each, home) { found.has(home) }
+    }
+
+    spec before = found
+    for index in 0..block.count() {
+      invariant every home in found {
+        any place: Reference {
+          place.block == number and is_purged_pointer_into(saved, pairing, place, home)
+        }
+      }
+
+      invariant every home in before { found.has(home) }
+      invariant every i in 0..index, home: Size {
+        if slot_points_into(saved, block, i, slot, home) { found.has(home) }
+      }
+
+      at = index * block.element.size + slot.offset
+      address = machine.order.load(block.bytes, at, machine.pointer)
+      home = block_pointed_into(saved, address, slot.pointee) else continue
+      prove every route: Route {
+        if leads_to(block.element, pairing, is_purged, 0, route, slot) {
+          is_purged_pointer_into(saved, pairing, Reference { block: number, index, route }, home)
+        }
+      }
+
+      found.push(home)
+    }
+  }
+
+  prove every slot: Slot, i: Size, home: Size {
+    if slots.has(slot) and i < block.count() and slot_points_into(saved, block, i, slot, home) {
+      found.has(home)
+    }
+  }
+
+  prove every place: Reference, home: Size {
+    if place.block == number and is_purged_pointer_into(saved, pairing, place, home) {
+      offset_along(block.element, place.route) is some(offset)
+        and pointee_along(block.element, place.route, same_names) is some(pointee)
+        and slots.has(Slot { offset, pointee })
+        and place.index < block.count()
+        and slot_points_into(saved, block, place.index, Slot { offset, pointee }, home)
+    }
+  }
+
+  found
+}
+
+spec fn slot_points_into(saved: Scene, block: Block, index: Int, slot: Slot, home: Int) -> Bool {
+  block.address_at(saved.catalog.machine, index * block.element.size + slot.offset) is some(address)
+    and points_into(saved, address, slot.pointee, home)
+}
+
+fn block_pointed_into(saved: Scene, address: u64, pointee: TypeName) -> Size? {
+  claim every home: Size {
+    (result == home) == points_into(saved, address, pointee, home)
+  }
+
+  references.referent(saved, address, pointee)?.block
 }
 
 fn holds_numbers(name: TypeName) -> Bool {
+  claim if name is :array(_, item) {
+    result == holds_numbers(item)
+  } else {
+    result == (name is :number(_))
+  }
+
   if name is :array(_, item) { holds_numbers(item) } else { name is :number(_) }
 }
 
 // A place in an element that holds a purged pointer.
 data Slot { offset: Size, pointee: read TypeName }
+
+// Whether a route leads to this slot, in a value that starts at `offset`.
+spec fn leads_to(
+  shape: Shape,
+  pairing: Pairing,
+  is_purged: Bool,
+  offset: Int,
+  route: Route,
+  slot: Slot,
+) -> Bool {
+  (is_purged or has_purged_field(pairing, route))
+    and offset_along(shape, route) == slot.offset - offset
+    and pointee_along(shape, route, same_names) == slot.pointee
+}
 
 // `is_purged` says whether a rule purges the whole of this value.
 fn add_slots(
@@ -65,14 +237,58 @@ fn add_slots(
 ) {
   from shape
 
+  claim every slot: Slot {
+    slots.has(slot)
+      == ((old slots).has(slot)
+        or any route: Route { leads_to(shape, pairing, is_purged, offset, route, slot) })
+  }
+
   match shape.parts {
     :number(_) => {}
-    :pointer(pointee) => if is_purged { slots.push(Slot { offset, pointee }) }
+    :pointer(pointee) => if is_purged {
+      slot = Slot { offset, pointee }
+      prove leads_to(shape, pairing, is_purged, offset, :here, slot)
+      slots.push(slot)
+    }
     :array(length, item) => for index in 0..length {
+      invariant every slot: Slot {
+        slots.has(slot)
+          == ((old slots).has(slot) or any route: Route {
+            leads_to(shape, pairing, is_purged, offset, route, slot)
+              and route is :item(i, _)
+              and i < index
+          })
+      }
+
+      prove every rest: Route, slot: Slot {
+        leads_to(item, pairing, is_purged, offset + index * item.size, rest, slot)
+          == leads_to(shape, pairing, is_purged, offset, :item(index, rest), slot)
+      }
+
       add_slots(edit slots, item, pairing, is_purged, offset + index * item.size)
     }
-    :record(record) => for field in record.fields {
+    :record(record) => for done, field in record.fields {
+      invariant every slot: Slot {
+        slots.has(slot)
+          == ((old slots).has(slot) or any route: Route {
+            leads_to(shape, pairing, is_purged, offset, route, slot)
+              and route.enters(record.fields[..done])
+          })
+      }
+
       is_field_purged = is_purged or pairing.purges_field(record.name, field.name)
+      prove every rest: Route, slot: Slot {
+        leads_to(field.shape, pairing, is_field_purged, offset + field.offset, rest, slot)
+          == leads_to(
+            shape,
+            pairing,
+            is_purged,
+            offset,
+            :field(record.name, field.name, rest),
+            slot,
+          )
+      }
+
       add_slots(edit slots, field.shape, pairing, is_field_purged, offset + field.offset)
     }
   }

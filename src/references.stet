@@ -26,6 +26,14 @@ pub spec fn old_shape(saved: Scene, reference: Reference) -> Shape? {
   shape_along((try saved.blocks.get(reference.block)).element, reference.route)
 }
 
+// Returns the address that the saved pointer at `place` holds.
+pub spec fn address_in(saved: Scene, place: Reference) -> u64? {
+  block = try saved.blocks.get(place.block)
+  if place.index >= block.count() { return none }
+  inside = try offset_along(block.element, place.route)
+  block.address_at(saved.catalog.machine, place.index * block.element.size + inside)
+}
+
 // Returns the address just past a reference's element.
 spec fn old_end(saved: Scene, reference: Reference) -> Int? {
   claim if result is some(end) { is_saved(saved, end - 1) }

@@ -5,8 +5,8 @@
 // that it points to has to become one of u32s.
 import ./catalog { Catalog }
 import ./pairing { Pairing, same_names }
-import ./references
-import ./routes { Route }
+import ./references { Reference, address_in }
+import ./routes { Route, offset_along, pointee_along }
 import ./scene { Scene }
 import ./shapes { Shape }
 import ./type_names { TypeName, max_nesting }
@@ -134,6 +134,22 @@ fn retyped(
   copy pointer.new_pointee
 }
 
+// Whether the saved scene has this pointer at `place`, and its block's new element has it too.
+pub spec fn is_pointer_at(
+  saved: Scene,
+  place: Reference,
+  new_element: Shape,
+  pairing: Pairing,
+  pointer: Pointer,
+) -> Bool {
+  opaque
+
+  saved.blocks.get(place.block) is some(block)
+    and address_in(saved, place) == pointer.address
+    and pointee_along(block.element, place.route, same_names) == pointer.pointee
+    and pointee_along(new_element, place.route, pairing) == pointer.new_pointee
+}
+
 // Returns the pointers in a block that aren't null, and that the target still has a place for.
 pub fn kept_pointers(
   saved: Scene,
@@ -141,16 +157,80 @@ pub fn kept_pointers(
   new_element: Shape,
   pairing: Pairing,
 ) -> List<Pointer> {
+  claim every pointer in result {
+    pointer.address != 0 and any place: Reference {
+      place.block == number and is_pointer_at(saved, place, new_element, pairing, pointer)
+    }
+  }
+
+  claim every place: Reference, pointer: Pointer {
+    if place.block == number and is_pointer_at(saved, place, new_element, pairing, pointer) {
+      pointer.address == 0 or result.has(pointer)
+    }
+  }
+
   block = saved.blocks[number]
   machine = saved.catalog.machine
   var slots = List<Slot>(), found = List<Pointer>()
   add_slots(edit slots, block.element, new_element, pairing, 0)
   for index in 0..block.count() {
-    for slot in slots {
+    invariant every pointer in found {
+      pointer.address != 0 and any place: Reference {
+        place.block == number and is_pointer_at(saved, place, new_element, pairing, pointer)
+      }
+    }
+
+    invariant every place: Reference, pointer: Pointer {
+      if place.block == number
+          and place.index < index
+          and is_pointer_at(saved, place, new_element, pairing, pointer) {
+        pointer.address == 0 or found.has(pointer)
+      }
+    }
+
+    spec before = found
+    for done, slot in slots {
+      invariant every pointer in found {
+        pointer.address != 0 and any place: Reference {
+          place.block == number and is_pointer_at(saved, place, new_element, pairing, pointer)
+        }
+      }
+
+      invariant every pointer in before { found.has(pointer) }
+      invariant every each in slots[..done] {
+        if block.address_at(machine, index * block.element.size + each.offset) is some(held) {
+          held == 0 or found.has(Pointer {
+            address: held,
+            pointee: each.pointee,
+            new_pointee: each.new_pointee,
+          })
+        }
+      }
+
       at = index * block.element.size + slot.offset
       address = machine.order.load(block.bytes, at, machine.pointer)
       if address == 0 { continue }
-      found.push(Pointer { address, pointee: slot.pointee, new_pointee: slot.new_pointee })
+      pointer = Pointer { address, pointee: slot.pointee, new_pointee: slot.new_pointee }
+      prove every route: Route {
+        if leads_to(block.element, new_element, pairing, 0, route, slot) {
+          is_pointer_at(
+            saved,
+            Reference { block: number, index, route },
+            new_element,
+            pairing,
+            pointer,
+          )
+        }
+      }
+
+      found.push(pointer)
+    }
+
+    prove every place: Reference, pointer: Pointer {
+      if place.block == number and is_pointer_at(saved, place, new_element, pairing, pointer) {
+        offset_along(block.element, place.route) is some(offset)
+          and slots.has(Slot { offset, pointee: pointer.pointee, new_pointee: pointer.new_pointee })
+      }
     }
   }
 
@@ -160,19 +240,70 @@ pub fn kept_pointers(
 // A place in an element that holds a pointer in both builds.
 data Slot { offset: Size, pointee: read TypeName, new_pointee: read TypeName }
 
+// Whether a route leads to this slot, in a value that starts at `offset`.
+spec fn leads_to(
+  shape: Shape,
+  new: Shape,
+  pairing: Pairing,
+  offset: Int,
+  route: Route,
+  slot: Slot,
+) -> Bool {
+  offset_along(shape, route) == slot.offset - offset
+    and pointee_along(shape, route, same_names) == slot.pointee
+    and pointee_along(new, route, pairing) == slot.new_pointee
+}
+
 fn add_slots(edit slots: List<Slot>, shape: Shape, new: Shape, pairing: Pairing, offset: Size) {
   from shape, new
 
+  claim every slot: Slot {
+    slots.has(slot)
+      == ((old slots).has(slot)
+        or any route: Route { leads_to(shape, new, pairing, offset, route, slot) })
+  }
+
   match (shape.parts, new.parts) {
-    (:pointer(pointee), :pointer(new_pointee)) => slots.push(Slot { offset, pointee, new_pointee })
+    (:pointer(pointee), :pointer(new_pointee)) => {
+      slot = Slot { offset, pointee, new_pointee }
+      prove leads_to(shape, new, pairing, offset, :here, slot)
+      slots.push(slot)
+    }
     (:array(length, item), :array(new_length, new_item)) => for index in 0..min(
       length, new_length,
     ) {
+      invariant every slot: Slot {
+        slots.has(slot)
+          == ((old slots).has(slot) or any route: Route {
+            leads_to(shape, new, pairing, offset, route, slot)
+              and route is :item(i, _)
+              and i < index
+          })
+      }
+
+      prove every rest: Route, slot: Slot {
+        leads_to(item, new_item, pairing, offset + index * item.size, rest, slot)
+          == leads_to(shape, new, pairing, offset, :item(index, rest), slot)
+      }
+
       add_slots(edit slots, item, new_item, pairing, offset + index * item.size)
     }
     (:record(record), :record(new_record)) if pairing.converts(shape.name, new.name) => {
-      for field in record.fields {
+      for done, field in record.fields {
+        invariant every slot: Slot {
+          slots.has(slot)
+            == ((old slots).has(slot) or any route: Route {
+              leads_to(shape, new, pairing, offset, route, slot)
+                and route.enters(record.fields[..done])
+            })
+        }
+
         partner = pairing.partner(record.name, field.name, new_record) else continue
+        prove every rest: Route, slot: Slot {
+          leads_to(field.shape, partner.shape, pairing, offset + field.offset, rest, slot)
+            == leads_to(shape, new, pairing, offset, :field(record.name, field.name, rest), slot)
+        }
+
         add_slots(edit slots, field.shape, partner.shape, pairing, offset + field.offset)
       }
     }

@@ -2,7 +2,7 @@
 // it means the same in every build, which is how a pointer keeps its meaning. Its names are the
 // saved scene's, so it takes a Pairing to follow it in the target.
 import ./pairing { Pairing, same_names }
-import ./shapes { Shape }
+import ./shapes { Field, Shape }
 import ./type_names { TypeName }
 
 pub type Route = here | item(index: Size, rest: Route) | field(record: Str, name: Str, rest: Route)
@@ -57,6 +57,12 @@ pub spec fn shape_along(shape: Shape, route: Route) -> Shape? {
   new_shape_along(shape, route, same_names)
 }
 
+// The type that the pointer at the end of a route names, or none if there's no pointer there.
+pub spec fn pointee_along(shape: Shape, route: Route, pairing: Pairing) -> TypeName? {
+  :pointer(pointee) = (try new_shape_along(shape, route, pairing)).parts else return none
+  pointee
+}
+
 // Whether `inner` leads to this route's part, or on to something inside it.
 pub spec fn Route.contains(self, inner: Route) -> Bool {
   match (self, inner) {
@@ -67,6 +73,11 @@ pub spec fn Route.contains(self, inner: Route) -> Bool {
       record == inner_record and name == inner_name and rest.contains(inner_rest)
     else => false
   }
+}
+
+// Whether the route's first step is into one of these fields.
+pub spec fn Route.enters(self, fields: [Field]) -> Bool {
+  self is :field(_, name, _) and any field in fields { field.name == name }
 }
 
 pub proof fn only_equals_contain_each_other(one: Route, other: Route) {

@@ -19,6 +19,14 @@ pub fn Block.count(self) -> Size {
   @bytes.size / @element.size
 }
 
+pub spec fn Block.has(self, address: Int) -> Bool { @address <= address < @address + @bytes.size }
+
+// The pointer that's stored `at` that far into the block.
+pub spec fn Block.address_at(self, writer: Machine, at: Int) -> u64? {
+  if not 0 <= at <= @bytes.size - writer.pointer.bytes { return none }
+  writer.order.load(@bytes, at, writer.pointer)
+}
+
 pub type Scene {
   pub readonly catalog: Catalog,
   pub readonly blocks: List<Block>,

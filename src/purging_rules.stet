@@ -1,0 +1,93 @@
+// Which blocks a purge has to take, in the terms that its claims use. None of this is ever run.
+part of purging
+
+// Whether `home` is a block of numbers that a purged pointer points to or into.
+pub spec fn is_reached(saved: Scene, pairing: Pairing, home: Int) -> Bool {
+  saved.blocks.get(home) is some(block)
+    and holds_numbers(block.element.name)
+    and any place: Reference { is_purged_pointer_into(saved, pairing, place, home) }
+}
+
+spec fn is_purged_pointer_into(
+  saved: Scene,
+  pairing: Pairing,
+  place: Reference,
+  home: Int,
+) -> Bool {
+  saved.blocks.get(place.block) is some(block)
+    and (pairing.purges_blocks_of(block.element.name) or has_purged_field(pairing, place.route))
+    and pointee_along(block.element, place.route, same_names) is some(pointee)
+    and address_in(saved, place) is some(address)
+    and points_into(saved, address, pointee, home)
+}
+
+// An end pointer doesn't count, and nor does one where no element starts.
+spec fn points_into(saved: Scene, address: u64, pointee: TypeName, home: Int) -> Bool {
+  opaque
+
+  not is_end_pointer(saved, address, pointee) and any element: Reference {
+    element.block == home and old_address(saved, element) == address
+  }
+}
+
+spec fn has_purged_field(pairing: Pairing, route: Route) -> Bool {
+  match route {
+    :here => false
+    :item(_, rest) => has_purged_field(pairing, rest)
+    :field(owner, name, rest) =>
+      pairing.purges_field(owner, name) or has_purged_field(pairing, rest)
+  }
+}
+
+// Whether a pointer into the block `home` would be kept, if the purges were only drops.
+pub spec fn is_shared(
+  saved: Scene,
+  elements: [Frozen<Shape>?],
+  pairing: Pairing,
+  home: Int,
+) -> Bool {
+  any number: Size { is_shared_by(saved, elements, pairing, number, home) }
+}
+
+spec fn is_shared_by(
+  saved: Scene,
+  elements: [Frozen<Shape>?],
+  pairing: Pairing,
+  number: Int,
+  home: Int,
+) -> Bool {
+  elements.get(number) is some(some(element)) and any place: Reference, pointer: Pointer {
+    place.block == number
+      and retyping.is_pointer_at(saved, place, element, pairing, pointer)
+      and is_kept_in(saved, elements, pairing, pointer, home)
+  }
+}
+
+// Whether this pointer is in the block `home`, and would be kept if that block were.
+pub spec fn is_kept_in(
+  saved: Scene,
+  elements: [Frozen<Shape>?],
+  pairing: Pairing,
+  pointer: Pointer,
+  home: Int,
+) -> Bool {
+  saved.blocks.get(home) is some(block)
+    and pointer.address != 0
+    and block.has(pointer.address)
+    and elements.get(home) is some(some(new_element))
+    and pointers.can_keep(saved, pairing, pointer, new_element)
+}
+
+proof fn no_struct_is_purged(pairing: Pairing, name: TypeName) {
+  require pairing.purges.is_empty()
+
+  claim not pairing.purges_blocks_of(name)
+
+  if name is :array(_, item) { no_struct_is_purged(pairing, item) }
+}
+
+proof fn no_field_is_purged(pairing: Pairing, route: Route) {
+  require pairing.purges.is_empty()
+
+  claim not has_purged_field(pairing, route)
+}
