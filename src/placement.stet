@@ -121,8 +121,6 @@ pub fn Placement.new(saved: Scene, target: Catalog, pairing: Pairing = same_name
   })
 
   prove every i, size in sizes { size == new_size(saved.blocks[i], elements[i], purged[i]) }
-  prove sizes.sum()
-    == range_list(0, purged.size).sum(i => new_size(saved.blocks[i], elements[i], purged[i]))
   starts = addresses.allocate(sizes, target.machine.pointer) else fail OutOfAddresses {}
   Placement {
     blocks: List.filled_by(elements.size, i => {

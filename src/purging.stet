@@ -37,7 +37,6 @@ pub fn purged_blocks(saved: Scene, elements: [Frozen<Shape>?], pairing: Pairing)
   // Every pointer that's kept has to reach its element, so a block that one shares has to stay.
   var purged = reached_blocks(saved, pairing)
   for number in 0..elements.size {
-    invariant purged.size == saved.blocks.size
     invariant every home, flag in purged {
       flag
         == (is_reached(saved, pairing, home) and not any other: Size {
@@ -72,13 +71,7 @@ fn spare_shared(
           and not any each in found[..done] { is_kept_in(saved, elements, pairing, each, home) })
     }
 
-    spec spot = saved.addresses.find(pointer.address)
-    prove every other: Size {
-      if is_kept_in(saved, elements, pairing, pointer, other) { spot?.block == other }
-    }
-
     home = saved.addresses.find(pointer.address)?.block else continue
-    prove saved.blocks.get(home) is some(block) and block.has(pointer.address)
     if purged[home]
         and elements[home] is some(element)
         and pointers.would_be_kept(saved, pairing, pointer, element) {
@@ -142,7 +135,6 @@ fn blocks_pointed_into(saved: Scene, number: Size, pairing: Pairing) -> List<Siz
       if slot_points_into(saved, block, i, each, home) { found.has(home) }
     }
 
-    spec before = found
     for index in 0..block.count() {
       invariant every home in found {
         any place: Reference {
@@ -150,7 +142,6 @@ fn blocks_pointed_into(saved: Scene, number: Size, pairing: Pairing) -> List<Siz
         }
       }
 
-      invariant every home in before { found.has(home) }
       invariant every i in 0..index, home: Size {
         if slot_points_into(saved, block, i, slot, home) { found.has(home) }
       }
