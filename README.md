@@ -19,14 +19,15 @@ Before it saves, `convert` reports on standard error what it couldn't keep, or h
 
 | Exit code | Meaning | Output |
 |-|-|-|
-| 0 | Nothing was lost or guessed, but for what a rule drops | saved |
+| 0 | Nothing was lost or guessed, but for what a rule drops or purges | saved |
 | 1 | Something was lost or guessed, and has been reported | saved |
 | 2 | A wrong command line, a damaged input, a wrong rule, or a file or a report that can't be read or written | not saved |
 | 3 | A number is too large for its new field, or the scene for the target's addresses | not saved |
 
 Both scenes are held in memory. One of 330 MB, with three million blocks, takes about 7 s and 1.2 GB.
 It takes twice as long if it has a loose block that no pointer gives a type, as when a rule drops
-that pointer. If memory runs out, the exit code is 102 and nothing is saved.
+that pointer. A purge takes up to half as long again as a drop. If memory runs out, the exit code is
+102 and nothing is saved.
 
 ## What converts to what
 This is what happens where no rule says otherwise.
@@ -61,9 +62,10 @@ line, in any order. Blank lines, `#` comments and a byte-order mark are as in a 
     default Object.scale = [1, 1, 1]
     drop Mesh.gpu_buffer
     drop UndoStep
+    purge Mesh.cache
 
-Before a dot, a struct has the target's name. Renaming or dropping what a scene lacks does nothing,
-so one file can serve scenes from many releases.
+Before a dot, a struct has the target's name. Renaming, dropping or purging what a scene lacks does
+nothing, so one file can serve scenes from many releases.
 
 - **rename** pairs a saved struct or field with the target's of the new name, in blocks, fields,
   arrays and pointers' types. Renames apply all at once, so they can swap two names, and never chain.
@@ -75,11 +77,17 @@ so one file can serve scenes from many releases.
   list, with a value for each item. Pointers and structs take no value.
 - **drop** leaves out a saved field, or every block of a saved struct or of arrays of it, with no line
   in the report. A pointer to or into what's dropped still becomes null, and is reported.
+- **purge** does all that `drop` does. It also leaves out each block of numbers that a pointer in that
+  field, or in that struct's blocks, points to or into, again with no line. That goes for pointers in
+  arrays and inner structs, and for a `*void`, but not for one that `show` prints as dangling. A block
+  of numbers is one of numbers, `char` included, or of arrays of them. A block of structs or of
+  pointers stays. **So does a block that a kept pointer also reaches,** so that the pointer still
+  works.
 
 These are refused with code 2, and a message that names the line, as in `my.rules:3:`
 - a line that isn't a rule;
 - a new name, a default's field, or a struct before a dot, that the target lacks;
-- a second default for one field, or a second rename or drop of one saved name;
+- a second default for one field, or a second rename, drop or purge of one saved name;
 - a value of the wrong form, out of its field's range, with a decimal point for an integer, or a text
   with no room for its zero;
 - a rename that gives one name to two of the scene's structs, or to two undropped fields of one struct.
@@ -130,9 +138,12 @@ them. Wherever they compare a saved name or type with the target's, it's after a
   and something that started at its old address doesn't survive or doesn't start at its new one.
 - An element has one new address, so what was shared stays shared. Two elements share no byte unless
   one was a part of the other, and all of the element that a pointer reaches is inside its new block.
-- A block is kept, with all its elements, exactly when no rule drops it and the target can lay out
-  its new type, which it can unless it lacks the struct or the type is too large or too deep. A block
-  of structs keeps its type, and a loose block keeps its kind.
+- A block is kept, with all its elements, exactly when no rule drops or purges it and the target can
+  lay out its new type, which it can unless it lacks the struct or the type is too large or too deep.
+  A block of structs keeps its type, and a loose block keeps its kind.
+- A purge takes a block along exactly when it's one of numbers, a purged pointer that isn't dangling
+  points to or into it, and no pointer into it would be kept. With no `purge` rule, none is taken.
+- Taking those blocks nulls no pointer that would otherwise have been kept.
 - The new blocks aren't at null, don't overlap and fit in the target's pointers. They're only refused
   if, with 16 bytes after each, they wouldn't fit between 0x1000 and the end of its addresses.
 
@@ -155,7 +166,8 @@ them. Wherever they compare a saved name or type with the target's, it's after a
   fails with code 3. Once the blocks have addresses, nothing else stops the conversion.
 - Each pointer that becomes null has a line in the report. Each field or type of block that's
   dropped, shortened, cut, rounded or guessed has one too, under its saved name, except for just
-  the fields and blocks that a rule drops. If none of that happened, the report is empty.
+  the fields and blocks that a rule drops or purges. If none of that happened, the report is
+  empty.
 - A text that's kept loses nothing but zeros without a line. That counts as cut short if the target has
   no room for its first zero. Otherwise it counts as bytes after that zero, and all before it is kept.
 - Nothing is saved until standard error has taken the whole report. Once the file is saved, the code
@@ -166,6 +178,7 @@ them. Wherever they compare a saved name or type with the target's, it's after a
 - Reading the two formats, C's padding, and how a catalog or a type is spelled in the new file. So
   it's only tested that the new file reads back.
 - Reading a rules file, including the number that a decimal stands for, and which rules are refused.
+- That a purge also does all that a drop does, and which saved fields it names after a rename.
 - That a renamed scene gives the very same file as one that was saved under the new names.
 - Which pointer decides a loose block's type, that padding is zero, and that a text is cut at a whole
   character.
@@ -179,7 +192,8 @@ them. Wherever they compare a saved name or type with the target's, it's after a
 
 src/model.tests works out the new file and the report with a plain model, on random builds,
 scenes and rules, and compares every byte and every line. It takes only the blocks' new addresses from
-the program. Its lists of `cases` and `rule_cases` say what the random scenes have to reach.
+the program. Its lists of `cases`, `rule_cases` and `purge_cases` say what the random scenes have to
+reach.
 
 **Checked at run time:** that a block holds a whole number of elements, and any index or sum that the
 compiler couldn't prove safe. A failure there is a panic, with exit code 101.
