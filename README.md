@@ -127,25 +127,30 @@ are handed over to be saved and the report that's handed over to be printed. The
 that doesn't panic or run out of memory. src/conversion_rules.stet defines a correct conversion for
 them. Wherever they compare a saved name or type with the target's, it's after any renames.
 
+Two steps are only tested, and the proofs take their answers as given: looking up a struct's or a
+field's rename, default or purge, and choosing a loose block's new type.
+
 **Proved of pointers**
-- A pointer that's kept goes to the new address of the very element that it meant. Of those at its old
-  address, that's the outermost one of its type, or else the outermost of all. A `*void` goes by the
-  type that the target gives it.
+- A pointer that's kept reaches the very element that it meant. If several start at its old address,
+  as a struct and its first field do, it means the one of its own type, or else the outermost. A
+  `*void` goes by the type that the target gives it, but that's only tested.
 - An end pointer always becomes null, with that as its reason, and no other pointer is taken for one.
-- Any other is kept exactly when its element survives with a type that the pointer allows. Otherwise
-  it becomes null, for the right one of four reasons. Null stays null.
-- A pointer that's kept is called a guess exactly when it was cast, or is a `*void` in both builds
-  and something that started at its old address doesn't survive or doesn't start at its new one.
+  That leaves out the two cases under "End pointers", above, which can point elsewhere with no report.
+- Any other pointer is kept exactly when the target still has its element, with a type that the
+  pointer allows. Otherwise it becomes null, for the right reason. Null stays null.
+- A pointer that's kept is called a guess exactly when "Guesses", above, says that it's one.
 - An element has one new address, so what was shared stays shared. Two elements share no byte unless
   one was a part of the other, and all of the element that a pointer reaches is inside its new block.
-- A block is kept, with all its elements, exactly when no rule drops or purges it and the target can
-  lay out its new type, which it can unless it lacks the struct or the type is too large or too deep.
-  A block of structs keeps its type, and a loose block keeps its kind.
+
+**Proved of blocks**
+- A block is kept, with all its elements, unless a rule drops or purges it, the target lacks its
+  struct, or its new type is too large or too deep. In those cases it's left out.
+- A block of structs keeps its type. In a loose block, numbers stay numbers and pointers stay pointers.
 - A purge takes a block along exactly when it's one of numbers, a purged pointer that isn't dangling
   points to or into it, and no pointer into it would be kept. With no `purge` rule, none is taken.
 - Taking those blocks nulls no pointer that would otherwise have been kept.
-- The new blocks aren't at null, don't overlap and fit in the target's pointers. They're only refused
-  if, with 16 bytes after each, they wouldn't fit between 0x1000 and the end of its addresses.
+- The new blocks aren't at null, don't overlap and fit in the target's pointers. A scene is only
+  refused for its size if they wouldn't fit above 0x1000 with 16 bytes to spare for each saved block.
 
 **Proved of numbers**
 - An integer that goes to an integer type keeps its value, and is refused exactly when that type has
@@ -160,16 +165,16 @@ them. Wherever they compare a saved name or type with the target's, it's after a
   indexes, in the target's byte order. A struct's fields are inside it and don't overlap.
 - A field or an item that gets no saved value has its default, at any depth, or else is zero. A text
   grows with zeros. No default replaces a saved value that's kept.
-- Each saved struct and field has the name that the rules give it, and no two fields of a struct go
-  to one place.
+- A struct or a field that's renamed pairs by its new name. No two fields of a struct go to one place.
 - If any number that's kept is too large, the conversion stops, nothing is saved, and the command
   fails with code 3. Once the blocks have addresses, nothing else stops the conversion.
-- Each pointer that becomes null has a line in the report. Each field or type of block that's
-  dropped, shortened, cut, rounded or guessed has one too, under its saved name, except for just
-  the fields and blocks that a rule drops or purges. If none of that happened, the report is
-  empty.
-- A text that's kept loses nothing but zeros without a line. That counts as cut short if the target has
-  no room for its first zero. Otherwise it counts as bytes after that zero, and all before it is kept.
+- The report has a line for each pointer that becomes null, for each field that's dropped without a
+  rule, and for each field or type of block whose values are shortened, cut, rounded or guessed.
+- A type of block that's left out has a line too, unless a rule left it out. That the exception
+  covers no other block is only tested.
+- If there's nothing of those kinds to report, the report is empty.
+- A text that's kept, but loses a byte that isn't zero, is reported. It's `cut short` if the target
+  has no room for its first zero. Otherwise it only loses bytes after that zero, and the line says so.
 - Nothing is saved until standard error has taken the whole report. Once the file is saved, the code
   is 0 if the report is empty and 1 if it isn't.
 - One function writes files, and it's only ever given the result of a conversion that succeeded.
@@ -178,15 +183,16 @@ them. Wherever they compare a saved name or type with the target's, it's after a
 - Reading the two formats, C's padding, and how a catalog or a type is spelled in the new file. So
   it's only tested that the new file reads back.
 - Reading a rules file, including the number that a decimal stands for, and which rules are refused.
-- That a purge also does all that a drop does, and which saved fields it names after a rename.
+- That a purge also does all that a drop does.
 - That a renamed scene gives the very same file as one that was saved under the new names.
-- Which pointer decides a loose block's type, that padding is zero, and that a text is cut at a whole
-  character.
+- That padding is zero, and that a text is cut at a whole character.
 - The exact `f64` at which an `f32` overflows, and where the target's addresses end.
-- What the report's lines say, including their places, addresses, reasons and counts, their order,
-  that a report that's owed has no extra line, and which number is named as too large.
-- That the command reads and writes the files that were named, that `main` exits with the command's
-  code, and all of `show`.
+- What the report's lines say, including their names, places, addresses, reasons and counts.
+- The order of those lines, that there's no extra one among them, and which number is named as too
+  large.
+- That the command reads and writes the files that were named, that it hands the rules to the
+  conversion, and that `main` exits with the command's code.
+- All of `show`.
 - That an input is never overwritten, that a crash or a failing disk leaves the old output or the new
   one, and that no input causes a panic.
 
