@@ -50,3 +50,50 @@ Each of these was seen, and could be what's wanted. The first six give code 0 an
 8. **Ctrl-C or SIGTERM during the save leaves a hidden, half-written `.NAME.….saving~`** beside the
    output, until the next save to that name. The old output is intact. Rule 7 may be meant to cover
    this.
+
+## 2027-01-09, second review, of 93c67fb
+No new bug. The bug above is still there, and also shows when an `f32` of 2^64 goes to a `u64`.
+
+### What was tried
+- 6,000 random scenes, with one run compared against another. Rules in another order gave the same
+  answer, renames gave the same file as a scene saved under the new names, and a purge nulled the same
+  pointers as a drop. With no purge, the code, report and file matched a build of c82e7ea, from before
+  purges. About 2,000 were widened and converted back with code 0, and `show` listed the same values.
+- The offsets and sizes of 6,000 random structs against gcc, for both pointer sizes and each `align`.
+- 62,000 edge values, over every pair of number types, and 12,000 float defaults at or beside a tie,
+  with up to 1,200 decimal places. All matched exact fractions.
+- A block of over 4 GiB with a pointer to its last item (23 s, 8 GB), a struct of 4 GiB less a byte,
+  and the largest block that a 32-bit target takes, and one byte more.
+- Large inputs of other shapes: 80,000 rules with two million pointers, a chain of a million tables,
+  a 200 MB array in a struct, and 500,000 distinct types. Each converted in under 4 s.
+- 60 command lines: `..` after a link, looping and dangling links, named pipes, `/dev/fd`, names that
+  are 255 bytes long or not UTF-8, and an old output's permissions. No input was harmed.
+
+### For the owner to decide
+Each of these was seen, and could be what's wanted. The first four give code 0 and no report.
+
+9. **A purge frees nothing if the purged struct also has a table of rows.** Take `purge U`, with
+   `struct U { cache: *f32  rows: **f32 }`, where `rows` points into the cache. The table stays, though
+   nothing points to it any more, and so it keeps the cache. NOTES.md's open question covers this.
+10. **A purge of a struct's new name does nothing.** With `rename Undo to Step`, `purge Undo` is
+    refused, but `purge Step` is accepted, and keeps every block.
+11. **A pointer that's used to walk a whole block isn't flagged when the block's spacing changes.** If a
+    block of `[3]f32` becomes one of `[4]f32`, a `*f32` to its start is kept, and now reads
+    1, 2, 3, 0, 4. That follows rule 10. A `*void` to floats that were saved as `u8`s is likewise kept,
+    and they stay in the old byte order.
+12. **A lone `char` is unsigned.** One that an editor with signed `char`s saved as -1 becomes 255 in an
+    `i32`. NOTES.md says so, but README.md doesn't.
+13. **An end pointer can change the next block's type.** This is one more result of case 2. Take
+    `{ begin: *u16  end: *u16  other: *u16 }`, where the block of `other` starts at `end`. If only
+    `begin` and `end` become `*u32`, both blocks are widened, and `other` is nulled and reported. If they
+    become `*u8`, a 300 in the block of `other` stops the conversion with code 3.
+14. **A purge can take data whose live pointer only changed type.** This is like case 7. `M.co` goes
+    from `*f32` to `*[3]f32`, and shares its floats with a purged struct. They go, and the report says
+    that `co` "points to an element that the target doesn't have". With `drop` they stay, and the report
+    names the real trouble, which is the pointer's type.
+15. **A kept guess can come out as an end pointer.** In `{ z: u32  n: u32  d: [2]u16  p: *u16 }`, `p`
+    points to `n`, and the target swaps `n` and `d`. The address is right and is reported as a guess, but
+    `show` now prints it as dangling, and the next conversion nulls and reports it.
+16. **Blocks of arrays take more memory than README.md suggests.** Three million blocks of `[4][4]f32`
+    (255 MB) take 2.8 GB. At the extreme, 10,000 one-byte blocks whose type nests 200 arrays (6 MB) take
+    6.7 GB and 7 to 11 s. The limits allow that, but no real editor would save it.
