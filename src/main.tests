@@ -727,6 +727,26 @@ test "the rules file has to exist, and can't be the output" with scenarios {
   })
 }
 
+test "an option that's given twice is refused, even for the same file" with scenarios {
+  with_tool(() => {
+    (options, name) = each(
+      ("--to new.catalog -o out --rules my.rules --rules more.rules", "--rules"),
+      ("--rules=my.rules --to new.catalog -o out --rules my.rules", "--rules"),
+      ("--to new.catalog --to room.scene -o out", "--to"),
+      ("--to new.catalog -o out --to new.catalog", "--to"),
+      ("--to new.catalog -o out -o other", "--out"),
+      ("--to new.catalog -o out --out out", "--out"),
+      ("--to new.catalog --out=other -oout", "--out"),
+    )
+
+    write_file("my.rules", "default Vertex.weight = 1\n")
+    write_file("more.rules", "drop Vertex.flags\n")
+    expect run_command("convert room.scene {options}")
+      == refusal(2, "{name} was given twice (see --help)")
+    expect read_file("out") is none and read_file("other") is none
+  })
+}
+
 // Leaves a scene in `clean` that converts with no losses, and a different one in `out`.
 fn with_clean_scene(steps: fn()) {
   with_tool(() => {
