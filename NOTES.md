@@ -26,6 +26,7 @@
 13. A rule hides no loss but the one that it names.
 14. A purge leaves out no block but those that `drop` would, and blocks of numbers that the purged
     pointers reach.
+15. Every rule in every rules file that I name is read, or the run is refused.
 
 ## Other rules
 - A pointer was cast if no element of its type starts at its address, and it isn't an end pointer.

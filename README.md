@@ -9,9 +9,12 @@ Build it with `stet build -o sceneconv`. Then:
     ./sceneconv convert examples/room.scene --to examples/new.catalog -o new.scene
     ./sceneconv show new.scene
 
-`--to` takes a catalog, or any scene that the other build saved. `show` prints a scene's catalog and
-values, with each pointer as the element that it reaches. `&#2[1].position[2]` is in element 1 of
-block 2, and a pointer that reaches none, such as an end pointer, is shown as `dangling(0x14)`.
+`--to` takes a catalog, or any scene that the other build saved. No option can be given twice.
+
+`show` prints a scene's catalog and values, with each pointer as the element that it reaches.
+`&#2[1].position[2]` is in element 1 of block 2, and a pointer that reaches none, such as an end
+pointer, is shown as `dangling(0x14)`.
+
 Before it saves, `convert` reports on standard error what it couldn't keep, or had to guess:
 
     Vertex.flags: dropped, as the target has no such field (#2[0].flags and 2 more)

@@ -151,7 +151,7 @@ fn run(command: Command) -> u8 {
 }
 
 fn main() -> u8 {
-  options = cli.read<Options>("sceneconv") catch e { return cli.report(e) }
+  options = cli.read<Options>("sceneconv", reject_repeats: true) catch e { return cli.report(e) }
   run(options.command) catch failure {
     match failure {
       Stop(stop) => io.report(stop.exit_code, "sceneconv: {system.unquoted_line(stop.message)}")
