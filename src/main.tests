@@ -717,6 +717,35 @@ test "a bad rule is refused with its file and line, and nothing is saved" with s
   })
 }
 
+test "a comment ends at a lone CR, in the rules and in both catalogs" with scenarios {
+  with_tool(() => {
+    result = run_with_rules(
+      "# the old build\rstruct T \{ a: u8 }",
+      "# the new build\rstruct T \{ a: u8  x: u8 }",
+      [dump("T", 0x10, 1, "01")],
+      "# c\rdefault T.x = 3\r",
+    )
+
+    expect result == CommandResult {}
+    expect values_in("out") == "#0: 1 of T\n  [0] \{ a: 1, x: 3 }\n"
+  })
+}
+
+test "a message counts LF, CR LF and a lone CR as one line each" with scenarios {
+  with_tool(() => {
+    start = "# 1\r# 2\r\n# 3\n\r\r\n"
+    expect run_with_rules("", "", [], "{start}drop")
+      == refusal(2, "my.rules:6: expected a struct's name")
+
+    write_file("new.catalog", "{start}  order big")
+    expect run_command(convert_room) == refusal(2, "new.catalog:6:3: expected `pointer`")
+
+    write_file("old.scene", scene_file("{start}order big", []))
+    expect run_command("show old.scene")
+      == refusal(2, "old.scene: line 6 of its catalog: expected `pointer`")
+  })
+}
+
 test "the rules file has to exist, and can't be the output" with scenarios {
   with_tool(() => {
     expect run_command("{convert_room} --rules out") == refusal(2, "out: no such file or folder")
