@@ -58,7 +58,8 @@ This is what happens where no rule says otherwise.
 ## Rules
 `convert --rules FILE` says what a release changed that its catalog can't show. With
 `--rules examples/new.rules`, the sample above has nothing left to report. The file has one rule to a
-line, in any order. Blank lines, `#` comments and a byte-order mark are as in a catalog.
+line, in any order. Line endings, blank lines, `#` comments and a byte-order mark are as in a
+catalog.
 
     rename Lamp to Light
     rename Light.energy to power
@@ -111,7 +112,8 @@ The types are `char`, `u8` to `u64`, `i8` to `i64`, `f32`, `f64`, a struct's nam
 `*void`. Offsets and sizes that aren't stated are those of C. Fields are listed in the order of their
 offsets. A struct has to be defined before another holds it, but a pointer may name any. A type is
 smaller than 4 GiB, and nests at most 256 deep. A target's catalog, as `show` would print it, is at
-most 4 GB. The catalog file that's given to `--to` may begin with one UTF-8 byte-order mark.
+most 4 GB. The catalog file that's given to `--to` may begin with one UTF-8 byte-order mark. In
+any catalog, LF, CR LF and a lone CR each end one line, also for a message's line number.
 
 ## Scene files
 A *word* has the catalog's pointer size and byte order. A *text* is a big-endian 32-bit count of

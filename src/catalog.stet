@@ -1,6 +1,7 @@
 // A catalog describes one build: its machine, and the layout of each of its structs. README.md
 // has the syntax.
 import scan
+import ./line_endings
 import ./machine { Alignment, Machine, Order, PointerWidth }
 import ./shapes { LayoutError, Record, Shape }
 import ./type_names { TypeName, parse_identifier, parse_number, parse_word }
@@ -67,7 +68,8 @@ pub fn Catalog.spelling(self) -> Text {
 }
 
 pub fn parse(text: Str) -> Catalog {
-  var input = scan.new(text, scan.Comments { line: "#" })
+  lines = line_endings.to_lf(text).into_text() else panic("only ASCII was replaced")
+  var input = scan.new(lines, scan.Comments { line: "#" })
   var catalog = Catalog { machine: parse_machine(edit input), structs: Map() }
   while input.skip_to_token() is not none { catalog.parse_struct(edit input) }
   catalog

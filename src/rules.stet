@@ -2,6 +2,7 @@
 import scan
 import ./catalog { Catalog }
 import ./defaults { Defaults }
+import ./line_endings
 import ./shapes { Field, Record }
 import ./type_names { parse_identifier, parse_word }
 
@@ -39,7 +40,7 @@ pub spec fn Rules.new_field_name(self, owner: Record, field: Field) -> Str? {
 // Refuses every mistake that doesn't depend on the scene.
 pub fn parse(file: [u8], target: Catalog) -> Rules {
   var rules = Rules {}, line = 0
-  for bytes in file.split('\n') {
+  for bytes in line_endings.to_lf(file).split('\n') {
     line += 1
     text = bytes.utf8() else fail BadRule { line, message: "the line isn't UTF-8" }
     var input = scan.new(text, scan.Comments { line: "#" })
