@@ -646,6 +646,28 @@ test "a block stays, whole, if a pointer that's kept shares it with a purged one
   })
 }
 
+test "a pointer that becomes null only for its type saves a block, and has the line of a drop"
+    with scenarios {
+  with_tool(() => {
+    (co, new_co) = each(("*f32", "*[2]f32"), ("*f32", "*M"), ("*void", "*u8"), ("*i32", "*u32"))
+    result = run_with_rules(
+      "struct M \{ co: {co} }  struct U \{ shared: *f32  own: *f32 }",
+      "struct M \{ co: {new_co} }",
+      [
+        dump("M", 8, 1, "00000020"),
+        dump("U", 0x10, 1, "00000020 00000030"),
+        dump("f32", 0x20, 2, "40000000 40400000"),
+        dump("f32", 0x30, 1, "41000000"),
+      ],
+      "purge U\n",
+    )
+
+    reason = "points to an element whose type the target's pointer doesn't allow"
+    expect result == reported("#0[0].co: now null, as 0x20 {reason}")
+    expect values_in("out") == "#0: 1 of M\n  [0] \{ co: null }\n\n#1: 2 of f32\n  [0] 2\n  [1] 3\n"
+  })
+}
+
 test "a pointer that isn't kept doesn't save a block from a purge, and is still reported"
     with scenarios {
   with_tool(() => {
