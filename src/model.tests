@@ -365,8 +365,8 @@ fn Model.keeps(self, block: Int) -> Bool {
     and not @purged.has(block)
 }
 
-// Returns the cases that this conversion put to the test.
-fn check_conversion(seed: u64, has_rules: Bool = false, has_purges: Bool = false) -> List<Text> {
+// Returns a scene, a target and the rules between them.
+fn random_job(seed: u64, has_rules: Bool, has_purges: Bool) -> (Sample, Build, RuleSet) {
   var rng = random.new(seed)
   saved = samples.random_sample(edit rng)
 
@@ -378,6 +378,12 @@ fn check_conversion(seed: u64, has_rules: Bool = false, has_purges: Bool = false
     RuleSet {}
   }
 
+  (saved, target, rule_set)
+}
+
+// Returns the cases that this conversion put to the test.
+fn check_conversion(seed: u64, has_rules: Bool = false, has_purges: Bool = false) -> List<Text> {
+  (saved, target, rule_set) = random_job(seed, has_rules, has_purges)
   var model = Model(saved, target, rule_set, new_types(saved, target, rule_set))
   model.purge()
 
@@ -419,6 +425,29 @@ test "a conversion with rules agrees with the model" (seed: u64) {
 
 test "a conversion with purges agrees with the model" (seed: u64) {
   _ = check_conversion(seed, has_rules: true, has_purges: true)
+}
+
+// Returns the report's lines for pointers, or none if the conversion stops.
+fn pointer_lines(file: [u8], target: Build, lines: Str) -> List<Text>? {
+  (input, new_catalog) = (scene.decode(file), catalog.parse(target.catalog_text()))
+  names = Pairing(rules.parse(lines, new_catalog), input.catalog)
+  result = conversion.convert(input, new_catalog, names) catch NumberTooLarge(_) { return none }
+  result.losses.filter(line => line.contains("now null") or line.contains("is a guess"))
+}
+
+// This compares two runs of the program, so it doesn't depend on the model's idea of a purge.
+test "a purge gives each pointer the line that a drop would" {
+  set_time_limit(120s)
+  var compared = 0
+  for seed in 0..1200 {
+    (saved, target, rule_set) = random_job(u64(seed), has_rules: true, has_purges: true)
+    (file, lines) = (rule_set.as_saved(saved).file(), rule_set.lines.join("\n"))
+    expected = pointer_lines(file, target, lines.replace("purge", "drop")) else continue
+    expect pointer_lines(file, target, lines) == expected
+    compared += 1
+  }
+
+  expect compared > 600
 }
 
 const cases: List<Text> = [

@@ -150,3 +150,30 @@ pub proof fn purge_nulls_no_pointer(
     ) fails
   }
 }
+
+// Whether it has a block for just those of `elements` that aren't none, at any addresses.
+spec fn Placement.has_layouts(self, elements: [Frozen<Shape>?]) -> Bool {
+  @blocks.size == elements.size
+    and every i, element in elements { identical(@blocks[i]?.element, element) }
+}
+
+// A purge gives each pointer the line in the report that a drop would, or none if a drop gives
+// none. `dropped` has the blocks that drops would leave.
+pub proof fn purge_reports_as_drop_does(
+  saved: Scene,
+  target: Catalog,
+  pairing: Pairing,
+  dropped: Placement,
+  place: Reference,
+  pointer: Pointer,
+) {
+  claim if Placement(saved, target, pairing) returns purged
+      and identical(dropped.pairing, pairing)
+      and dropped.has_layouts(new_elements(saved, target, pairing))
+      and purged.blocks.get(place.block) is some(some(holder))
+      and retyping.is_pointer_at(saved, place, holder.element, pairing, pointer)
+      and pointers.outcome(saved, purged, pointer) returns after_purge
+      and pointers.outcome(saved, dropped, pointer) returns after_drop {
+    after_purge == after_drop
+  }
+}

@@ -293,6 +293,20 @@ fn move_together(
     and pairing.converts(part.shape.name, new_part.shape.name)
 }
 
+// What the report says of a pointer.
+pub type Outcome = exact | guessed | nulled(Dangling)
+
+// Only claims call this. It isn't a spec function, since `translate` isn't proved to return.
+pub fn outcome(saved: Scene, placed: Placement, pointer: Pointer) -> Outcome {
+  translated = translate(
+    saved, placed, pointer.address, pointer.pointee, pointer.new_pointee,
+  ) catch reason {
+    return :nulled(reason)
+  }
+
+  if translated.is_guess { :guessed } else { :exact }
+}
+
 // Two elements share no byte in the target, unless one was a part of the other all along. What was
 // shared needs no such proof, since an element has only one `new_address`.
 pub proof fn separate_elements_stay_separate(
