@@ -1,10 +1,7 @@
 # Notes
 
 ## Open questions
-- **Should a purge take a block that a kept pointer also reaches,** as when `Mesh.co` and a purged
-  `Mesh.cache` share their floats? The block stays, whole and with no line in the report. The ticket
-  says that each block that a purged pointer reaches goes, but there rule 1 outranks it. The
-  alternative is to leave the block out, and null and report the kept pointer, as `drop` does.
+None.
 
 ## Rules that must always hold
 1. Every pointer reaches the same element afterward, even in the middle of an array or a struct.
@@ -27,6 +24,7 @@
 14. A purge leaves out no block but those that `drop` would, and blocks of numbers that the purged
     pointers reach.
 15. Every rule in every rules file that I name is read, or the run is refused.
+16. A purge gives each pointer the same line in the report that `drop` would.
 
 ## Other rules
 - A pointer was cast if no element of its type starts at its address, and it isn't an end pointer.
@@ -72,9 +70,8 @@
 - A pointer that a rule drops doesn't decide a loose block's type. After a `drop`, the block is kept.
 - `purge` of a field goes for every saved value of its struct, even one in a block or a field that's
   dropped. `purge` of a struct goes only for its blocks, as `drop` does.
-- Only a pointer that's kept, even as a guess, saves a block from a purge. One that's dropped doesn't,
-  and nor does one that would become null anyway. If that's for its element's new type, it's reported
-  as pointing to an element that the target doesn't have.
+- A pointer that's kept as a guess saves a block from a purge, as any kept pointer does. One whose own
+  element the target wouldn't have, even after a `drop`, saves nothing.
 - An end pointer, or one into padding or the middle of a value, keeps that reason even if a rule
   drops what's there. A `*void` to a struct whose first field a rule drops is a guess.
 - A field that's dropped for changing its kind takes its default, and is still reported.

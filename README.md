@@ -86,7 +86,9 @@ nothing, so one file can serve scenes from many releases.
   arrays and inner structs, and for a `*void`, but not for one that `show` prints as dangling. A block
   of numbers is one of numbers, `char` included, or of arrays of them. A block of structs or of
   pointers stays. **So does a block that a kept pointer also reaches,** so that the pointer still
-  works.
+  works. It stays whole and with no line in the report, even if that pointer is in a table that
+  nothing reaches. A pointer that becomes null only for its type saves a block too, but not one that's
+  dropped, or that `show` prints as dangling.
 
 These are refused with code 2, and a message that names the line, as in `my.rules:3:`
 - a line that isn't a rule;
@@ -152,8 +154,10 @@ field's rename, default or purge, and choosing a loose block's new type.
   struct, or its new type is too large or too deep. In those cases it's left out.
 - A block of structs keeps its type. In a loose block, numbers stay numbers and pointers stay pointers.
 - A purge takes a block along exactly when it's one of numbers, a purged pointer that isn't dangling
-  points to or into it, and no pointer into it would be kept. With no `purge` rule, none is taken.
-- Taking those blocks nulls no pointer that would otherwise have been kept.
+  points to or into it, and no pointer into it would be kept, or become null only for its type. With
+  no `purge` rule, none is taken.
+- Taking those blocks changes no pointer's outcome. It's kept, called a guess, or nulled for the same
+  reason, just as if they had stayed.
 - The new blocks aren't at null, don't overlap and fit in the target's pointers. A scene is only
   refused for its size if they wouldn't fit above 0x1000 with 16 bytes to spare for each saved block.
 
@@ -188,7 +192,7 @@ field's rename, default or purge, and choosing a loose block's new type.
 - Reading the two formats, C's padding, and how a catalog or a type is spelled in the new file. So
   it's only tested that the new file reads back.
 - Reading a rules file, including the number that a decimal stands for, and which rules are refused.
-- That a purge also does all that a drop does.
+- That a purge also does all that a drop does, and so that the two give each pointer the same line.
 - That a renamed scene gives the very same file as one that was saved under the new names.
 - That padding is zero, and that a text is cut at a whole character.
 - The exact `f64` at which an `f32` overflows, and where the target's addresses end.

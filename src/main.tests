@@ -668,7 +668,7 @@ test "a pointer that becomes null only for its type saves a block, and has the l
   })
 }
 
-test "a pointer that isn't kept doesn't save a block from a purge, and is still reported"
+test "a pointer that's dropped or dangling doesn't save a block from a purge, and is still reported"
     with scenarios {
   with_tool(() => {
     null = "#0[0].co: now null, as"
@@ -676,7 +676,6 @@ test "a pointer that isn't kept doesn't save a block from a purge, and is still 
       ("*u16", "n: u8", 0x20, "Mesh.co: dropped, as the target has no such field (#0[0].co)"),
       ("*u16", "co: *u16", 0x24, "{null} 0x24 points just past the end of an array or a block"),
       ("*u16", "co: *u16", 0x21, "{null} 0x21 points into padding, or into the middle of a value"),
-      ("*void", "co: *f32", 0x20, "{null} 0x20 points to an element that the target doesn't have"),
     )
 
     expect run_with_shared_cache(co, new_fields, address) == reported(line)

@@ -23,6 +23,7 @@ data Model {
   null_lines: List<Text> = [],
   too_large: List<Element> = [],
   pointed_to: Set<Int> = Set(),  // The blocks that the pointers reach afterward.
+  mistyped: Set<Int> = Set(),    // Those that a pointer would reach, but for its type.
   purged: Set<Int> = Set(),      // The blocks that purged pointers take along.
   seen: Set<Text> = Set(),       // The cases that came up.
 }
@@ -82,7 +83,7 @@ fn is_array_of(type_name: Str, item: Str) -> Bool {
 }
 
 // Leaves out each block of numbers that a purged pointer reaches, unless a pointer would still
-// reach it if the purges were drops.
+// reach it if the purges were drops, or would become null only for its type.
 fn Model.purge(edit self) {
   if @rule_set.purged.is_empty() { return }
 
@@ -98,6 +99,8 @@ fn Model.purge(edit self) {
       @seen.add("a purged pointer reaches structs or pointers")
     } else if as_drops.pointed_to.has(block) {
       @seen.add("a kept pointer shares a purged one's block")
+    } else if as_drops.mistyped.has(block) {
+      @seen.add("a pointer of the wrong type saves a block")
     } else {
       @purged.add(block)
       @seen.add(
@@ -290,14 +293,11 @@ fn Model.convert_pointer(edit self, element: Element, partner: Element) {
   referent = @saved.referent(address, if pointee == "void" { new_pointee } else { pointee })
     else return @null(element, "points into padding, or into the middle of a value")
   if @rule_set.drops(referent) { @seen.add("a pointer points to what a rule drops") }
-  if @purged.has(referent.block) {
-    @seen.add("a pointer of the wrong type points to a purged block")
-  }
-
   moved = copy @partners.get(referent.path)
     else return @null(element, "points to an element that the target doesn't have")
   is_as_before = pointee == new_pointee and referent.type_name == moved.type_name
   if new_pointee != "void" and new_pointee != moved.type_name and not is_as_before {
+    @mistyped.add(moved.block)
     return @null(element, "points to an element whose type the target's pointer doesn't allow")
   }
 
@@ -529,7 +529,7 @@ const purge_cases: List<Text> = [
   "a purged pointer reaches structs or pointers",
   "a purged end pointer is at another element",
   "a kept pointer shares a purged one's block",
-  "a pointer of the wrong type points to a purged block",
+  "a pointer of the wrong type saves a block",
 ]
 
 test "the model's purges reach each case" {

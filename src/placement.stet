@@ -73,8 +73,8 @@ pub type OutOfAddresses {}
 pub fn Placement.new(saved: Scene, target: Catalog, pairing: Pairing = same_names) -> Placement {
   claim if succeeds { result.is_of(saved) and identical(result.pairing, pairing) }
 
-  // A block is purged exactly when it's one of numbers that a purged pointer reaches, and that no
-  // kept pointer does.
+  // A block is purged exactly when it's one of numbers that a purged pointer reaches, and that
+  // holds the element of no pointer that's kept, or that becomes null only for its type.
   claim if succeeds {
     layouts = new_elements(saved, target, pairing)
     result.purged.size == saved.blocks.size and every i, is_purged in result.purged {
@@ -132,25 +132,6 @@ pub fn Placement.new(saved: Scene, target: Catalog, pairing: Pairing = same_name
   }
 }
 
-// A purge nulls no pointer in the new file that would have been kept if no block had been purged.
-pub proof fn purge_nulls_no_pointer(
-  saved: Scene,
-  target: Catalog,
-  pairing: Pairing,
-  place: Reference,
-  pointer: Pointer,
-  home: Size,
-) {
-  claim if Placement(saved, target, pairing) returns placed
-      and placed.blocks.get(place.block) is some(some(holder))
-      and retyping.is_pointer_at(saved, place, holder.element, pairing, pointer)
-      and purging.is_kept_in(saved, new_elements(saved, target, pairing), pairing, pointer, home) {
-    not pointers.translate(
-      saved, placed, pointer.address, pointer.pointee, pointer.new_pointee,
-    ) fails
-  }
-}
-
 // Whether it has a block for just those of `elements` that aren't none, at any addresses.
 spec fn Placement.has_layouts(self, elements: [Frozen<Shape>?]) -> Bool {
   @blocks.size == elements.size
@@ -175,5 +156,21 @@ pub proof fn purge_reports_as_drop_does(
       and pointers.outcome(saved, purged, pointer) returns after_purge
       and pointers.outcome(saved, dropped, pointer) returns after_drop {
     after_purge == after_drop
+  }
+
+  if Placement(saved, target, pairing) returns purged
+      and identical(dropped.pairing, pairing)
+      and dropped.has_layouts(new_elements(saved, target, pairing))
+      and purged.blocks.get(place.block) is some(some(holder))
+      and retyping.is_pointer_at(saved, place, holder.element, pairing, pointer) {
+    elements = new_elements(saved, target, pairing)
+    prove identical(elements[place.block], some(holder.element))
+    prove every home: Size {
+      if purging.has_element_in(saved, elements, pairing, pointer, home) {
+        purging.is_shared(saved, elements, pairing, home)
+      }
+    }
+
+    pointers.only_its_element_matters(saved, purged, dropped, pointer)
   }
 }

@@ -56,9 +56,14 @@ pub spec fn is_guess(
   }
 }
 
-// Whether a pointer's element survives with a type that the pointer allows, if the elements of the
-// block that it's in become `new_element`s.
-pub spec fn can_keep(saved: Scene, pairing: Pairing, pointer: Pointer, new_element: Shape) -> Bool {
+// Whether a pointer means an element that survives, if the elements of the block that it's in
+// become `new_element`s. Such a pointer is kept, or becomes null only for its type.
+pub spec fn has_element(
+  saved: Scene,
+  pairing: Pairing,
+  pointer: Pointer,
+  new_element: Shape,
+) -> Bool {
   opaque
 
   (pointee, new_pointee) = (pointer.pointee, pointer.new_pointee)
@@ -73,9 +78,6 @@ pub spec fn can_keep(saved: Scene, pairing: Pairing, pointer: Pointer, new_eleme
       and old_shape(saved, reference) is some(own)
       and new_shape_along(new_element, reference.route, pairing) is some(new)
       and pairing.converts(own.name, new.name)
-      and (new_pointee is :void
-        or new_pointee == new.name
-        or (new_pointee == pairing.renamed(pointee) and new.name == pairing.renamed(own.name)))
   }
 }
 
@@ -124,11 +126,12 @@ pub fn translate(
     }
   }
 
-  // So a purge, which has to know before the blocks are placed, can tell which pointers are kept.
+  // So a purge, which has to know before the blocks are placed, can tell which pointers need one.
   claim every number, block in saved.blocks {
     if address != 0 and block.has(address) and placed.blocks.get(number) is some(some(new)) {
       pointer = Pointer { address, pointee, new_pointee }
-      succeeds == can_keep(saved, placed.pairing, pointer, new.element)
+      (succeeds or fails Dangling.wrong_type)
+        == has_element(saved, placed.pairing, pointer, new.element)
     }
   }
 
@@ -168,10 +171,17 @@ pub fn translate(
   pairing = placed.pairing
   (reference, part) = meant_element(saved, pairing, address, pointee, new_pointee)
   block = placed.blocks[reference.block] else fail Dangling.element_dropped
-  new_part = kept_part(part.shape, block.element, reference.route, pairing, pointee, new_pointee)
-  element = saved.blocks[reference.block].element
+  new_part = kept_part(part.shape, block.element, reference.route, pairing)
+
+  // A pointer that was cast is kept, as a guess, so long as neither type has changed.
+  is_allowed = new_pointee is :void
+    or new_pointee == new_part.shape.name
+    or (pairing.becomes(pointee, new_pointee)
+      and pairing.becomes(part.shape.name, new_part.shape.name))
+  if not is_allowed { fail Dangling.wrong_type }
 
   // Each part of the block's element that starts there is something that a `*void` may have meant.
+  element = saved.blocks[reference.block].element
   prove every route: Route {
     meaning = Reference { ..reference, route }
     if offset_along(element, route) == part.offset { old_address(saved, meaning) == address }
@@ -188,14 +198,15 @@ pub fn translate(
   }
 }
 
-// Whether `translate` would keep a pointer, were its block placed with elements of `new_element`.
-pub fn would_be_kept(saved: Scene, pairing: Pairing, pointer: Pointer, new_element: Shape) -> Bool {
-  claim result == can_keep(saved, pairing, pointer, new_element)
+// Whether `translate` would find a pointer's element, were its block placed with elements of
+// `new_element`.
+pub fn finds_element(saved: Scene, pairing: Pairing, pointer: Pointer, new_element: Shape) -> Bool {
+  claim result == has_element(saved, pairing, pointer, new_element)
 
   (pointee, new_pointee) = (pointer.pointee, pointer.new_pointee)
   {
     (reference, part) = meant_element(saved, pairing, pointer.address, pointee, new_pointee)
-    _ = kept_part(part.shape, new_element, reference.route, pairing, pointee, new_pointee)
+    _ = kept_part(part.shape, new_element, reference.route, pairing)
     true
   } catch _ {
     false
@@ -235,25 +246,12 @@ inline fn meant_element(
 }
 
 // Returns what the saved `shape` at the end of `route` becomes in its block's new element, or fails
-// if the pointer can't point there.
-inline fn kept_part(
-  shape: Shape,
-  new_element: Shape,
-  route: Route,
-  pairing: Pairing,
-  pointee: TypeName,
-  new_pointee: TypeName,
-) -> Part {
+// if it's dropped.
+inline fn kept_part(shape: Shape, new_element: Shape, route: Route, pairing: Pairing) -> Part {
   from new_element
 
   new_part = routes.follow(new_element, route, pairing) else fail Dangling.element_dropped
   if not pairing.converts(shape.name, new_part.shape.name) { fail Dangling.element_dropped }
-
-  // A pointer that was cast is kept, as a guess, so long as neither type has changed.
-  is_allowed = new_pointee is :void
-    or new_pointee == new_part.shape.name
-    or (pairing.becomes(pointee, new_pointee) and pairing.becomes(shape.name, new_part.shape.name))
-  if not is_allowed { fail Dangling.wrong_type }
   new_part
 }
 
@@ -305,6 +303,31 @@ pub fn outcome(saved: Scene, placed: Placement, pointer: Pointer) -> Outcome {
   }
 
   if translated.is_guess { :guessed } else { :exact }
+}
+
+// A pointer's outcome doesn't depend on where the blocks go, or on whether one that lacks its
+// element is left out.
+pub proof fn only_its_element_matters(
+  saved: Scene,
+  placed: Placement,
+  other: Placement,
+  pointer: Pointer,
+) {
+  require identical(placed.pairing, other.pairing)
+  require placed.blocks.size == saved.blocks.size, other.blocks.size == saved.blocks.size
+  require every i, block in saved.blocks {
+    if pointer.address != 0 and block.has(pointer.address) {
+      identical(placed.blocks[i]?.element, other.blocks[i]?.element)
+        or (placed.blocks[i] is none
+          and other.blocks[i] is some(new)
+          and not has_element(saved, other.pairing, pointer, new.element))
+    }
+  }
+
+  claim if outcome(saved, placed, pointer) returns own
+      and outcome(saved, other, pointer) returns others {
+    own == others
+  }
 }
 
 // Two elements share no byte in the target, unless one was a part of the other all along. What was

@@ -34,7 +34,8 @@ pub fn purged_blocks(saved: Scene, elements: [Frozen<Shape>?], pairing: Pairing)
     return List.filled(saved.blocks.size, false)
   }
 
-  // Every pointer that's kept has to reach its element, so a block that one shares has to stay.
+  // Every pointer that's kept has to reach its element, so a block that one shares has to stay. So
+  // does one that a pointer only loses for its type, since the data may still be in use.
   var purged = reached_blocks(saved, pairing)
   for number in 0..elements.size {
     invariant every home, flag in purged {
@@ -50,7 +51,7 @@ pub fn purged_blocks(saved: Scene, elements: [Frozen<Shape>?], pairing: Pairing)
   purged
 }
 
-// Takes out of `purged` each block that a pointer in the block `number` is kept in.
+// Takes out of `purged` each block that holds the element of a pointer in the block `number`.
 fn spare_shared(
   saved: Scene,
   elements: [Frozen<Shape>?],
@@ -67,14 +68,15 @@ fn spare_shared(
   for done, pointer in found {
     invariant every home, flag in purged {
       flag
-        == ((old purged)[home]
-          and not any each in found[..done] { is_kept_in(saved, elements, pairing, each, home) })
+        == ((old purged)[home] and not any each in found[..done] {
+          has_element_in(saved, elements, pairing, each, home)
+        })
     }
 
     home = saved.addresses.find(pointer.address)?.block else continue
     if purged[home]
         and elements[home] is some(element)
-        and pointers.would_be_kept(saved, pairing, pointer, element) {
+        and pointers.finds_element(saved, pairing, pointer, element) {
       purged[home] = false
     }
   }

@@ -39,7 +39,8 @@ spec fn has_purged_field(pairing: Pairing, route: Route) -> Bool {
   }
 }
 
-// Whether a pointer into the block `home` would be kept, if the purges were only drops.
+// Whether a pointer into the block `home` would be kept, or become null only for its type, if the
+// purges were only drops.
 pub spec fn is_shared(
   saved: Scene,
   elements: [Frozen<Shape>?],
@@ -59,12 +60,12 @@ spec fn is_shared_by(
   elements.get(number) is some(some(element)) and any place: Reference, pointer: Pointer {
     place.block == number
       and retyping.is_pointer_at(saved, place, element, pairing, pointer)
-      and is_kept_in(saved, elements, pairing, pointer, home)
+      and has_element_in(saved, elements, pairing, pointer, home)
   }
 }
 
-// Whether this pointer is in the block `home`, and would be kept if that block were.
-pub spec fn is_kept_in(
+// Whether this pointer's element is in the block `home`, and would survive if that block did.
+pub spec fn has_element_in(
   saved: Scene,
   elements: [Frozen<Shape>?],
   pairing: Pairing,
@@ -75,7 +76,7 @@ pub spec fn is_kept_in(
     and pointer.address != 0
     and block.has(pointer.address)
     and elements.get(home) is some(some(new_element))
-    and pointers.can_keep(saved, pairing, pointer, new_element)
+    and pointers.has_element(saved, pairing, pointer, new_element)
 }
 
 proof fn no_struct_is_purged(pairing: Pairing, name: TypeName) {
