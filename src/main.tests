@@ -714,6 +714,22 @@ test "a purge and a drop of one name are refused" with scenarios {
   })
 }
 
+test "a struct's new name can't be dropped or purged, whatever the scene holds" with scenarios {
+  with_tool(() => {
+    (rename, drop) = ("rename Undo to Step\n", "{each("purge", "drop")} Step\n")
+    name = each("Undo", "Step", "Other")
+    result = run_with_rules(
+      "struct {name} \{ d: *f32 }",
+      `struct Step { d: *f32 }`,
+      [dump(name, 8, 1, "00000020"), dump("f32", 0x20, 2, "40000000 40400000")],
+      each("{rename}{drop}", "{drop}{rename}"),
+    )
+
+    expect result == refusal(2, "my.rules:2: Step can't be both a new name and dropped or purged")
+    expect read_file("out") is none
+  })
+}
+
 test "a bad rule is refused with its file and line, and nothing is saved" with scenarios {
   with_tool(() => {
     (lines, message) = each(
