@@ -95,6 +95,50 @@ test "a name can't be both dropped and purged" {
   expect complaint("{first} {name}\n{second} {name}") == "2: a has already been renamed or dropped"
 }
 
+// With only three names, the rules often meet. The target has the first two.
+type Name = Int where 0 <= it <= 2
+type NewName = Int where 0 <= it <= 1
+type Change = rename(Name, NewName) | drop(Name) | purge(Name)
+
+fn Change.line(self, owner: Str, names: [Text]) -> Text {
+  match self {
+    :rename(name, new_name) => "rename {owner}{names[name]} to {names[new_name]}"
+    :drop(name) => "drop {owner}{names[name]}"
+    :purge(name) => "purge {owner}{names[name]}"
+  }
+}
+
+fn clash(one: Change, other: Change, are_structs: Bool) -> Bool {
+  match (one, other) {
+    (:rename(name, new), :drop(gone) | :purge(gone)) =>
+      gone == name or (are_structs and gone == new)
+    (:drop(_) | :purge(_), :rename(_, _)) => clash(other, one, are_structs)
+    (:rename(name, _), :rename(same, _)) => name == same
+    (:drop(name) | :purge(name), :drop(same) | :purge(same)) => name == same
+  }
+}
+
+test "a file is refused exactly at the first rule that clashes with an earlier one" (
+  changes: List<Change>,
+  are_structs: Bool,
+) {
+  (owner, names): (Str, List<Text>) = if are_structs {
+    ("", ["Light", "to", "Old"])
+  } else {
+    ("Light.", ["power", "to", "old"])
+  }
+
+  file = changes.map(change => change.line(owner, names)).join("\n")
+  for i, change in changes {
+    if changes[..i].any(earlier => clash(earlier, change, are_structs)) {
+      expect complaint(file).starts_with("{i + 1}: ")
+      return
+    }
+  }
+
+  expect complaint(file) == "accepted"
+}
+
 test "a default is for one of the target's fields, which has only one" {
   rules = parsed("default Light.to=7\ndrop Light.to\ndefault to.to = 8 # Another struct's")
   expect rules.defaults.of("Light", "to") == :number(7)
