@@ -63,7 +63,6 @@ None.
 - Only the first number that's too large is named, and no losses are reported with it.
 - `drop` of a struct leaves out only blocks. Where another struct holds it, it converts as usual. A
   rule that names a type of number, as in `drop u8`, does nothing, since no scene has such a struct.
-- A struct can't be both renamed and dropped or purged.
 - A rename applies to a struct that only pointers name, but that's never a reason to refuse it. If
   such a pointer comes to name the struct that it points to, it was still cast, so it's reported as a
   guess. There rule 9 outranks rule 11.

@@ -94,6 +94,8 @@ These are refused with code 2, and a message that names the line, as in `my.rule
 - a line that isn't a rule;
 - a new name, a default's field, or a struct before a dot, that the target lacks;
 - a second default for one field, or a second rename, drop or purge of one saved name;
+- a struct that's both renamed and dropped or purged, by either name, whatever the scene holds. The
+  later line is named. A field may still be renamed to the name of a dropped one;
 - a value of the wrong form, out of its field's range, with a decimal point for an integer, or a text
   with no room for its zero;
 - a rename that gives one name to two of the scene's structs, or to two undropped fields of one struct.

@@ -24,7 +24,7 @@ spec fn are_distinct(names: Map<Text, Text>) -> Bool {
 pub const same_names = Pairing { structs: Changes {}, purges: Purges {}, fields: Map() }
 
 // Refuses a rename that gives one name to two of the scene's structs, or to two undropped fields
-// of one. A struct that's dropped still counts, since another may hold it.
+// of one.
 pub fn Pairing.new(rules: Rules, saved: Catalog) -> Pairing {
   // Each saved struct and field gets the name that the rules give it, and only a rule drops one.
   claim if succeeds {

@@ -51,11 +51,11 @@ test "a rename that gives one name to two structs, or to two fields of one, is r
 test "a dropped field leaves its name free, but a dropped struct doesn't" {
   pairing = paired("drop A.x\nrename A.y to x")
   expect pairing.field_name("A", "x") is none and pairing.field_name("A", "y") == "x"
-  expect complaint("rename A to B\ndrop B") == "1: the scene's A and B would both be named B"
+  expect complaint("rename A to B\ndrop B") == "2: B can't be both a new name and dropped or purged"
 }
 
 test "a drop goes by the saved name, and takes blocks of the struct or of arrays of it" {
-  pairing = paired("drop A\nrename B to C\ndrop C\ndrop u8")
+  pairing = paired("drop A\nrename B to C\ndrop u8")
   expect pairing.drops_blocks_of(of_text(each("A", "[2][3]A")))
   expect not pairing.drops_blocks_of(of_text(each("B", "*A", "[2]*A", "u8")))
 }

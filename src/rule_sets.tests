@@ -58,10 +58,14 @@ fn RuleSet.add_changes(edit self, edit rng: Rng, prefix: Str, names: [Text], in_
     }
   }
 
-  // The scene lacks these.
-  @lines.push("{if @has_purges { "purge" } else { "drop" }} {prefix}{pool[0]}")
-  if not in_target.is_empty() {
-    @lines.push("rename {prefix}{pool[1]} to {pick(edit rng, in_target)}")
+  // The scene lacks these. Even so, a struct's new name can't be dropped.
+  if prefix != "" or not in_target.has(pool[0]) {
+    @lines.push("{if @has_purges { "purge" } else { "drop" }} {prefix}{pool[0]}")
+  }
+
+  new_names = in_target.filter(name => prefix != "" or not @dropped.has(name))
+  if not new_names.is_empty() {
+    @lines.push("rename {prefix}{pool[1]} to {pick(edit rng, new_names)}")
   }
 }
 

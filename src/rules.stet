@@ -20,7 +20,8 @@ pub fn Purges.is_empty(self) -> Bool { @structs.is_empty() and @fields.is_empty(
 
 pub data Rules {
   structs: Changes = Changes {},
-  fields: Map<Text, Changes> = Map(),  // by the struct's name in the target
+  new_struct_names: Set<Text> = Set(),  // those that `structs` renames to
+  fields: Map<Text, Changes> = Map(),   // by the struct's name in the target
   purges: Purges = Purges {},
   defaults: Defaults = Defaults {},
 }
@@ -72,6 +73,8 @@ fn Rules.parse_rename(edit self, edit input: scan.Scanner, target: Catalog, line
     _ = target_field(input, target_struct(input, target, owner), new_name)
   } else {
     _ = target_struct(input, target, new_name)
+    if @structs.drops.has(new_name) { fail renamed_and_dropped(input, new_name) }
+    @new_struct_names.add(new_name)
   }
 
   @changes_for(saved).renames[saved.name] = Rename { new_name, line }
@@ -79,8 +82,16 @@ fn Rules.parse_rename(edit self, edit input: scan.Scanner, target: Catalog, line
 
 fn Rules.parse_drop(edit self, edit input: scan.Scanner, target: Catalog) -> SavedName {
   saved = @parse_saved_name(edit input, target)
+  if saved.owner is none and @new_struct_names.has(saved.name) {
+    fail renamed_and_dropped(input, saved.name)
+  }
+
   @changes_for(saved).drops.add(saved.name)
   saved
+}
+
+fn renamed_and_dropped(input: scan.Scanner, name: Str) -> scan.ParseError {
+  input.error("{name} can't be both a new name and dropped or purged")
 }
 
 fn Rules.parse_purge(edit self, edit input: scan.Scanner, target: Catalog) {
