@@ -216,6 +216,21 @@ test "a number that's too large stops the command, and the old output stays" wit
   })
 }
 
+test "a float that's too large is named exactly" with scenarios {
+  with_tool(() => {
+    (bits, value, target) = each(
+      ("4f000000", "2147483648", "i32"),
+      ("5f000000", "9223372036854775808", "i64"),
+      ("5f800000", "18446744073709551616", "u64"),
+      ("cf000001", "-2147483904", "i32"),
+    )
+
+    blocks: List<Dump> = [dump("T", 0x10, 1, bits)]
+    expect run_conversion(`struct T { a: f32 }`, "struct T \{ a: {target} }", blocks)
+      == refusal(3, "old.scene: #0[0].a is {value}, which doesn't fit in the target's {target}")
+  })
+}
+
 test "a scene that outgrows the target's memory stops the command" with scenarios {
   with_tool(() => {
     write_file("new.catalog", `pointer 4 order big  struct Vertex size 2000000000 { a: u8 }`)
@@ -486,6 +501,24 @@ test "an array takes its new items from its default, but a text grows with zeros
       "default A.a = {value}",
     ) == CommandResult {}
     expect values_in("out") == "#0: 1 of A\n  [0] \{ a: {shown} }\n"
+  })
+}
+
+test "show prints a float exactly, unless it has a point or an exponent" with scenarios {
+  with_tool(() => {
+    result = run_with_rules(
+      `struct T { a: f32  b: f64 }`,
+      "# the new build\rstruct T \{ a: f32  b: f64  x: u8  z: f32  tenth: f32  huge: f32 }",
+      [dump("T", 0x10, 1, "4f000000 00000000 4370000000000000")],
+      "# c\rdefault T.x = 3\rdefault T.z = -0 # signed\r\ndefault T.tenth = 0.1\r"
+        + "default T.huge = 3{"0".repeat(38)}\r",
+    )
+
+    expect result == CommandResult {}
+    expect values_in("out").lines() == [
+      "#0: 1 of T",
+      `  [0] { a: 2147483648, b: 72057594037927936, x: 3, z: -0, tenth: 0.1, huge: 3e+38 }`,
+    ]
   })
 }
 
