@@ -63,3 +63,46 @@ test "what converts exactly converts back" (bits: u64, source: Number, target: N
 }
 
 expect Number.i16.show(0xfffe) == "-2" and Number.f32.show(single(0.1)) == "0.1"
+
+// Returns the digits of a whole float, worked out from its bits with integers alone.
+fn digits_of(value: F64) -> Text {
+  bits = value.bits()
+  sign = if (bits >> 63) == 1 { "-" } else { "" }
+  if value == 0.0 { return "{sign}0" }
+
+  mantissa = i128((bits & 0xf_ffff_ffff_ffff) | (1 << 52))
+  power = Int((bits >> 52) & 0x7ff) - 1075
+  size = if power < 0 { mantissa >> -power } else { mantissa << power }
+  if power < 0 { expect size << -power == mantissa }
+  "{sign}{size}"
+}
+
+fn check_shown(number: Number, word: u64) {
+  (value, shown) = (number.float(word), number.show(word))
+  shortest = if number == :f32 { "{F32(value)}" } else { "{value}" }
+  is_plain = shortest.trim_prefix("-").bytes.all(byte => byte.is_digit())
+  expect shown == (if is_plain { digits_of(value) } else { shortest })
+}
+
+// Random bits are seldom those of a whole number, so this tries each exponent that has plain ones.
+test "a float with no point or exponent is shown exactly, and any other in the fewest digits" (
+  bits: u64,
+  zero_bits: u8,
+) {
+  sign = bits & 1
+  for power in u64(0)..=72 {
+    fraction = (bits *% 0x9e37_79b9_7f4a_7c15) >> 12 >> (zero_bits % 53) << (zero_bits % 53)
+    check_shown(:f64, (sign << 63) | ((1023 + power) << 52) | fraction)
+    check_shown(:f32, (sign << 31) | ((127 + power) << 23) | (fraction >> 29))
+  }
+
+  check_shown(:f64, bits)
+  check_shown(:f32, bits >> 32)
+}
+
+test "so are the floats at the edges" {
+  size = each(0.0, 0.5, 1e-7, 999_999_999_999_999_868_928.0, 1e21, F64.infinity(), F64.nan())
+  value = each(size, -size)
+  check_shown(:f64, double(value))
+  check_shown(:f32, single(F32(value)))
+}
