@@ -25,6 +25,7 @@ None.
     pointers reach.
 15. Every rule in every rules file that I name is read, or the run is refused.
 16. A purge gives each pointer the same line in the report that `drop` would.
+17. A number that's printed with no point or exponent is exact.
 
 ## Other rules
 - A pointer was cast if no element of its type starts at its address, and it isn't an end pointer.

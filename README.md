@@ -13,7 +13,9 @@ Build it with `stet build -o sceneconv`. Then:
 
 `show` prints a scene's catalog and values, with each pointer as the element that it reaches.
 `&#2[1].position[2]` is in element 1 of block 2, and a pointer that reaches none, such as an end
-pointer, is shown as `dangling(0x14)`.
+pointer, is shown as `dangling(0x14)`. There and in messages, a whole float below 1e21 in size is
+printed exactly, as in `2147483648` or `-0`. Any other has the fewest digits that identify it, as in
+`0.1` or `3e+38`.
 
 Before it saves, `convert` reports on standard error what it couldn't keep, or had to guess:
 

@@ -119,13 +119,20 @@ spec fn has_room(number: Number, value: Int) -> Bool {
   }
 }
 
+// From this size up, Stet prints a float with an exponent.
+const first_with_exponent = 1e21
+
 // Returns the value that a word holds, for a person to read.
 pub fn Number.show(self, word: u64) -> Text {
-  match self {
-    :f32 => "{F32.from_bits(u32(word))}"
-    :f64 => "{F64.from_bits(word)}"
-    else => "{@integer(word)}"
+  if @encoding != :float { return "{@integer(word)}" }
+
+  // Stet would round a whole float to the fewest digits that identify it, and print -0 as 0.
+  value = @float(word)
+  if value.abs() < first_with_exponent and value == value.floor() {
+    return if value.bits() == (1 << 63) { "-0" } else { "{i128(value)}" }
   }
+
+  if self == :f32 { "{F32(value)}" } else { "{value}" }
 }
 
 // Returns the word for a decimal such as `-3`, or none if that's out of range. A float takes the
