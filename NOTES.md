@@ -79,5 +79,4 @@ None.
 - A decimal is digits, with an optional `-` before them and an optional point between them. So `+1`,
   `.5`, `5.` and `1e3` are refused. A float's default is out of range if it would be infinite.
 - Only the first wrong line of a rules file is named. One that isn't UTF-8 isn't a rule. If two
-  renames give one name, the later is named. The message for an unknown first word doesn't list
-  `purge`, since a file with no `purge` rule has to get the answer that it always did.
+  renames give one name, the later is named.

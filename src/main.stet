@@ -22,7 +22,7 @@ type Command =
 data Destination {
   target: cli.File,  // the other build's catalog, or any scene that it saved
   out: cli.File,     // where to save the converted scene
-  rules: cli.File?,  // a file of rules for renames, defaults and drops
+  rules: cli.File?,  // a file of rules for renames, defaults, drops and purges
 }
 
 Options is cli.Cli { command as "COMMAND" }

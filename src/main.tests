@@ -772,8 +772,9 @@ test "a bad rule is refused with its file and line, and nothing is saved" with s
       ),
       ("# Wrong, though it isn't used\n\ndefault Ob.position = 256\n", "3: 256 doesn't fit in u8"),
       ("# Wrong for any scene\n\nrename Ob.old to new", "3: the target has no field Ob.new"),
-      ("{mark}{mark}rename A to Ob", "1: expected `rename`, `default` or `drop`"),
-      ("\n{mark}", "2: expected `rename`, `default` or `drop`"),
+      ("purg U\n", "1: expected `rename`, `default`, `drop` or `purge`"),
+      ("{mark}{mark}rename A to Ob", "1: expected `rename`, `default`, `drop` or `purge`"),
+      ("\n{mark}", "2: expected `rename`, `default`, `drop` or `purge`"),
     )
 
     result = run_with_rules(
@@ -823,6 +824,12 @@ test "the rules file has to exist, and can't be the output" with scenarios {
     expect run_command("{convert_room} --rules ./out")
       == refusal(2, "out: the output can't be one of the inputs")
     expect read_file("out") == "# No rules"
+  })
+}
+
+test "the help names each kind of rule" with scenarios {
+  with_tool(() => {
+    expect run_command("convert --help").stdout.contains("renames, defaults, drops and purges")
   })
 }
 

@@ -59,7 +59,7 @@ fn Rules.parse_rule(edit self, edit input: scan.Scanner, target: Catalog, line: 
     "default" => @parse_default(edit input, target)
     "drop" => _ = @parse_drop(edit input, target)
     "purge" => @parse_purge(edit input, target)
-    else => fail input.error("expected `rename`, `default` or `drop`")
+    else => fail input.error("expected `rename`, `default`, `drop` or `purge`")
   }
 
   if input.skip_to_token() is not none { fail input.error("expected the end of the line") }

@@ -27,7 +27,7 @@ test "a keyword can be a name" {
 }
 
 test "a line that isn't a rule is refused" {
-  expect complaint("\nrenameLamp to Light") == "2: expected `rename`, `default` or `drop`"
+  expect complaint("\nrenameLamp to Light") == "2: expected `rename`, `default`, `drop` or `purge`"
   expect complaint("rename") == "1: expected a struct's name"
   expect complaint("rename Light.") == "1: expected a field's name"
   expect complaint(each("rename Lamp Light", "rename Lamp\nto Light", "rename Light.a.b to power"))
