@@ -27,6 +27,8 @@ None.
 16. A purge gives each pointer the same line in the report that `drop` would.
 17. A number that's printed with no point or exponent is exact.
 
+README.md gives the limits that the owner has accepted for rules 7 and 8.
+
 ## Other rules
 - A pointer was cast if no element of its type starts at its address, and it isn't an end pointer.
   It means the outermost element that starts there. It's kept if it becomes a `*void` or a pointer to
@@ -58,7 +60,7 @@ None.
   NaN loses some of its bits.
 - A pointer into a text that's cut keeps its index if the array still has it, even if the cut has
   put a zero there. Only the text is reported.
-- A block of `char` is copied whole. A lone `char` converts as a `u8` does.
+- A block of `char` is copied whole.
 - Blocks keep their order. Their new addresses start at 0x1000, are multiples of 16, and leave at
   least one byte between blocks. A 64-bit target has 47 bits of addresses.
 - Only the first number that's too large is named, and no losses are reported with it.

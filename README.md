@@ -102,6 +102,14 @@ These are refused with code 2, and a message that names the line, as in `my.rule
   with no room for its zero;
 - a rename that gives one name to two of the scene's structs, or to two undropped fields of one struct.
 
+## Limits
+- An end pointer at the very start of another block can be taken to point there, and so can change
+  that block's type, or get it purged.
+- A kept pointer reaches its own element, but what follows that may be spaced or typed differently.
+- Bytes that the catalog doesn't describe become zeros, and a lone `char` is unsigned.
+- A run that's killed while saving can leave a hidden file, until the next save to that name.
+- Blocks of arrays take more memory: 2.8 GB for 255 MB in three million blocks of `[4][4]f32`.
+
 ## Catalogs
     pointer 4                # 4 or 8 bytes
     order big                # or little
@@ -201,10 +209,10 @@ field's rename, default or purge, and choosing a loose block's new type.
 - That padding is zero, and that a text is cut at a whole character.
 - The exact `f64` at which an `f32` overflows, and where the target's addresses end.
 - What the report's lines say, including their names, places, addresses, reasons and counts.
-- The order of those lines, that there's no extra one among them, and which number is named as too
-  large.
-- That the command reads and writes the files that were named, that it hands the rules to the
-  conversion, and that `main` exits with the command's code.
+- The order of those lines, that there's no extra one among them, which number is named as too large,
+  and how it's printed.
+- That the command refuses a repeated option, reads and writes the files that were named, and hands
+  the rules to the conversion, and that `main` exits with the command's code.
 - All of `show`.
 - That an input is never overwritten, that a crash or a failing disk leaves the old output or the new
   one, and that no input causes a panic.
