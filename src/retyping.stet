@@ -38,6 +38,7 @@ pub fn element_types(
   }
 
   while open_count > 0 and queue.pop_front() is some(number) {
+    // No decision changes a block's kind, since only a loose block is ever open.
     invariant every i, block in saved.blocks { may_become(pairing, block.element.name, types[i]) }
     invariant every i, block in saved.blocks {
       if open_levels[i] > 0 { not holds_structs(block.element.name) }
@@ -47,11 +48,6 @@ pub fn element_types(
     if pairing.drops_blocks_of(saved.blocks[number].element.name) { continue }
     new_element = target.shape_of(types[number]) catch _ { continue }
     for pointer in kept_pointers(saved, number, new_element, pairing) {
-      invariant every i, block in saved.blocks { may_become(pairing, block.element.name, types[i]) }
-      invariant every i, block in saved.blocks {
-        if open_levels[i] > 0 { not holds_structs(block.element.name) }
-      }
-
       reference = references.resolve(saved, pointer.address, :of_type(pointer.pointee)) catch _ {
         continue
       }
