@@ -1,10 +1,9 @@
 import ./catalog
-import ./dumps { Dump, dump, scene_file }
+import ./dumps { Dump, dump, new_build, old_scene }
 
-// Converts from a 32-bit big-endian build to a 64-bit little-endian one.
 fn converted(structs: Str, new_structs: Str, blocks: [Dump]) -> Converted {
-  file = scene_file("pointer 4 order big {structs}", blocks)
-  convert(scene.decode(file), catalog.parse("pointer 8 order little {new_structs}"))
+  file = old_scene(structs, blocks)
+  convert(scene.decode(file), catalog.parse(new_build(new_structs)))
 }
 
 fn Converted.blocks(self) -> List<Dump> {

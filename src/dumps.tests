@@ -37,3 +37,13 @@ pub fn scene_file(catalog_text: Str, blocks: [Dump]) -> List<u8> {
 
   file
 }
+
+// Most tests convert from an old build that's 32-bit and big-endian, to a new one that's 64-bit and
+// little-endian.
+pub fn old_build(structs: Str) -> Text { "pointer 4 order big\n{structs}\n" }
+
+pub fn new_build(structs: Str) -> Text { "pointer 8 order little\n{structs}\n" }
+
+pub fn old_scene(structs: Str, blocks: [Dump]) -> List<u8> {
+  scene_file(old_build(structs), blocks)
+}

@@ -3,7 +3,7 @@ import server/scenarios {
   CommandResult, check_all_or_nothing, check_concurrent, read_file, read_file_bytes, run_command,
   write_file,
 }
-import ./dumps { Dump, dump, scene_file }
+import ./dumps { Dump, dump, new_build, old_scene, scene_file }
 
 const room: [u8] = embed "../examples/room.scene"
 const new_catalog: Str = embed "../examples/new.catalog"
@@ -61,7 +61,7 @@ test "show prints a block of chars as one text, with nothing that a terminal act
 test "show prints an end pointer as dangling, but not a pointer to what comes next" with scenarios {
   with_tool(() => {
     structs = `struct B { data: [2]u16  count: u32  end: *u16  n: *u32 }`
-    write_file("old.scene", scene_file("pointer 4 order big\n{structs}\n", [
+    write_file("old.scene", old_scene(structs, [
       dump("B", 0x10, 1, "0005 0006 00000002 00000014 00000014"),
     ]))
 
@@ -127,15 +127,15 @@ test "a scene can be the target, and converting to its own build changes nothing
   })
 }
 
-// Converts from a 32-bit big-endian build to a 64-bit little-endian one, into `out`.
+// Converts from the old build to the new one, into `out`.
 fn run_conversion(
   structs: Str,
   new_structs: Str,
   blocks: [Dump],
   options: Str = "",
 ) -> CommandResult {
-  write_file("old.scene", scene_file("pointer 4 order big\n{structs}\n", blocks))
-  write_file("new.catalog", "pointer 8 order little\n{new_structs}\n")
+  write_file("old.scene", old_scene(structs, blocks))
+  write_file("new.catalog", new_build(new_structs))
   run_command("convert old.scene --to new.catalog -o out{options}")
 }
 
@@ -255,9 +255,7 @@ const mark = "\u{feff}"
 test "a byte-order mark before a target's catalog changes nothing" with scenarios {
   with_tool(() => {
     catalog_text = each("pointer 8 order little\nstruct T \{ n: u32 }\n", "pointer 2", new_catalog)
-    write_file("old.scene", scene_file(`pointer 4 order big  struct T { n: u16 }`, [
-      dump("T", 0x10, 1, "0005"),
-    ]))
+    write_file("old.scene", old_scene(`struct T { n: u16 }`, [dump("T", 0x10, 1, "0005")]))
 
     write_file("new.catalog", catalog_text)
     plain = run_command("convert old.scene --to new.catalog -o plain")

@@ -1,17 +1,17 @@
 import ./catalog
-import ./dumps { dump, scene_file }
+import ./dumps { dump, new_build, old_scene, scene_file }
 import ./placement { OutOfAddresses }
 import ./scene
 import ./type_names { of_text }
 
 // Translates a pointer into two Points at 0x200, which the target has at 0x1000.
 fn translated(new_fields: Str, address: u64, pointee: Str, new_pointee: Str) -> u64 {
-  file = scene_file(`pointer 4 order big  struct Point { x: u16  y: [3]u8 }`, [
+  file = old_scene(`struct Point { x: u16  y: [3]u8 }`, [
     dump("Point", 0x200, 2, "0000 000000 00  0000 000000 00"),
   ])
 
   saved = scene.decode(file)
-  target = catalog.parse("pointer 8 order little {new_fields}")
+  target = catalog.parse(new_build(new_fields))
   translate(
     saved,
     Placement(saved, target),

@@ -1,13 +1,13 @@
 import ./catalog
-import ./dumps { Dump, dump, scene_file }
+import ./dumps { Dump, dump, new_build, old_scene }
 import ./rules
 import ./scene
 
 // Returns the numbers of the blocks that are reached. The target has the structs A and Mesh.
 fn reached(structs: Str, blocks: [Dump], lines: Str) -> List<Int> {
-  file = scene_file("pointer 4 order big {structs}", blocks)
+  file = old_scene(structs, blocks)
   saved = scene.decode(file)
-  target = catalog.parse(`pointer 8 order little  struct A { n: u8 }  struct Mesh { n: u8 }`)
+  target = catalog.parse(new_build(`struct A { n: u8 }  struct Mesh { n: u8 }`))
   flags = reached_blocks(saved, Pairing(rules.parse(lines, target), saved.catalog))
   List.filled_by(flags.size, i => Int(i)).filter(i => flags[i])
 }

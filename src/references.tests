@@ -1,9 +1,9 @@
-import ./dumps { dump, scene_file }
+import ./dumps { dump, old_scene }
 import ./scene
 import ./type_names
 
 fn resolved(address: u64, pointee: Str) -> Text {
-  file = scene_file(`pointer 4 order big  struct Point { x: u16  y: u8 }`, [
+  file = old_scene(`struct Point { x: u16  y: u8 }`, [
     dump("Point", 0x200, 2, "0000 00 00  0000 00 00"),
     dump("u8", 0x100, 1, "00"),
   ])

@@ -2,14 +2,14 @@ import random
 import ./builds { pick }
 import ./catalog
 import ./conversion
-import ./dumps { Dump, dump, scene_file }
+import ./dumps { Dump, dump, new_build, old_build, old_scene }
 import ./scene
 
 // Returns the new types of some loose blocks, given a struct whose one field points to 0x20.
 fn types_after(field: Str, new_field: Str, loose: [Dump]) -> List<Text> {
   blocks = loose + [dump("A", 8, 1, "00000020")]
-  file = scene_file("pointer 4 order big  struct A \{ {field} }", blocks)
-  target = catalog.parse("pointer 8 order little  struct A \{ {new_field} }")
+  file = old_scene("struct A \{ {field} }", blocks)
+  target = catalog.parse(new_build("struct A \{ {new_field} }"))
   element_types(scene.decode(file), target)[..loose.size].map(name => name.spelling())
 }
 
@@ -38,9 +38,9 @@ test "a pointer into a row changes the type of every row's items" {
 
 test "a later pointer to a row only decides its length if it agrees about the items" {
   blocks: List<Dump> = [dump("[2]u8", 0x20, 1, "0000"), dump("A", 8, 1, "00000020 00000020")]
-  file = scene_file(`pointer 4 order big  struct A { p: *u8  rows: *[2]u8 }`, blocks)
+  file = old_scene(`struct A { p: *u8  rows: *[2]u8 }`, blocks)
   (rows, expected) = each(("*[3]u16", "[3]u16"), ("*[3]u8", "[2]u16"), ("*[3][1]u16", "[2]u16"))
-  target = catalog.parse("pointer 4 order big  struct A \{ p: *u16  rows: {rows} }")
+  target = catalog.parse(old_build("struct A \{ p: *u16  rows: {rows} }"))
   expect element_types(scene.decode(file), target)[0].spelling() == expected
 }
 
@@ -67,7 +67,7 @@ test "if one type suits every pointer to a loose block, none becomes null" (seed
   depth = rng.below(4)
   levels = random_levels(edit rng, "u8", depth)
   new_levels = random_levels(edit rng, pick(edit rng, ["u8", "i16", "f64"]), depth)
-  shape = catalog.parse("pointer 4 order big").shape_of(type_names.of_text(levels[depth]))
+  shape = catalog.parse(old_build("")).shape_of(type_names.of_text(levels[depth]))
 
   // Each field points to the block's start as any one of its levels, maybe by way of another block.
   var blocks: List<Dump> = [dump(levels[depth], 0x100, 1, "00".repeat(shape.size))]
@@ -86,8 +86,8 @@ test "if one type suits every pointer to a loose block, none becomes null" (seed
   }
 
   blocks.push(dump("A", 8, 1, memory))
-  file = scene_file("pointer 4 order big  struct A \{{fields} }", blocks)
-  target = catalog.parse("pointer 8 order little  struct A \{{new_fields} }")
+  file = old_scene("struct A \{{fields} }", blocks)
+  target = catalog.parse(new_build("struct A \{{new_fields} }"))
   result = conversion.convert(scene.decode(file), target)
   expect result.losses.filter(line => line.contains("now null")) == []
 }

@@ -1,8 +1,9 @@
 import ./catalog
+import ./dumps { old_build }
 import ./type_names
 
 fn shape_in(structs: Str, name: Str) -> Frozen<Shape> {
-  catalog.parse("pointer 4 order big {structs}").shape_of(type_names.of_text(name))
+  catalog.parse(old_build(structs)).shape_of(type_names.of_text(name))
 }
 
 const boxes = `struct Point { x: u8  y: u32 }  struct Box { corners: [2]Point  next: *Box }`
