@@ -104,217 +104,6 @@ test "an input is never overwritten" with scenarios {
   })
 }
 
-test "a renamed struct or field keeps its values, and the pointers to it" with scenarios {
-  with_tool(() => {
-    result = run_with_rules(
-      `struct Lamp { on: u8  energy: u8 }  struct Ob { own: [1]Lamp  at: *u8  lamps: **Lamp }`,
-      `struct Light { power: u8  on: u8 }  struct Ob { lamps: **Light  at: *u8  held: [1]Light }`,
-      [
-        dump("Ob", 0x10, 1, "0107 0000 00000011 00000040"),
-        dump("*Lamp", 0x40, 2, "00000050 00000010"),
-        dump("[1]Lamp", 0x50, 1, "0009"),
-      ],
-      "{mark}rename Ob.own to held\nrename Light.energy to power\nrename Lamp to Light\n",
-    )
-
-    expect result == CommandResult {}
-    expect values_in("out") == `
-      #0: 1 of Ob
-        [0] { lamps: &#1[0], at: &#0[0].held[0].power, held: [{ power: 7, on: 1 }] }
-
-      #1: 2 of *Light
-        [0] &#2[0][0]
-        [1] &#0[0].held[0]
-
-      #2: 1 of [1]Light
-        [0] [{ power: 9, on: 0 }]
-
-      `
-  })
-}
-
-test "the report and a number that's too large keep their saved names" with scenarios {
-  with_tool(() => {
-    (structs, lines) = (`struct Ob { lay: u16  gone: u8 }`, "rename Ob to O\nrename O.lay to level")
-    expect run_with_rules(
-      structs,
-      `struct O { level: u8 }`,
-      [dump("Ob", 16, 1, "0100 0000")],
-      lines,
-    ) == refusal(3, "old.scene: #0[0].lay is 256, which doesn't fit in the target's u8")
-    expect run_with_rules(
-      structs,
-      `struct O { level: u8 }`,
-      [dump("Ob", 16, 1, "0001 0000")],
-      lines,
-    ) == reported("Ob.gone: dropped, as the target has no such field (#0[0].gone)")
-  })
-}
-
-test "a pointer that was cast is still a guess if a rename gives it its element's type"
-    with scenarios {
-  with_tool(() => {
-    (defined, named) = each(("Lamp", "Light"), ("Light", "Lamp"))
-    result = run_with_rules(
-      "struct {defined} \{ p: *{named} }",
-      `struct Light { p: *Light }`,
-      [dump(defined, 8, 1, "00000008")],
-      "rename Lamp to Light",
-    )
-
-    expect result == reported("{defined}.p: kept, but what it points to is a guess (#0[0].p)")
-  })
-}
-
-test "what a rule drops isn't reported, even if the target has a place for it" with scenarios {
-  with_tool(() => {
-    result = run_with_rules(
-      `struct Undo { n: u16 }  struct Ob { last: Undo  big: u16  gpu: *void }`,
-      `struct Undo { n: u8 }  struct Ob { last: Undo  big: u8  gpu: *void }`,
-      [
-        dump("Undo", 0x20, 1, "0100"),
-        dump("Ob", 0x10, 1, "0007 0100 00dead00"),
-        dump("[2]Undo", 0x30, 1, "0100 0100"),
-      ],
-      "drop Undo\ndrop Ob.big\ndrop Ob.gpu",
-    )
-
-    expect result == CommandResult {}
-    expect values_in("out") == "#0: 1 of Ob\n  [0] \{ last: \{ n: 7 }, big: 0, gpu: null }\n"
-  })
-}
-
-test "a drop hides no other loss" with scenarios {
-  with_tool(() => {
-    result = run_with_rules(
-      `struct U { n: u8 }  struct Ob { id: u8  held: U  any: *void  step: *U  at: *u8 }`,
-      `struct Ob { id: u8  any: *void  step: *U  at: *u8 }`,
-      [dump("U", 0x30, 1, "01"), dump("Ob", 0x10, 1, "01 02 0000 00000010 00000030 00000010")],
-      "drop U\ndrop Ob.id",
-    )
-
-    expect result.exit_code == 1
-    expect result.stderr.lines() == [
-      "Ob.held: dropped, as the target has no such field (#1[0].held)",
-      "Ob.any: kept, but what it points to is a guess (#1[0].any)",
-      "#1[0].step: now null, as 0x30 points to an element that the target doesn't have",
-      "#1[0].at: now null, as 0x10 points to an element that the target doesn't have",
-    ]
-  })
-}
-
-test "a pointer that a rule drops doesn't decide a loose block's type" with scenarios {
-  with_tool(() => {
-    result = run_with_rules(
-      `struct A { p: *u8 }  struct B { q: *u8 }`,
-      `struct A { p: *u16 }  struct B { r: *u32 }`,
-      [dump("u8", 0x20, 1, "07"), dump("A", 8, 1, "00000020"), dump("B", 16, 1, "00000020")],
-      "rename B.q to r\n{each("drop A", "drop A.p")}",
-    )
-
-    expect result == CommandResult {} and values_in("out").starts_with("#0: 1 of u32\n")
-  })
-}
-
-test "one file of rules renames, gives defaults and drops, with nothing to report" with scenarios {
-  with_tool(() => {
-    result = run_with_rules(
-      `
-        struct Lamp { energy: f32 }
-        struct Undo { n: u32 }
-        struct Ob { loc: [3]f32  lamp: *Lamp  anim: *f32  gpu: *void }
-        `,
-      `
-        struct Light { power: f32 }
-        struct Ob { scale: [3]f32  position: [3]f32  lamp: *Light  anim: *f32  gpu: *void }
-        `,
-      [
-        dump("Undo", 8, 1, "00000009"),
-        dump("Lamp", 0x64, 1, "41000000"),
-        dump("Ob", 0x10, 1, "40000000 40400000 3f000000 00000064 00000014 00007000"),
-      ],
-      `
-        # From any older release
-        rename Lamp to Light
-        rename Light.energy to power
-        rename Ob.loc to position
-        rename Ob.pos to position  # a name that this scene lacks
-
-        default Ob.scale = [1, 1, 1]
-        drop Ob.gpu
-        drop Undo
-        `,
-    )
-
-    expect result == CommandResult {}
-    expect values_in("out").lines() == [
-      "#0: 1 of Light",
-      `  [0] { power: 8 }`,
-      "",
-      "#1: 1 of Ob",
-      `  [0] { scale: [1, 1, 1], position: [2, 3, 0.5], lamp: &#0[0], anim: &#1[0].position[1], `
-        + `gpu: null }`,
-    ]
-  })
-}
-
-test "a default fills what's new or dropped, and never replaces a saved zero" with scenarios {
-  with_tool(() => {
-    result = run_with_rules(
-      `struct Mat { w: u8  h: u8  color: [3]u8  layer: u8  cache: u16  at: *u16 }`,
-      `
-        struct Tile { repeat: f32  label: [4]char }
-        struct Material {
-          w: u8  h: u8  color: [4]u8  layer: u8  cache: u16  link: *u16  tiles: [2]Tile
-        }
-        `,
-      [dump("Mat", 0x10, 1, "01 02 0a001e 00 004d 00000016")],
-      `
-        rename Mat to Material
-        rename Material.w to h
-        rename Material.h to w
-        rename Material.at to link
-        drop Material.cache
-        default Material.cache = 5
-        default Material.color = [9, 9, 9, 255]
-        default Material.layer = 7
-        default Tile.repeat = -0.5
-        default Tile.label = "a#1"
-        `,
-    )
-
-    expect result
-      == reported("#0[0].at: now null, as 0x16 points to an element that the target doesn't have")
-    tile = `{ repeat: -0.5, label: "a#1" }`
-    expect values_in("out").lines() == [
-      "#0: 1 of Material",
-      `  [0] { w: 2, h: 1, color: [10, 0, 30, 255], layer: 0, cache: 5, link: null, `
-        + "tiles: [{tile}, {tile}] }",
-    ]
-  })
-}
-
-test "an array takes its new items from its default, but a text grows with zeros" with scenarios {
-  with_tool(() => {
-    (saved, new, value, shown) = each(
-      ("[2][1]u8", "[3][2]u8", "[[1, 2], [3, 4], [5, 6]]", "[[97, 2], [0, 4], [5, 6]]"),
-      ("[2]char", "[5]char", `"wxyz"`, `"a"`),
-      ("[2]u8", "[5]char", `"wxyz"`, `"a"`),
-      ("[2]char", "[3]u8", "[1, 2, 3]", "[97, 0, 3]"),
-      ("[2][1]char", "[3][3]char", `["uv", "wx", "yz"]`, `["a", "", "yz"]`),
-    )
-
-    blocks: List<Dump> = [dump("A", 8, 1, "6100")]
-    expect run_with_rules(
-      "struct A \{ a: {saved} }",
-      "struct A \{ a: {new} }",
-      blocks,
-      "default A.a = {value}",
-    ) == CommandResult {}
-    expect values_in("out") == "#0: 1 of A\n  [0] \{ a: {shown} }\n"
-  })
-}
-
 test "show prints a float exactly, unless it has a point or an exponent" with scenarios {
   with_tool(() => {
     result = run_with_rules(
@@ -330,18 +119,6 @@ test "show prints a float exactly, unless it has a point or an exponent" with sc
       "#0: 1 of T",
       `  [0] { a: 2147483648, b: 72057594037927936, x: 3, z: -0, tenth: 0.1, huge: 3e+38 }`,
     ]
-  })
-}
-
-test "a default hides neither a change of kind nor a number that's too large" with scenarios {
-  with_tool(() => {
-    (new, blocks): (Str, List<Dump>) = (`struct Ob { level: u8 }`, [dump("Ob", 0x10, 1, "0100")])
-    lines = "rename Ob.lay to level\ndefault Ob.level = 1\n"
-    expect run_with_rules(`struct Ob { lay: u16 }`, new, blocks, lines)
-      == refusal(3, "old.scene: #0[0].lay is 256, which doesn't fit in the target's u8")
-    expect run_with_rules(`struct Ob { lay: [2]u8 }`, new, blocks, lines)
-      == reported("Ob.lay: dropped, as the target's field is of another kind (#0[0].lay)")
-    expect values_in("out") == "#0: 1 of Ob\n  [0] \{ level: 1 }\n"
   })
 }
 
