@@ -9,6 +9,7 @@ import ./dumps { Dump, dump, new_build, old_scene, scene_file }
 pub const room: [u8] = embed "../examples/room.scene"
 pub const new_catalog: Str = embed "../examples/new.catalog"
 pub const convert_room = "convert room.scene --to new.catalog -o out"
+const convert_clean = "convert clean --to clean -o out"
 
 pub const mark = "\u{feff}"
 
@@ -17,6 +18,16 @@ pub fn with_tool(steps: fn()) {
   scenarios.run(main, autostart: false, () => {
     write_file("room.scene", room)
     write_file("new.catalog", new_catalog)
+    steps()
+  })
+}
+
+// Leaves a scene in `clean` that converts with no losses, and a different one in `out`.
+fn with_clean_scene(steps: fn()) {
+  with_tool(() => {
+    _ = run_command(convert_room)
+    _ = run_command("convert out --to room.scene -o clean")
+    write_file("out", room)
     steps()
   })
 }
@@ -51,6 +62,32 @@ pub fn refusal(exit_code: Int, message: Str) -> CommandResult {
 
 pub fn reported(line: Str) -> CommandResult { CommandResult { exit_code: 1, stderr: "{line}\n" } }
 
+test "the help names each kind of rule" with scenarios {
+  with_tool(() => {
+    expect run_command("convert --help").stdout.contains("renames, defaults, drops and purges")
+  })
+}
+
+test "an option that's given twice is refused, even for the same file" with scenarios {
+  with_tool(() => {
+    (options, name) = each(
+      ("--to new.catalog -o out --rules my.rules --rules more.rules", "--rules"),
+      ("--rules=my.rules --to new.catalog -o out --rules my.rules", "--rules"),
+      ("--to new.catalog --to room.scene -o out", "--to"),
+      ("--to new.catalog -o out --to new.catalog", "--to"),
+      ("--to new.catalog -o out -o other", "--out"),
+      ("--to new.catalog -o out --out out", "--out"),
+      ("--to new.catalog --out=other -oout", "--out"),
+    )
+
+    write_file("my.rules", "default Vertex.weight = 1\n")
+    write_file("more.rules", "drop Vertex.flags\n")
+    expect run_command("convert room.scene {options}")
+      == refusal(2, "{name} was given twice (see --help)")
+    expect read_file("out") is none and read_file("other") is none
+  })
+}
+
 test "a scene that can't be read is refused" with scenarios {
   with_tool(() => {
     write_file("short", room[..20])
@@ -67,6 +104,25 @@ test "a bad target is refused" with scenarios {
     write_file("new.catalog", [0xff])
     expect run_command(convert_room)
       == refusal(2, "new.catalog: it's neither a catalog nor a scene file")
+  })
+}
+
+test "an input is never overwritten" with scenarios {
+  with_tool(() => {
+    out = each("room.scene", "./room.scene", "new.catalog")
+    expect run_command("convert room.scene --to new.catalog -o {out}")
+      == refusal(2, "{out}: the output can't be one of the inputs")
+    expect read_file_bytes("room.scene") == room and read_file("new.catalog") == new_catalog
+  })
+}
+
+test "the rules file has to exist, and can't be the output" with scenarios {
+  with_tool(() => {
+    expect run_command("{convert_room} --rules out") == refusal(2, "out: no such file or folder")
+    write_file("out", "# No rules")
+    expect run_command("{convert_room} --rules ./out")
+      == refusal(2, "out: the output can't be one of the inputs")
+    expect read_file("out") == "# No rules"
   })
 }
 
@@ -95,33 +151,6 @@ test "a byte-order mark anywhere else is refused" with scenarios {
   })
 }
 
-test "an input is never overwritten" with scenarios {
-  with_tool(() => {
-    out = each("room.scene", "./room.scene", "new.catalog")
-    expect run_command("convert room.scene --to new.catalog -o {out}")
-      == refusal(2, "{out}: the output can't be one of the inputs")
-    expect read_file_bytes("room.scene") == room and read_file("new.catalog") == new_catalog
-  })
-}
-
-test "show prints a float exactly, unless it has a point or an exponent" with scenarios {
-  with_tool(() => {
-    result = run_with_rules(
-      `struct T { a: f32  b: f64 }`,
-      "# the new build\rstruct T \{ a: f32  b: f64  x: u8  z: f32  tenth: f32  huge: f32 }",
-      [dump("T", 0x10, 1, "4f000000 00000000 4370000000000000")],
-      "# c\rdefault T.x = 3\rdefault T.z = -0 # signed\r\ndefault T.tenth = 0.1\r"
-        + "default T.huge = 3{"0".repeat(38)}\r",
-    )
-
-    expect result == CommandResult {}
-    expect values_in("out").lines() == [
-      "#0: 1 of T",
-      `  [0] { a: 2147483648, b: 72057594037927936, x: 3, z: -0, tenth: 0.1, huge: 3e+38 }`,
-    ]
-  })
-}
-
 test "a comment ends at a lone CR, in the rules and in both catalogs" with scenarios {
   with_tool(() => {
     result = run_with_rules(
@@ -133,6 +162,20 @@ test "a comment ends at a lone CR, in the rules and in both catalogs" with scena
 
     expect result == CommandResult {}
     expect values_in("out") == "#0: 1 of T\n  [0] \{ a: 1, x: 3 }\n"
+  })
+}
+
+test "one rules file can mix its line endings" with scenarios {
+  with_tool(() => {
+    result = run_with_rules(
+      `struct T { a: u8 }`,
+      `struct T { a: u8  w: u8  x: u8  y: u8  z: u8 }`,
+      [dump("T", 0x10, 1, "01")],
+      "# c\rdefault T.w = 2\rdefault T.x = 3 # why\r\ndefault T.y = 4\ndefault T.z = 5\r",
+    )
+
+    expect result == CommandResult {}
+    expect values_in("out") == "#0: 1 of T\n  [0] \{ a: 1, w: 2, x: 3, y: 4, z: 5 }\n"
   })
 }
 
@@ -150,54 +193,6 @@ test "a message counts LF, CR LF and a lone CR as one line each" with scenarios 
       == refusal(2, "old.scene: line 6 of its catalog: expected `pointer`")
   })
 }
-
-test "the rules file has to exist, and can't be the output" with scenarios {
-  with_tool(() => {
-    expect run_command("{convert_room} --rules out") == refusal(2, "out: no such file or folder")
-    write_file("out", "# No rules")
-    expect run_command("{convert_room} --rules ./out")
-      == refusal(2, "out: the output can't be one of the inputs")
-    expect read_file("out") == "# No rules"
-  })
-}
-
-test "the help names each kind of rule" with scenarios {
-  with_tool(() => {
-    expect run_command("convert --help").stdout.contains("renames, defaults, drops and purges")
-  })
-}
-
-test "an option that's given twice is refused, even for the same file" with scenarios {
-  with_tool(() => {
-    (options, name) = each(
-      ("--to new.catalog -o out --rules my.rules --rules more.rules", "--rules"),
-      ("--rules=my.rules --to new.catalog -o out --rules my.rules", "--rules"),
-      ("--to new.catalog --to room.scene -o out", "--to"),
-      ("--to new.catalog -o out --to new.catalog", "--to"),
-      ("--to new.catalog -o out -o other", "--out"),
-      ("--to new.catalog -o out --out out", "--out"),
-      ("--to new.catalog --out=other -oout", "--out"),
-    )
-
-    write_file("my.rules", "default Vertex.weight = 1\n")
-    write_file("more.rules", "drop Vertex.flags\n")
-    expect run_command("convert room.scene {options}")
-      == refusal(2, "{name} was given twice (see --help)")
-    expect read_file("out") is none and read_file("other") is none
-  })
-}
-
-// Leaves a scene in `clean` that converts with no losses, and a different one in `out`.
-fn with_clean_scene(steps: fn()) {
-  with_tool(() => {
-    _ = run_command(convert_room)
-    _ = run_command("convert out --to room.scene -o clean")
-    write_file("out", room)
-    steps()
-  })
-}
-
-const convert_clean = "convert clean --to clean -o out"
 
 test "whatever fails, the output is the old file or the new one" with scenarios {
   with_clean_scene(() => check_all_or_nothing(convert_clean))

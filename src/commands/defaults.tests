@@ -71,3 +71,20 @@ test "a default hides neither a change of kind nor a number that's too large" wi
     expect values_in("out") == "#0: 1 of Ob\n  [0] \{ level: 1 }\n"
   })
 }
+
+test "a float's default keeps its sign, and is the nearest that the field can hold" with scenarios {
+  with_tool(() => {
+    result = run_with_rules(
+      `struct T { a: f32  b: f64 }`,
+      `struct T { a: f32  b: f64  z: f32  tenth: f32  huge: f32 }`,
+      [dump("T", 0x10, 1, "4f000000 00000000 4370000000000000")],
+      "default T.z = -0\ndefault T.tenth = 0.1\ndefault T.huge = 3{"0".repeat(38)}\n",
+    )
+
+    expect result == CommandResult {}
+    expect values_in("out").lines() == [
+      "#0: 1 of T",
+      `  [0] { a: 2147483648, b: 72057594037927936, z: -0, tenth: 0.1, huge: 3e+38 }`,
+    ]
+  })
+}

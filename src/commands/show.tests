@@ -49,3 +49,18 @@ test "show prints an end pointer as dangling, but not a pointer to what comes ne
       == "#0: 1 of B\n  [0] \{ data: [5, 6], count: 2, end: dangling(0x14), n: &#0[0].count }\n"
   })
 }
+
+test "show prints a float exactly, unless it has a point or an exponent" with scenarios {
+  with_tool(() => {
+    (type_name, bits, shown) = each(
+      ("f32", "4f000000", "2147483648"),
+      ("f64", "4370000000000000", "72057594037927936"),
+      ("f32", "80000000", "-0"),
+      ("f32", "3dcccccd", "0.1"),
+      ("f32", "7f61b1e6", "3e+38"),
+    )
+
+    write_file("old.scene", old_scene("", [dump(type_name, 0x10, 1, bits)]))
+    expect values_in("old.scene") == "#0: 1 of {type_name}\n  [0] {shown}\n"
+  })
+}
