@@ -97,6 +97,14 @@ test "a scene that can't be read is refused" with scenarios {
   })
 }
 
+test "a scene whose blocks overlap is refused" with scenarios {
+  with_tool(() => {
+    blocks: List<Dump> = [dump("u16", 0x10, 2, "0001 0002"), dump("u8", 0x13, 1, "03")]
+    write_file("old.scene", old_scene("", blocks))
+    expect run_command("show old.scene") == refusal(2, "old.scene: blocks #0 and #1 overlap")
+  })
+}
+
 test "a bad target is refused" with scenarios {
   with_tool(() => {
     write_file("new.catalog", "pointer 8 order big\nstruct A \{ a: B }")

@@ -98,6 +98,88 @@ test "a cast pointer is a guess" with scenarios {
   })
 }
 
+test "a *void that's given a type means the element of that type, beside a widened table"
+    with scenarios {
+  with_tool(() => {
+    result = run_conversion(
+      `struct Ob { id: u32  n: u32 }  struct Mesh { rows: **u16  owner: *void  key: *void }`,
+      `struct Ob { n: u32  id: u32 }  struct Mesh { key: *u32  owner: *Ob  rows: **u32 }`,
+      [
+        dump("u16", 0x40, 3, "0001 0002 0003"),
+        dump("*u16", 0x30, 2, "00000040 00000044"),
+        dump("Ob", 0x20, 1, "00000007 00000009"),
+        dump("Mesh", 0x10, 1, "00000030 00000020 00000020"),
+      ],
+    )
+
+    expect result == CommandResult {}
+    expect run_command("show out").stdout == `
+      pointer 8
+      order little
+      align 8
+
+      struct Ob size 8 {
+        n: u32 @ 0
+        id: u32 @ 4
+      }
+
+      struct Mesh size 24 {
+        key: *u32 @ 0
+        owner: *Ob @ 8
+        rows: **u32 @ 16
+      }
+
+      #0: 3 of u32
+        [0] 1
+        [1] 2
+        [2] 3
+
+      #1: 2 of *u32
+        [0] &#0[0]
+        [1] &#0[2]
+
+      #2: 1 of Ob
+        [0] { n: 9, id: 7 }
+
+      #3: 1 of Mesh
+        [0] { key: &#2[0].id, owner: &#2[0], rows: &#1[0] }
+
+      `
+  })
+}
+
+test "halfway floats go to the even integer, in a target that's packed" with scenarios {
+  with_tool(() => {
+    result = run_conversion(
+      `struct Key { low: f32  high: f32  name: [8]char }`,
+      `align 2  struct Key { low: u8  high: i64  name: [4]char }`,
+      [dump("Key", 0x10, 1, "40200000 40600000 63616d6572610000")],
+    )
+
+    expect result.exit_code == 1
+    expect result.stderr.lines() == [
+      "Key.low: rounded to the nearest number that the target can hold (#0[0].low)",
+      "Key.high: rounded to the nearest number that the target can hold (#0[0].high)",
+      "Key.name: cut short to fit the target's text (#0[0].name)",
+    ]
+    expect run_command("show out").stdout == `
+      pointer 8
+      order little
+      align 2
+
+      struct Key size 14 {
+        low: u8 @ 0
+        high: i64 @ 2
+        name: [4]char @ 10
+      }
+
+      #0: 1 of Key
+        [0] { low: 2, high: 4, name: "cam" }
+
+      `
+  })
+}
+
 test "a name that's really cut is counted apart from those that lose stale bytes" with scenarios {
   with_tool(() => {
     result = run_conversion(`struct T { name: [8]char }`, `struct T { name: [4]char }`, [

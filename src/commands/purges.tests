@@ -148,6 +148,27 @@ test "a block stays, whole, if a pointer that's kept shares it with a purged one
   })
 }
 
+test "a purge goes for a block of arrays of its struct, and a block that's shared is still widened"
+    with scenarios {
+  with_tool(() => {
+    result = run_with_rules(
+      `struct Mesh { co: *f32 }  struct Undo { bufs: [2]*f32 }`,
+      `struct Mesh { co: *f64 }`,
+      [
+        dump("[1]Undo", 0x10, 1, "00000030 00000040"),
+        dump("f32", 0x30, 2, "40000000 40400000"),
+        dump("f32", 0x40, 1, "41000000"),
+        dump("Mesh", 8, 1, "00000034"),
+      ],
+      "purge Undo\n",
+    )
+
+    expect result == CommandResult {}
+    expect values_in("out")
+      == "#0: 2 of f64\n  [0] 2\n  [1] 3\n\n#1: 1 of Mesh\n  [0] \{ co: &#0[1] }\n"
+  })
+}
+
 test "a pointer that becomes null only for its type saves a block, and has the line of a drop"
     with scenarios {
   with_tool(() => {
