@@ -5,7 +5,7 @@
 import random
 import ./builds { Build, array_parts, is_loose, is_number, kind }
 import ./catalog
-import ./conversion { NumberTooLarge }
+import ./conversion { Converted, NumberTooLarge }
 import ./dumps { scene_file }
 import ./pairing { Pairing }
 import ./rule_sets { RuleSet }
@@ -381,17 +381,21 @@ fn random_job(seed: u64, has_rules: Bool, has_purges: Bool) -> (Sample, Build, R
   (saved, target, rule_set)
 }
 
+// Gives the program a scene under its saved names, and the rules as a file would have them.
+fn run_program(saved: Sample, target: Build, rule_set: RuleSet) -> Converted {
+  file = rule_set.as_saved(saved).file()
+  (input, new_catalog) = (scene.decode(file), catalog.parse(target.catalog_text()))
+  parsed = rules.parse(rule_set.lines.join("\n"), new_catalog)
+  conversion.convert(input, new_catalog, Pairing(parsed, input.catalog), parsed.defaults)
+}
+
 // Returns the cases that this conversion put to the test.
 fn check_conversion(seed: u64, has_rules: Bool = false, has_purges: Bool = false) -> List<Text> {
   (saved, target, rule_set) = random_job(seed, has_rules, has_purges)
   var model = Model(saved, target, rule_set, new_types(saved, target, rule_set))
   model.purge()
 
-  file = rule_set.as_saved(saved).file()
-  (input, new_catalog) = (scene.decode(file), catalog.parse(target.catalog_text()))
-  parsed = rules.parse(rule_set.lines.join("\n"), new_catalog)
-  names = Pairing(parsed, input.catalog)
-  result = conversion.convert(input, new_catalog, names, parsed.defaults) catch NumberTooLarge(e) {
+  result = run_program(saved, target, rule_set) catch NumberTooLarge(e) {
     model.convert()
     first = model.too_large.first() else panic("{e.place} isn't too large")
     expect e.place == model.originals[first.path].path
@@ -428,10 +432,8 @@ test "a conversion with purges agrees with the model" (seed: u64) {
 }
 
 // Returns the report's lines for pointers, or none if the conversion stops.
-fn pointer_lines(file: [u8], target: Build, lines: Str) -> List<Text>? {
-  (input, new_catalog) = (scene.decode(file), catalog.parse(target.catalog_text()))
-  names = Pairing(rules.parse(lines, new_catalog), input.catalog)
-  result = conversion.convert(input, new_catalog, names) catch NumberTooLarge(_) { return none }
+fn pointer_lines(saved: Sample, target: Build, rule_set: RuleSet) -> List<Text>? {
+  result = run_program(saved, target, rule_set) catch NumberTooLarge(_) { return none }
   result.losses.filter(line => line.contains("now null") or line.contains("is a guess"))
 }
 
@@ -441,13 +443,27 @@ test "a purge gives each pointer the line that a drop would" {
   var compared = 0
   for seed in 0..1200 {
     (saved, target, rule_set) = random_job(u64(seed), has_rules: true, has_purges: true)
-    (file, lines) = (rule_set.as_saved(saved).file(), rule_set.lines.join("\n"))
-    expected = pointer_lines(file, target, lines.replace("purge", "drop")) else continue
-    expect pointer_lines(file, target, lines) == expected
+    drops = RuleSet { ..rule_set, lines: rule_set.lines.map(line => line.replace("purge", "drop")) }
+    expected = pointer_lines(saved, target, drops) else continue
+    expect pointer_lines(saved, target, rule_set) == expected
     compared += 1
   }
 
   expect compared > 600
+}
+
+// Counts how many of the first `seeds` conversions put each case to the test.
+fn count_cases(seeds: Int, has_rules: Bool = false, has_purges: Bool = false) -> Map<Text, Int> {
+  var counts = Map<Text, Int>()
+  for seed in 0..seeds {
+    for name in check_conversion(u64(seed), has_rules, has_purges) { counts.increment(name) }
+  }
+
+  counts
+}
+
+fn seldom_reached(names: [Text], counts: Map<Text, Int>) -> List<Text> {
+  names.filter(name => (counts.get(name) else 0) < 5)
 }
 
 const cases: List<Text> = [
@@ -488,13 +504,9 @@ const cases: List<Text> = [
 
 test "the model's scenes both convert and stop, and reach each case" {
   set_time_limit(120s)
-  var counts = Map<Text, Int>()
-  for seed in 0..600 {
-    for name in check_conversion(u64(seed)) { counts.increment(name) }
-  }
-
+  counts = count_cases(600)
   expect counts["converted"] > 300 and counts["stopped"] > 30
-  expect cases.filter(name => (counts.get(name) else 0) < 5) == []
+  expect seldom_reached(cases, counts) == []
 }
 
 const rule_cases: List<Text> = [
@@ -512,12 +524,7 @@ const rule_cases: List<Text> = [
 
 test "the model's rules reach each case, and meet each of the others" {
   set_time_limit(120s)
-  var counts = Map<Text, Int>()
-  for seed in 0..1200 {
-    for name in check_conversion(u64(seed), has_rules: true) { counts.increment(name) }
-  }
-
-  expect (rule_cases + cases).filter(name => (counts.get(name) else 0) < 5) == []
+  expect seldom_reached(rule_cases + cases, count_cases(1200, has_rules: true)) == []
 }
 
 const purge_cases: List<Text> = [
@@ -534,12 +541,5 @@ const purge_cases: List<Text> = [
 
 test "the model's purges reach each case" {
   set_time_limit(120s)
-  var counts = Map<Text, Int>()
-  for seed in 0..1200 {
-    for name in check_conversion(u64(seed), has_rules: true, has_purges: true) {
-      counts.increment(name)
-    }
-  }
-
-  expect purge_cases.filter(name => (counts.get(name) else 0) < 5) == []
+  expect seldom_reached(purge_cases, count_cases(1200, has_rules: true, has_purges: true)) == []
 }
