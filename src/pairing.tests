@@ -51,7 +51,14 @@ test "a rename that gives one name to two structs, or to two fields of one, is r
 test "a dropped field leaves its name free, but a dropped struct doesn't" {
   pairing = paired("drop A.x\nrename A.y to x")
   expect pairing.field_name("A", "x") is none and pairing.field_name("A", "y") == "x"
-  expect complaint("rename A to B\ndrop B") == "2: B can't be both a new name and dropped or purged"
+
+  // `rules.parse` refuses these two together, so the drop is added afterward.
+  var parsed = rules.parse("rename A to B", catalog.parse(target_text))
+  parsed.structs.drops.add("B")
+  expect Pairing(parsed, catalog.parse(saved_text)) fails BadRule {
+    line: 1,
+    message: "the scene's A and B would both be named B",
+  }
 }
 
 test "a drop goes by the saved name, and takes blocks of the struct or of arrays of it" {

@@ -95,6 +95,11 @@ test "a name can't be both dropped and purged" {
   expect complaint("{first} {name}\n{second} {name}") == "2: a has already been renamed or dropped"
 }
 
+test "a struct's new name can't be dropped" {
+  expect complaint(each("rename A to Light\ndrop Light", "drop Light\nrename A to Light"))
+    == "2: Light can't be both a new name and dropped or purged"
+}
+
 // With only three names, the rules often meet. The target has the first two.
 type Name = Int where 0 <= it <= 2
 type NewName = Int where 0 <= it <= 1
