@@ -9,7 +9,7 @@ pub type Route = here | item(index: Size, rest: Route) | field(record: Str, name
 
 // Several parts can start at one offset, as a struct and its first field do. This says which
 // counts. The type in `becoming` is the target's.
-pub type Wanted = anything | scalar | of_type(read TypeName) | becoming(read TypeName, read Pairing)
+pub type Wanted = anything | of_type(read TypeName) | becoming(read TypeName, read Pairing)
 
 pub data Part { offset: Size, shape: read Shape }
 
@@ -274,7 +274,6 @@ pub fn follow(shape: Shape, route: Route, pairing: Pairing = same_names) -> Part
 pub fn Wanted.accepts(self, shape: Shape) -> Bool {
   match self {
     :anything => true
-    :scalar => shape.parts is :number(_) | :pointer(_)
     :of_type(name) => shape.name == name
     :becoming(new, pairing) => pairing.becomes(shape.name, new)
   }

@@ -14,10 +14,10 @@ fn located(offset: Size, wanted: Wanted) -> Text? {
 }
 
 test "the wanted type chooses among the parts that start at one offset" {
-  point = TypeName.record("Point")
+  (point, byte) = (TypeName.record("Point"), TypeName.number(:u8))
   expect located(0, :anything) == ""
   expect located(0, :of_type(point)) == ".corners[0]"
-  expect located(0, :scalar) == ".corners[0].x"
+  expect located(0, :of_type(byte)) == ".corners[0].x"
   expect located(8, :anything) == ".corners[1]"
   expect located(12, :anything) == ".corners[1].y"
   expect located(12, :of_type(point)) is none
