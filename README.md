@@ -143,7 +143,7 @@ A block has at least one element, isn't at address 0 and overlaps no other.
 ## What's proved, and what's only tested
 The proofs start from a scene, a catalog and any rules that have been read, and end at the bytes that
 are handed over to be saved and the report that's handed over to be printed. They cover every run
-that doesn't panic or run out of memory. src/conversion_rules.stet defines a correct conversion for
+that doesn't panic or run out of memory. src/conversion_spec.stet defines a correct conversion for
 them. Wherever they compare a saved name or type with the target's, it's after any renames.
 
 Two steps are only tested, and the proofs take their answers as given: looking up a struct's or a

@@ -15,9 +15,9 @@ import ./shapes {
 }
 import ./type_names { TypeName }
 
-part conversion_rules
+part conversion_spec
 
-pub data Converted { file: List<u8>, losses: List<Text> }
+pub data ConvertedScene { file: List<u8>, losses: List<Text> }
 
 pub data NumberTooLarge { place: Text, value: Text, target: Number }
 
@@ -26,7 +26,7 @@ pub fn convert(
   target: Catalog,
   pairing: Pairing = same_names,
   defaults: Defaults = Defaults {},
-) -> Converted {
+) -> ConvertedScene {
   // The file has each block that's kept, and each of its values is in the field that it pairs with.
   // What gets no saved value has its default, or is zero.
   claim if succeeds and Placement(saved, target, pairing) returns plan {
@@ -81,13 +81,13 @@ pub fn convert(
     }
   }
 
-  Converted { file: writer.finish(), losses: converter.report.lines() }
+  ConvertedScene { file: writer.finish(), losses: converter.report.lines() }
 }
 
 type Converter { saved: read Scene, placed: read Placement, target: Machine, report: Report }
 
 // A saved value, which starts `at` that many bytes into its block.
-data Value { block: read Block, at: Size, shape: read Shape, site: Site }
+data SavedValue { block: read Block, at: Size, shape: read Shape, site: Site }
 
 fn Converter.convert_block(
   edit self,
@@ -117,7 +117,7 @@ fn Converter.convert_block(
     }
   }
 
-  first = Value { block, at: 0, shape: block.element, site: :elements(block.element.name) }
+  first = SavedValue { block, at: 0, shape: block.element, site: :elements(block.element.name) }
   writer.add_block(u64(new.address), new.element, new.count, (edit memory) => {
     // The saved values go in last, so that no default can replace one.
     defaults.fill(new.element, new.count, @target.order, edit memory)
@@ -126,7 +126,13 @@ fn Converter.convert_block(
 }
 
 // Converts `count` values that lie end to end, as in a block or an array.
-fn Converter.convert_items(edit self, first: Value, count: Size, new: Shape, edit memory: [u8]) {
+fn Converter.convert_items(
+  edit self,
+  first: SavedValue,
+  count: Size,
+  new: Shape,
+  edit memory: [u8],
+) {
   from first
 
   spec job = (old self).job(first.block)
@@ -155,7 +161,7 @@ fn Converter.convert_items(edit self, first: Value, count: Size, new: Shape, edi
     }
 
     spec before = memory
-    value = Value { ..first, at: first.at + index * first.shape.size }
+    value = SavedValue { ..first, at: first.at + index * first.shape.size }
     start = index * new.size
     @convert_value(value, new, edit memory[start..start + new.size])
     prove every i in 0..index { item_bytes(memory, i, new) == item_bytes(before, i, new) } by {
@@ -165,7 +171,7 @@ fn Converter.convert_items(edit self, first: Value, count: Size, new: Shape, edi
 }
 
 // Writes the value over `memory`. Whatever gets nothing from the value stays as it was.
-fn Converter.convert_value(edit self, value: Value, new: Shape, edit memory: [u8]) {
+fn Converter.convert_value(edit self, value: SavedValue, new: Shape, edit memory: [u8]) {
   from value
 
   spec job = (old self).job(value.block)
@@ -198,7 +204,12 @@ fn Converter.convert_value(edit self, value: Value, new: Shape, edit memory: [u8
 
       // A text takes nothing from its default, even if it was saved as other numbers.
       if new_item.parts is :number(:char) { memory.fill(0) }
-      @convert_items(Value { ..value, shape: item }, min(length, new_length), new_item, edit memory)
+      @convert_items(
+        SavedValue { ..value, shape: item },
+        min(length, new_length),
+        new_item,
+        edit memory,
+      )
     }
     else => panic("a value is only paired with a type that it converts to")
   }
@@ -206,7 +217,7 @@ fn Converter.convert_value(edit self, value: Value, new: Shape, edit memory: [u8
 
 fn Converter.convert_record(
   edit self,
-  value: Value,
+  value: SavedValue,
   record: Record,
   new: Record,
   edit memory: [u8],
@@ -239,7 +250,7 @@ fn Converter.convert_record(
     }
 
     site = Site.field(record.name, field.name)
-    field_value = Value {
+    field_value = SavedValue {
       block: value.block,
       at: value.at + field.offset,
       shape: field.shape,
@@ -264,7 +275,7 @@ fn Converter.convert_record(
 
 fn Converter.convert_number(
   edit self,
-  value: Value,
+  value: SavedValue,
   number: Number,
   new: Number,
   edit memory: [u8],
@@ -295,7 +306,7 @@ fn Converter.convert_number(
 
 fn Converter.convert_pointer(
   edit self,
-  value: Value,
+  value: SavedValue,
   pointee: TypeName,
   new_pointee: TypeName,
   edit memory: [u8],
@@ -327,7 +338,7 @@ fn Converter.convert_pointer(
 
 // What follows a zero may be another text. So a shorter array only loses nothing if it has room for
 // the last byte that isn't zero, and for a zero after it.
-fn Converter.convert_text(edit self, value: Value, edit memory: [u8]) {
+fn Converter.convert_text(edit self, value: SavedValue, edit memory: [u8]) {
   from value
 
   spec saved_text = bytes_at(value.block.bytes, value.at, value.shape.size)
@@ -360,14 +371,14 @@ fn Converter.convert_text(edit self, value: Value, edit memory: [u8]) {
   prove holds_start(text, kept.size, memory)
 }
 
-fn Converter.lose(edit self, value: Value, loss: Loss) {
+fn Converter.lose(edit self, value: SavedValue, loss: Loss) {
   from value
 
   @report.add(value.site, loss, 1, () => place_of(@saved, value).spelling())
 }
 
 // Names a value as `show` does, as in `#2[1].position[0]`.
-fn place_of(saved: Scene, value: Value) -> Reference {
+fn place_of(saved: Scene, value: SavedValue) -> Reference {
   from saved
 
   address = value.block.address + u64(value.at)

@@ -1,12 +1,12 @@
 import ./catalog
 import ./dumps { Dump, dump, new_build, old_scene }
 
-fn converted(structs: Str, new_structs: Str, blocks: [Dump]) -> Converted {
+fn converted(structs: Str, new_structs: Str, blocks: [Dump]) -> ConvertedScene {
   file = old_scene(structs, blocks)
   convert(scene.decode(file), catalog.parse(new_build(new_structs)))
 }
 
-fn Converted.blocks(self) -> List<Dump> {
+fn ConvertedScene.blocks(self) -> List<Dump> {
   scene.decode(@file).blocks.map(block => Dump {
     type_name: block.element.name.spelling(),
     address: block.address,

@@ -6,12 +6,12 @@ import ./retyping
 import ./shapes { Field, Record, Shape, field_bytes, holds_start, is_zero_from, item_bytes }
 
 // A number is kept as the word that its field's type holds it in.
-pub type Value = number(u64) | text(Text) | list(List<Value>)
+pub type DefaultValue = number(u64) | text(Text) | list(List<DefaultValue>)
 
 // Each default, by the target's names for its struct and its field.
-pub data Defaults { values: Map<Text, Map<Text, Value>> = Map() }
+pub data Defaults { values: Map<Text, Map<Text, DefaultValue>> = Map() }
 
-pub fn Defaults.of(self, owner: Str, name: Str) -> read Value? {
+pub fn Defaults.of(self, owner: Str, name: Str) -> read DefaultValue? {
   from self
 
   (try @values.get(owner)).get(name)
@@ -47,7 +47,7 @@ spec fn Defaults.is_blank_field(
   }
 }
 
-spec fn Value.is_in(self, shape: Shape, order: Order, memory: [u8]) -> Bool {
+spec fn DefaultValue.is_in(self, shape: Shape, order: Order, memory: [u8]) -> Bool {
   match (self, shape.parts) {
     (:number(word), :number(_)) => order.word_in(memory) == word
     (:text(text), :array(_, _)) => holds_start(text, text.size, memory)
@@ -100,7 +100,7 @@ fn Defaults.fill_one(self, shape: Shape, order: Order, edit memory: [u8]) {
   }
 }
 
-fn Value.write(self, shape: Shape, order: Order, edit memory: [u8]) {
+fn DefaultValue.write(self, shape: Shape, order: Order, edit memory: [u8]) {
   proved require memory.size == shape.size and is_zero_from(memory, 0)
 
   claim @is_in(shape, order, memory)
@@ -117,7 +117,7 @@ fn Value.write(self, shape: Shape, order: Order, edit memory: [u8]) {
 }
 
 // Reads a value that a `shape` can hold.
-pub fn parse_value(edit input: scan.Scanner, shape: Shape) -> Value {
+pub fn parse_value(edit input: scan.Scanner, shape: Shape) -> DefaultValue {
   match shape.parts {
     :number(number) => :number(parse_number(edit input, number))
     :array(length, item) if item.parts is :number(:char) => :text(parse_text(edit input, length))
@@ -157,9 +157,9 @@ fn parse_text(edit input: scan.Scanner, length: Size) -> Text {
   text
 }
 
-fn parse_list(edit input: scan.Scanner, length: Size, item: Shape) -> List<Value> {
+fn parse_list(edit input: scan.Scanner, length: Size, item: Shape) -> List<DefaultValue> {
   if input.eat_token("[") {
-    var items: List<Value> = [parse_value(edit input, item)]
+    var items: List<DefaultValue> = [parse_value(edit input, item)]
     while input.eat_token(",") { items.push(parse_value(edit input, item)) }
     if input.eat_token("]") and items.size == length { return items }
   }

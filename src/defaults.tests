@@ -1,7 +1,7 @@
 import ./catalog
 import ./type_names
 
-fn parsed(type_name: Str, text: Str) -> Value {
+fn parsed(type_name: Str, text: Str) -> DefaultValue {
   target = catalog.parse(`pointer 4 order big  struct A { a: u8 }`)
   var input = scan.new(text, scan.Comments { line: "#" })
   value = parse_value(edit input, target.shape_of(type_names.of_text(type_name)))

@@ -1,5 +1,5 @@
 // The report of what a conversion couldn't keep, or had to guess.
-import ./pointers { Dangling }
+import ./pointers { NullReason }
 import ./references { Reference }
 import ./type_names { TypeName }
 
@@ -18,7 +18,7 @@ pub table Loss | explanation: Str {
 pub type Site = field(record: Str, name: Str) | elements(read TypeName)
 
 // A pointer that became null. It's stored at `place`, and held `address`.
-pub data Nulled { place: Reference, address: u64, reason: Dangling }
+pub data Nulled { place: Reference, address: u64, reason: NullReason }
 
 // One thing that the user is told.
 pub type Notice = lost(Site, Loss) | nulled(Nulled)

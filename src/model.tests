@@ -5,7 +5,7 @@
 import random
 import ./builds { Build, array_parts, is_loose, is_number, kind }
 import ./catalog
-import ./conversion { Converted, NumberTooLarge }
+import ./conversion { ConvertedScene, NumberTooLarge }
 import ./dumps { scene_file }
 import ./pairing { Pairing }
 import ./rule_sets { RuleSet }
@@ -382,7 +382,7 @@ fn random_job(seed: u64, has_rules: Bool, has_purges: Bool) -> (Sample, Build, R
 }
 
 // Gives the program a scene under its saved names, and the rules as a file would have them.
-fn run_program(saved: Sample, target: Build, rule_set: RuleSet) -> Converted {
+fn run_program(saved: Sample, target: Build, rule_set: RuleSet) -> ConvertedScene {
   file = rule_set.as_saved(saved).file()
   (input, new_catalog) = (scene.decode(file), catalog.parse(target.catalog_text()))
   parsed = rules.parse(rule_set.lines.join("\n"), new_catalog)

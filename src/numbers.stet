@@ -18,15 +18,15 @@ pub table Number | width: Width | encoding: Encoding {
   f64            | :eight       | :float
 }
 
-pub data Converted { word: u64, is_exact: Bool }
+pub data ConvertedNumber { word: u64, is_exact: Bool }
 
 // Converts a word that holds a `source` into one that holds a `target`, rounding to the nearest if
 // it has to. Returns none if the value is outside the target's range.
-pub fn convert(word: u64, source: Number, target: Number) -> Converted? {
+pub fn convert(word: u64, source: Number, target: Number) -> ConvertedNumber? {
   require word <= source.width.largest
 
   // A number that keeps its type keeps every bit, even if it's a NaN.
-  claim if source == target { result == Converted { word, is_exact: true } }
+  claim if source == target { result == ConvertedNumber { word, is_exact: true } }
 
   // An integer converts exactly when the target has room for it, and then it keeps its value.
   claim if source.encoding != :float and target.encoding != :float {
@@ -81,12 +81,15 @@ pub fn convert(word: u64, source: Number, target: Number) -> Converted? {
       and converted.is_exact == (i128(float_of(converted.word, target)) == value)
   }
 
-  if source == target { return Converted { word, is_exact: true } }
+  if source == target { return ConvertedNumber { word, is_exact: true } }
   match (source.encoding, target.encoding) {
     (:float, :float) => float_to_float(source.float(word), target)
     (:float, _) => float_to_integer(source.float(word), target)
     (_, :float) => integer_to_float(source.integer(word), target)
-    (_, _) => Converted { word: try target.integer_word(source.integer(word)), is_exact: true }
+    (_, _) => ConvertedNumber {
+      word: try target.integer_word(source.integer(word)),
+      is_exact: true,
+    }
   }
 }
 
@@ -165,24 +168,27 @@ fn Number.float(self, word: u64) -> F64 {
   if self == :f32 { F32.from_bits(u32(word)) } else { F64.from_bits(word) }
 }
 
-fn float_to_float(value: F64, target: Number) -> Converted? {
-  if target == :f64 { return Converted { word: value.bits(), is_exact: true } }
+fn float_to_float(value: F64, target: Number) -> ConvertedNumber? {
+  if target == :f64 {
+    return ConvertedNumber { word: value.bits(), is_exact: true }
+  }
+
   narrow = F32(value)
   if value.is_finite() and not narrow.is_finite() { return none }
-  Converted { word: narrow.bits(), is_exact: narrow == value or value.is_nan() }
+  ConvertedNumber { word: narrow.bits(), is_exact: narrow == value or value.is_nan() }
 }
 
 // No integer type reaches this far from zero, and an i128 holds every whole float below it.
 const beyond_integers = 1e20
 
-fn float_to_integer(value: F64, target: Number) -> Converted? {
+fn float_to_integer(value: F64, target: Number) -> ConvertedNumber? {
   nearest = value.round_half_even()
   if nearest.is_nan() or nearest.abs() > beyond_integers { return none }
-  Converted { word: try target.integer_word(i128(nearest)), is_exact: nearest == value }
+  ConvertedNumber { word: try target.integer_word(i128(nearest)), is_exact: nearest == value }
 }
 
-fn integer_to_float(value: i128, target: Number) -> Converted {
+fn integer_to_float(value: i128, target: Number) -> ConvertedNumber {
   // An f32 is made directly, since going by way of an f64 would round twice.
   word: u64 = if target == :f32 { F32(value).bits() } else { F64(value).bits() }
-  Converted { word, is_exact: i128(target.float(word)) == value }
+  ConvertedNumber { word, is_exact: i128(target.float(word)) == value }
 }

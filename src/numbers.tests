@@ -1,5 +1,5 @@
-fn exact(word: u64) -> Converted? { Converted { word, is_exact: true } }
-fn rounded(word: u64) -> Converted? { Converted { word, is_exact: false } }
+fn exact(word: u64) -> ConvertedNumber? { ConvertedNumber { word, is_exact: true } }
+fn rounded(word: u64) -> ConvertedNumber? { ConvertedNumber { word, is_exact: false } }
 fn single(value: F32) -> u64 { value.bits() }
 fn double(value: F64) -> u64 { value.bits() }
 

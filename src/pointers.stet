@@ -9,12 +9,12 @@ import ./shapes { Shape }
 import ./type_names { TypeName }
 
 // Why a pointer has to become null.
-pub table Dangling | explanation: Str {
-  nothing_saved    | "points to nothing saved"
-  past_end         | "points just past the end of an array or a block"
-  no_element       | "points into padding, or into the middle of a value"
-  element_dropped  | "points to an element that the target doesn't have"
-  wrong_type       | "points to an element whose type the target's pointer doesn't allow"
+pub table NullReason | explanation: Str {
+  nothing_saved      | "points to nothing saved"
+  past_end           | "points just past the end of an array or a block"
+  no_element         | "points into padding, or into the middle of a value"
+  element_dropped    | "points to an element that the target doesn't have"
+  wrong_type         | "points to an element whose type the target's pointer doesn't allow"
 }
 
 pub data Translated { address: u64, is_guess: Bool }
@@ -107,7 +107,7 @@ pub fn translate(
   }
 
   // An end pointer never comes out pointing at anything, and no other pointer is taken for one.
-  claim (fails Dangling.past_end) == is_end_pointer(saved, address, pointee)
+  claim (fails NullReason.past_end) == is_end_pointer(saved, address, pointee)
 
   // A pointer whose element survives is kept, unless the target would read it as another type.
   claim every reference: Reference {
@@ -117,11 +117,11 @@ pub fn translate(
         and old_shape(saved, reference) is some(own)
         and new_type == placed.pairing.renamed(own.name)
       if not survives(saved, placed, reference) {
-        fails Dangling.element_dropped
+        fails NullReason.element_dropped
       } else if new_pointee is :void or new_type == new_pointee or is_as_before {
         succeeds and new_address(placed, reference) == result.address
       } else {
-        fails Dangling.wrong_type
+        fails NullReason.wrong_type
       }
     }
   }
@@ -130,7 +130,7 @@ pub fn translate(
   claim every number, block in saved.blocks {
     if address != 0 and block.has(address) and placed.blocks.get(number) is some(some(new)) {
       pointer = Pointer { address, pointee, new_pointee }
-      (succeeds or fails Dangling.wrong_type)
+      (succeeds or fails NullReason.wrong_type)
         == has_element(saved, placed.pairing, pointer, new.element)
     }
   }
@@ -160,8 +160,8 @@ pub fn translate(
     result.address != 0
   }
 
-  claim (fails Dangling.nothing_saved) == (seeks_element and not is_saved(saved, address))
-  claim (fails Dangling.no_element)
+  claim (fails NullReason.nothing_saved) == (seeks_element and not is_saved(saved, address))
+  claim (fails NullReason.no_element)
     == (seeks_element
       and is_saved(saved, address)
       and every reference: Reference { old_address(saved, reference) != address })
@@ -170,7 +170,7 @@ pub fn translate(
 
   pairing = placed.pairing
   (reference, part) = meant_element(saved, pairing, address, pointee, new_pointee)
-  block = placed.blocks[reference.block] else fail Dangling.element_dropped
+  block = placed.blocks[reference.block] else fail NullReason.element_dropped
   new_part = kept_part(part.shape, block.element, reference.route, pairing)
 
   // A pointer that was cast is kept, as a guess, so long as neither type has changed.
@@ -178,7 +178,7 @@ pub fn translate(
     or new_pointee == new_part.shape.name
     or (pairing.becomes(pointee, new_pointee)
       and pairing.becomes(part.shape.name, new_part.shape.name))
-  if not is_allowed { fail Dangling.wrong_type }
+  if not is_allowed { fail NullReason.wrong_type }
 
   // Each part of the block's element that starts there is something that a `*void` may have meant.
   element = saved.blocks[reference.block].element
@@ -231,17 +231,17 @@ inline fn meant_element(
   }
 
   reference = references.resolve(saved, address, meant) catch miss {
-    if references.is_at_end(saved, address, pointee) { fail Dangling.past_end }
+    if references.is_at_end(saved, address, pointee) { fail NullReason.past_end }
     match miss {
-      :nothing_saved => fail Dangling.nothing_saved
-      :no_element => fail Dangling.no_element
+      :nothing_saved => fail NullReason.nothing_saved
+      :no_element => fail NullReason.no_element
     }
   }
 
   part = routes.follow(saved.blocks[reference.block].element, reference.route)
     else panic("a reference's route was found in its block's element")
   has_own_type = part.shape.name == pointee
-  if not has_own_type and references.is_at_end(saved, address, pointee) { fail Dangling.past_end }
+  if not has_own_type and references.is_at_end(saved, address, pointee) { fail NullReason.past_end }
   (reference, part)
 }
 
@@ -250,8 +250,8 @@ inline fn meant_element(
 inline fn kept_part(shape: Shape, new_element: Shape, route: Route, pairing: Pairing) -> Part {
   from new_element
 
-  new_part = routes.follow(new_element, route, pairing) else fail Dangling.element_dropped
-  if not pairing.converts(shape.name, new_part.shape.name) { fail Dangling.element_dropped }
+  new_part = routes.follow(new_element, route, pairing) else fail NullReason.element_dropped
+  if not pairing.converts(shape.name, new_part.shape.name) { fail NullReason.element_dropped }
   new_part
 }
 
@@ -292,7 +292,7 @@ fn move_together(
 }
 
 // What the report says of a pointer.
-pub type Outcome = exact | guessed | nulled(Dangling)
+pub type Outcome = exact | guessed | nulled(NullReason)
 
 // Only claims call this. It isn't a spec function, since `translate` isn't proved to return.
 pub fn outcome(saved: Scene, placed: Placement, pointer: Pointer) -> Outcome {

@@ -8,7 +8,7 @@ import ./scene { Block, Scene }
 import ./shapes { Shape }
 import ./type_names { TypeName }
 
-part purging_rules
+part purging_spec
 
 // Says of each saved block whether a purge takes it along. `elements` has what each block's
 // elements would be in the target if the purges were only drops.
@@ -64,7 +64,7 @@ fn spare_shared(
   }
 
   new_element = elements[number] else return
-  found = retyping.kept_pointers(saved, number, new_element, pairing)
+  found = retyping.paired_pointers(saved, number, new_element, pairing)
   for done, pointer in found {
     invariant every home, flag in purged {
       flag

@@ -47,7 +47,7 @@ pub fn element_types(
     // The pointers in a block that's dropped decide nothing.
     if pairing.drops_blocks_of(saved.blocks[number].element.name) { continue }
     new_element = target.shape_of(types[number]) catch _ { continue }
-    for pointer in kept_pointers(saved, number, new_element, pairing) {
+    for pointer in paired_pointers(saved, number, new_element, pairing) {
       reference = references.resolve(saved, pointer.address, :of_type(pointer.pointee)) catch _ {
         continue
       }
@@ -147,7 +147,7 @@ pub spec fn is_pointer_at(
 }
 
 // Returns the pointers in a block that aren't null, and that the target still has a place for.
-pub fn kept_pointers(
+pub fn paired_pointers(
   saved: Scene,
   number: Size,
   new_element: Shape,

@@ -22,9 +22,9 @@ pub fn Block.count(self) -> Size {
 pub spec fn Block.has(self, address: Int) -> Bool { @address <= address < @address + @bytes.size }
 
 // The pointer that's stored `at` that far into the block.
-pub spec fn Block.address_at(self, writer: Machine, at: Int) -> u64? {
-  if not 0 <= at <= @bytes.size - writer.pointer.bytes { return none }
-  writer.order.load(@bytes, at, writer.pointer)
+pub spec fn Block.address_at(self, machine: Machine, at: Int) -> u64? {
+  if not 0 <= at <= @bytes.size - machine.pointer.bytes { return none }
+  machine.order.load(@bytes, at, machine.pointer)
 }
 
 pub type Scene {
@@ -128,8 +128,8 @@ fn map_addresses(blocks: [Block]) -> AddressMap {
   }
 }
 
-fn read_word(edit input: cursor.Cursor, writer: Machine) -> u64 {
-  writer.order.load(input.bytes(writer.pointer.bytes), 0, writer.pointer)
+fn read_word(edit input: cursor.Cursor, machine: Machine) -> u64 {
+  machine.order.load(input.bytes(machine.pointer.bytes), 0, machine.pointer)
 }
 
 fn read_text(edit input: cursor.Cursor, what: Str) -> Str {

@@ -300,7 +300,7 @@ spec fn Job.word_at(self, at: Int, width: Width) -> u64 {
 
 spec fn Job.address_at(self, at: Int) -> u64 { @word_at(at, @saved.catalog.machine.pointer) }
 
-spec fn Job.number_at(self, at: Int, number: Number, new: Number) -> numbers.Converted? {
+spec fn Job.number_at(self, at: Int, number: Number, new: Number) -> numbers.ConvertedNumber? {
   opaque
 
   word = @word_at(at, number.width)
