@@ -2,7 +2,6 @@
 import scan
 import ./machine { Order }
 import ./numbers { Number }
-import ./retyping
 import ./shapes { Field, Record, Shape, field_bytes, holds_start, is_zero_from, item_bytes }
 
 // A number is kept as the word that its field's type holds it in.
@@ -20,7 +19,7 @@ pub fn Defaults.of(self, owner: Str, name: Str) -> read DefaultValue? {
 // Whether `memory` is a `shape` that has been given nothing from the scene. Each field in it, at
 // any depth, holds its default, or else is zero.
 pub spec fn Defaults.is_blank(self, shape: Shape, order: Order, memory: [u8]) -> Bool {
-  if @values.is_empty() or not retyping.holds_structs(shape.name) { return is_zero_from(memory, 0) }
+  if @values.is_empty() or not shape.name.holds_structs() { return is_zero_from(memory, 0) }
   match shape.parts {
     :array(length, item) => @are_blank(item, length, order, memory)
     :record(record) => every field in record.fields {
@@ -64,7 +63,7 @@ pub fn Defaults.fill(self, item: Shape, count: Size, order: Order, edit memory: 
 
   claim @are_blank(item, count, order, memory)
 
-  if @values.is_empty() or retyping.is_loose(item.name) { return }
+  if @values.is_empty() or item.name.is_loose() { return }
   for index in 0..count {
     start = index * item.size
     @fill_one(item, order, edit memory[start..start + item.size])
@@ -76,7 +75,7 @@ fn Defaults.fill_one(self, shape: Shape, order: Order, edit memory: [u8]) {
 
   claim @is_blank(shape, order, memory)
 
-  if @values.is_empty() or retyping.is_loose(shape.name) { return }
+  if @values.is_empty() or shape.name.is_loose() { return }
   match shape.parts {
     :array(length, item) => @fill(item, length, order, edit memory)
     :record(record) => for done, field in record.fields {

@@ -120,11 +120,7 @@ pub fn Pairing.drops_blocks_of(self, name: TypeName) -> Bool {
   claim if name is :array(_, item) { result == @drops_blocks_of(item) }
   claim if name is :number(_) | :pointer(_) { not result }
 
-  match name {
-    :record(tag) => @structs.drops.has(tag)
-    :array(_, item) => @drops_blocks_of(item)
-    :void | :number(_) | :pointer(_) => false
-  }
+  name.innermost() is :record(tag) and @structs.drops.has(tag)
 }
 
 pub fn Pairing.purges_blocks_of(self, name: TypeName) -> Bool {
@@ -132,11 +128,7 @@ pub fn Pairing.purges_blocks_of(self, name: TypeName) -> Bool {
   claim if name is :array(_, item) { result == @purges_blocks_of(item) }
   claim if name is :void | :number(_) | :pointer(_) { not result }
 
-  match name {
-    :record(tag) => @purges.structs.has(tag)
-    :array(_, item) => @purges_blocks_of(item)
-    :void | :number(_) | :pointer(_) => false
-  }
+  name.innermost() is :record(tag) and @purges.structs.has(tag)
 }
 
 // Both names are the saved ones.

@@ -104,7 +104,10 @@ fn reached_blocks(saved: Scene, pairing: Pairing) -> List<Bool> {
     }
   }
 
-  List.filled_by(reached.size, i => reached[i] and holds_numbers(saved.blocks[i].element.name))
+  List.filled_by(
+    reached.size,
+    i => reached[i] and saved.blocks[i].element.name.innermost() is :number(_),
+  )
 }
 
 // Returns the blocks that the purged pointers in one block point to or into.
@@ -191,16 +194,6 @@ fn block_pointed_into(saved: Scene, address: u64, pointee: TypeName) -> Size? {
   }
 
   references.referent(saved, address, pointee)?.block
-}
-
-fn holds_numbers(name: TypeName) -> Bool {
-  claim if name is :array(_, item) {
-    result == holds_numbers(item)
-  } else {
-    result == (name is :number(_))
-  }
-
-  if name is :array(_, item) { holds_numbers(item) } else { name is :number(_) }
 }
 
 // A place in an element that holds a purged pointer.

@@ -4,7 +4,7 @@ part of purging
 // Whether `home` is a block of numbers that a purged pointer points to or into.
 pub spec fn is_reached(saved: Scene, pairing: Pairing, home: Int) -> Bool {
   saved.blocks.get(home) is some(block)
-    and holds_numbers(block.element.name)
+    and block.element.name.holds_numbers()
     and any place: Reference { is_purged_pointer_into(saved, pairing, place, home) }
 }
 

@@ -25,7 +25,7 @@ pub fn element_types(
 
   // How many levels of each type, from the outside in, no pointer has decided yet.
   var open_levels = saved.blocks.map(block => {
-    if is_loose(block.element.name) { level_count(block.element.name) } else { 0 }
+    if block.element.name.is_loose() { level_count(block.element.name) } else { 0 }
   })
 
   var open_count = open_levels.count(levels => levels > 0)
@@ -41,7 +41,7 @@ pub fn element_types(
     // No decision changes a block's kind, since only a loose block is ever open.
     invariant every i, block in saved.blocks { may_become(pairing, block.element.name, types[i]) }
     invariant every i, block in saved.blocks {
-      if open_levels[i] > 0 { not holds_structs(block.element.name) }
+      if open_levels[i] > 0 { not block.element.name.holds_structs() }
     }
 
     // The pointers in a block that's dropped decide nothing.
@@ -91,21 +91,7 @@ fn agree_from(level: Int, one: TypeName, other: TypeName) -> Bool {
 // A block of structs keeps its type, under its new name, and any other stays the same kind of
 // value.
 pub spec fn may_become(pairing: Pairing, name: TypeName, new: TypeName) -> Bool {
-  new == pairing.renamed(name) or (not holds_structs(name) and pairing.converts(name, new))
-}
-
-pub spec fn holds_structs(name: TypeName) -> Bool {
-  if name is :array(_, item) { holds_structs(item) } else { name is :record(_) }
-}
-
-pub fn is_loose(name: TypeName) -> Bool {
-  claim result == not holds_structs(name)
-
-  match name {
-    :array(_, item) => is_loose(item)
-    :record(_) => false
-    :void | :number(_) | :pointer(_) => true
-  }
+  new == pairing.renamed(name) or (not name.holds_structs() and pairing.converts(name, new))
 }
 
 pub data Pointer { address: u64, pointee: read TypeName, new_pointee: read TypeName }

@@ -32,6 +32,32 @@ pub fn TypeName.depth(self) -> Int {
   }
 }
 
+// What's left of a type without the arrays around it, as `*u8` is of `[2][3]*u8`.
+pub fn TypeName.innermost(self) -> read TypeName {
+  from self
+
+  claim if self is :array(_, item) { result == item.innermost() } else { result == self }
+  claim (result is :record(_)) == @holds_structs()
+  claim (result is :number(_)) == @holds_numbers()
+
+  if self is :array(_, item) { item.innermost() } else { self }
+}
+
+pub spec fn TypeName.holds_structs(self) -> Bool {
+  if self is :array(_, item) { item.holds_structs() } else { self is :record(_) }
+}
+
+pub spec fn TypeName.holds_numbers(self) -> Bool {
+  if self is :array(_, item) { item.holds_numbers() } else { self is :number(_) }
+}
+
+// A loose block is one of numbers or pointers, or of arrays of them.
+pub fn TypeName.is_loose(self) -> Bool {
+  claim result == not @holds_structs()
+
+  @innermost() is not :record(_)
+}
+
 const word_characters = ascii_set_where(c => c is 'a'..='z' | 'A'..='Z' | '0'..='9' | '_')
 
 pub fn parse_word(edit input: scan.Scanner) -> Str { input.eat_word(word_characters) }
@@ -88,6 +114,12 @@ test "a type is read from the outside in, and is spelled as it's read" {
   expect of_text(" [4] * Vertex") == :array(4, :pointer(:record("Vertex")))
   text = each("f32", "*void", "**Mesh", "*[3]f64", "[2][3]char")
   expect of_text(text).spelling() == text
+}
+
+test "the innermost type is inside every array, but not behind a pointer" {
+  inner = each("u8", "Mesh", "*[2]Mesh")
+  name = of_text("{each("", "[2]", "[2][3]")}{inner}")
+  expect name.innermost().spelling() == inner and name.is_loose() == (inner != "Mesh")
 }
 
 test "a malformed type is refused" {
