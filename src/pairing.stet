@@ -1,15 +1,18 @@
 // What the target calls each of one scene's structs and fields, once the rules are applied.
 import ./catalog { Catalog }
-import ./rules { BadRule, Changes, Purges, Rules }
+import ./rules { BadRule, Changes, Rules }
 import ./shapes { Field, Record }
 import ./type_names { TypeName }
 
 pub type Pairing {
   pub readonly structs: Changes,
-  pub readonly purges: Purges,
 
   // For each saved struct that has rules for its fields, the new name of each that isn't dropped.
   fields: Map<Text, Map<Text, Text>>,
+
+  // Which of the dropped fields are purged, by their struct's name in the target. It's worked out
+  // from the rules, which may be too many to copy.
+  purged_fields: Map<Text, Set<Text>>,
 }
   // No two of a struct's fields go to one place.
   claim every _, names in @fields { are_distinct(names) }
@@ -21,7 +24,7 @@ spec fn are_distinct(names: Map<Text, Text>) -> Bool {
 }
 
 // The pairing when there are no rules.
-pub const same_names = Pairing { structs: Changes {}, purges: Purges {}, fields: Map() }
+pub const same_names = Pairing { structs: Changes {}, fields: Map(), purged_fields: Map() }
 
 // Refuses a rename that gives one name to two of the scene's structs, or to two undropped fields
 // of one.
@@ -37,7 +40,13 @@ pub fn Pairing.new(rules: Rules, saved: Catalog) -> Pairing {
     }
   }
 
-  claim if succeeds { identical(result.purges, rules.purges) }
+  // It purges just what the rules do.
+  claim if succeeds { result.has_purges() == rules.has_purges() }
+  claim every owner: Text, name: Text {
+    if succeeds {
+      result.purges_field(owner, name) == rules.purges_field(owner, name)
+    }
+  }
 
   names = saved.struct_names()
   _ = new_names(names, rules.structs)
@@ -60,7 +69,24 @@ pub fn Pairing.new(rules: Rules, saved: Catalog) -> Pairing {
     fields[name] = new_names(kept, changes)
   }
 
-  Pairing { structs: rules.structs, purges: rules.purges, fields }
+  Pairing { structs: rules.structs, fields, purged_fields: purged_fields_of(rules) }
+}
+
+fn purged_fields_of(rules: Rules) -> Map<Text, Set<Text>> {
+  claim every owner: Text {
+    result.has(owner) == (rules.fields.get(owner) is some(changes) and changes.has_purges())
+  }
+
+  claim every owner, names in result, name: Text {
+    names.has(name) == rules.fields[owner].purges(name)
+  }
+
+  var purged = Map<Text, Set<Text>>()
+  for owner, changes in rules.fields {
+    if changes.has_purges() { purged[owner] = changes.purged_names() }
+  }
+
+  purged
 }
 
 fn new_names(names: [Text], changes: Changes) -> Map<Text, Text> {
@@ -124,17 +150,19 @@ pub fn Pairing.drops_blocks_of(self, name: TypeName) -> Bool {
 }
 
 pub fn Pairing.purges_blocks_of(self, name: TypeName) -> Bool {
-  claim if name is :record(tag) { result == @purges.structs.has(tag) }
+  claim if name is :record(tag) { result == @structs.purges(tag) }
   claim if name is :array(_, item) { result == @purges_blocks_of(item) }
   claim if name is :void | :number(_) | :pointer(_) { not result }
 
-  name.innermost() is :record(tag) and @purges.structs.has(tag)
+  name.innermost() is :record(tag) and @structs.purges(tag)
 }
 
 // Both names are the saved ones.
 pub fn Pairing.purges_field(self, owner: Str, name: Str) -> Bool {
-  @purges.fields.get(@struct_name(owner)) is some(names) and names.has(name)
+  @purged_fields.get(@struct_name(owner)) is some(names) and names.has(name)
 }
+
+pub fn Pairing.has_purges(self) -> Bool { @structs.has_purges() or not @purged_fields.is_empty() }
 
 // Returns the field of `new` that's paired with a field of the saved struct `owner`.
 pub inline fn Pairing.partner(self, owner: Str, name: Str, new: Record) -> read Field? {

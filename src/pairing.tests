@@ -1,4 +1,5 @@
 import ./catalog
+import ./rules { Drop }
 import ./type_names { of_text }
 
 const saved_text = `
@@ -54,7 +55,7 @@ test "a dropped field leaves its name free, but a dropped struct doesn't" {
 
   // `rules.parse` refuses these two together, so the drop is added afterward.
   var parsed = rules.parse("rename A to B", catalog.parse(target_text))
-  parsed.structs.drops.add("B")
+  parsed.structs.drops["B"] = each(Drop.all)
   expect Pairing(parsed, catalog.parse(saved_text)) fails BadRule {
     line: 1,
     message: "the scene's A and B would both be named B",

@@ -84,7 +84,7 @@ pub fn Placement.new(saved: Scene, target: Catalog, pairing: Pairing = same_name
     }
   }
 
-  claim if succeeds and pairing.purges.is_empty() { not result.purged.has(true) }
+  claim if succeeds and not pairing.has_purges() { not result.purged.has(true) }
 
   // A block is kept, in the target's layout, exactly when the target has a layout for its type and
   // no rule drops or purges it.

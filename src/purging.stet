@@ -19,9 +19,9 @@ pub fn purged_blocks(saved: Scene, elements: [Frozen<Shape>?], pairing: Pairing)
       == (is_reached(saved, pairing, home) and not is_shared(saved, elements, pairing, home))
   }
 
-  claim if pairing.purges.is_empty() { not result.has(true) }
+  claim if not pairing.has_purges() { not result.has(true) }
 
-  if pairing.purges.is_empty() {
+  if not pairing.has_purges() {
     prove every home: Size { not is_reached(saved, pairing, home) } by {
       prove every place: Reference { not is_purged_pointer_into(saved, pairing, place, home) } by {
         if saved.blocks.get(place.block) is some(block) {

@@ -80,7 +80,7 @@ pub spec fn has_element_in(
 }
 
 proof fn no_struct_is_purged(pairing: Pairing, name: TypeName) {
-  require pairing.purges.is_empty()
+  require not pairing.has_purges()
 
   claim not pairing.purges_blocks_of(name)
 
@@ -88,7 +88,7 @@ proof fn no_struct_is_purged(pairing: Pairing, name: TypeName) {
 }
 
 proof fn no_field_is_purged(pairing: Pairing, route: Route) {
-  require pairing.purges.is_empty()
+  require not pairing.has_purges()
 
   claim not has_purged_field(pairing, route)
 }

@@ -67,12 +67,11 @@ test "a name that's dropped can have no other rule" {
     == "2: a has already been renamed or dropped"
 }
 
-test "a purge is a drop, and is also listed as a purge" {
+test "a purge is recorded as a kind of drop" {
   rules = parsed("purge Undo\ndrop Redo\npurge Light.cache\ndrop Light.gpu")
-  expect rules.purges.structs.keys() == ["Undo"]
-  expect rules.purges.fields.size == 1 and rules.purges.fields["Light"].keys() == ["cache"]
-  expect Rules { ..rules, purges: Purges {} }
-    == parsed("drop Undo\ndrop Redo\ndrop Light.cache\ndrop Light.gpu")
+  structs = Changes { drops: Map.of_pairs([("Undo", Drop.purge), ("Redo", Drop.plain)]) }
+  light = Changes { drops: Map.of_pairs([("cache", Drop.purge), ("gpu", Drop.plain)]) }
+  expect rules == Rules { structs, fields: Map.of_pairs([("Light", light)]) }
 }
 
 test "a purge is refused wherever a drop would be" {
