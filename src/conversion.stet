@@ -7,7 +7,7 @@ import ./numbers { Number }
 import ./pairing { Pairing, same_names }
 import ./placement { NewBlock, Placement }
 import ./pointers { Translated }
-import ./references { Reference }
+import ./references { Pointer, Reference }
 import ./routes { Route, new_offset_along, new_shape_along, offset_along, shape_along }
 import ./scene { Block, Scene }
 import ./shapes {
@@ -314,19 +314,21 @@ fn Converter.convert_pointer(
   from value
 
   spec job = (old self).job(value.block)
+  spec saved_pointer = job.pointer_at(value.at, pointee, new_pointee)
   proved require value.shape.name == :pointer(pointee)
 
-  claim pointer_in(memory, @target) == (job.pointer_at(value.at, pointee, new_pointee) else 0)
+  claim pointer_in(memory, @target) == (job.new_address(saved_pointer) else 0)
   claim every notice: Notice {
     @report.has(notice)
       == ((old @report).has(notice)
-        or job.nulls(value.at, pointee, new_pointee, notice)
-        or (job.guesses(value.at, pointee, new_pointee) and notice == :lost(value.site, :guessed)))
+        or job.nulls(value.at, saved_pointer, notice)
+        or (job.guesses(saved_pointer) and notice == :lost(value.site, :guessed)))
   }
 
   source = @saved.catalog.machine
   address = source.order.load(value.block.bytes, value.at, source.pointer)
-  translated = pointers.translate(@saved, @placed, address, pointee, new_pointee) catch reason {
+  pointer = Pointer { address, pointee, new_pointee }
+  translated = pointers.translate(@saved, @placed, pointer) catch reason {
     place = place_of(@saved, value)
     @report.add_pointer(Nulled { place, address, reason })
     Translated { address: 0, is_guess: false }

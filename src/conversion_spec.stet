@@ -111,8 +111,8 @@ spec fn is_converted(
   memory.size == new.size and match (shape.parts, new.parts) {
     (:number(number), :number(new_number)) =>
       job.number_at(at, number, new_number)?.word == job.target.order.word_in(memory)
-    (:pointer(pointee), :pointer(new_pointee)) =>
-      pointer_in(memory, job.target) == (job.pointer_at(at, pointee, new_pointee) else 0)
+    (:pointer(pointee), :pointer(new_pointee)) => pointer_in(memory, job.target)
+      == (job.new_address(job.pointer_at(at, pointee, new_pointee)) else 0)
     (:array(length, item), :array(new_length, new_item)) => if are_texts(item, new_item) {
       is_text_converted(bytes_at(job.block.bytes, at, length), memory)
     } else {
@@ -210,8 +210,10 @@ spec fn owes(job: Job, at: Int, shape: Shape, site: Site, new: Shape, notice: No
   match (shape.parts, new.parts) {
     (:number(number), :number(new_number)) =>
       job.number_at(at, number, new_number)?.is_exact == false and notice == :lost(site, :rounded)
-    (:pointer(pointee), :pointer(new_pointee)) => job.nulls(at, pointee, new_pointee, notice)
-      or (job.guesses(at, pointee, new_pointee) and notice == :lost(site, :guessed))
+    (:pointer(pointee), :pointer(new_pointee)) => {
+      pointer = job.pointer_at(at, pointee, new_pointee)
+      job.nulls(at, pointer, notice) or (job.guesses(pointer) and notice == :lost(site, :guessed))
+    }
     (:array(length, item), :array(new_length, new_item)) => if are_texts(item, new_item) {
       text_owes(bytes_at(job.block.bytes, at, length), new_length, site, notice)
     } else {
@@ -298,7 +300,9 @@ spec fn Job.word_at(self, at: Int, width: Width) -> u64 {
   @saved.catalog.machine.order.load(@block.bytes, at, width)
 }
 
-spec fn Job.address_at(self, at: Int) -> u64 { @word_at(at, @saved.catalog.machine.pointer) }
+spec fn Job.pointer_at(self, at: Int, pointee: TypeName, new_pointee: TypeName) -> Pointer {
+  Pointer { address: @word_at(at, @saved.catalog.machine.pointer), pointee, new_pointee }
+}
 
 spec fn Job.number_at(self, at: Int, number: Number, new: Number) -> numbers.ConvertedNumber? {
   opaque
@@ -312,34 +316,30 @@ spec fn Job.number_at(self, at: Int, number: Number, new: Number) -> numbers.Con
 }
 
 // This is none if the pointer has to become null.
-spec fn Job.pointer_at(self, at: Int, pointee: TypeName, new: TypeName) -> u64? {
+spec fn Job.new_address(self, pointer: Pointer) -> u64? {
   opaque
 
-  address = @address_at(at)
-  if not pointers.translate(@saved, @placed, address, pointee, new) returns _ { return none }
-  some(pointers.translate(@saved, @placed, address, pointee, new).address) catch _ { none }
+  if not pointers.translate(@saved, @placed, pointer) returns _ { return none }
+  some(pointers.translate(@saved, @placed, pointer).address) catch _ { none }
 }
 
 // Whether the pointer has to become null, and the notice has its place, its address and the reason.
-spec fn Job.nulls(self, at: Int, pointee: TypeName, new: TypeName, notice: Notice) -> Bool {
+spec fn Job.nulls(self, at: Int, pointer: Pointer, notice: Notice) -> Bool {
   opaque
 
   :nulled(nulled) = notice else return false
-  own_type = TypeName.pointer(pointee)
-  @pointer_at(at, pointee, new) is none
+  own_type = TypeName.pointer(pointer.pointee)
+  @new_address(pointer) is none
     and references.means(@saved, u64.wrap(@block.address + at), :of_type(own_type), nulled.place)
-    and nulled.address == @address_at(at)
-    and if pointers.translate(@saved, @placed, @address_at(at), pointee, new) fails reason {
-      nulled.reason == reason
-    }
+    and nulled.address == pointer.address
+    and if pointers.translate(@saved, @placed, pointer) fails reason { nulled.reason == reason }
 }
 
 // Whether the pointer is kept, but only by a guess.
-spec fn Job.guesses(self, at: Int, pointee: TypeName, new: TypeName) -> Bool {
+spec fn Job.guesses(self, pointer: Pointer) -> Bool {
   opaque
 
-  @pointer_at(at, pointee, new) is some(kept)
-    and pointers.is_guess(@saved, @placed, @address_at(at), pointee, new, kept)
+  @new_address(pointer) is some(kept) and pointers.is_guess(@saved, @placed, pointer, kept)
 }
 
 spec fn pointer_in(memory: [u8], target: Machine) -> Int {

@@ -4,8 +4,8 @@ import ./catalog { Catalog }
 import ./pairing { Pairing, same_names }
 import ./pointers
 import ./purging
-import ./references { Reference }
-import ./retyping { Pointer }
+import ./references { Pointer, Reference }
+import ./retyping
 import ./scene { Block, Scene }
 import ./shapes { Shape }
 

@@ -1,12 +1,12 @@
 // Translates one pointer from the saved scene's addresses to the target's.
 import ./pairing { Pairing }
 import ./placement { Placement }
-import ./references { Miss, Reference, is_end_pointer, is_saved, means, old_address, old_shape }
-import ./retyping { Pointer }
+import ./references {
+  Pointer, Reference, is_end_pointer, is_saved, means, old_address, old_shape, wanted_by,
+}
 import ./routes { Part, Route, Wanted, is_kept, new_offset_along, new_shape_along, offset_along }
 import ./scene { Scene }
 import ./shapes { Shape }
-import ./type_names { TypeName }
 
 part pointers_spec
 
@@ -21,22 +21,10 @@ pub table NullReason | explanation: Str {
 
 pub data Translated { address: u64, is_guess: Bool }
 
-// `pointee` is the type that the saved pointer was declared to point to, and `new_pointee` is the
-// one that the target declares.
-pub fn translate(
-  saved: Scene,
-  placed: Placement,
-  address: u64,
-  pointee: TypeName,
-  new_pointee: TypeName,
-) -> Translated {
-  spec wanted = match (pointee, new_pointee) {
-    (:void, :void) => Wanted.anything
-    (:void, _) => Wanted.becoming(new_pointee, placed.pairing)
-    else => Wanted.of_type(pointee)
-  }
-
-  spec seeks_element = address != 0 and not is_end_pointer(saved, address, pointee)
+pub fn translate(saved: Scene, placed: Placement, pointer: Pointer) -> Translated {
+  spec address = pointer.address
+  spec wanted = wanted_by(pointer, placed.pairing)
+  spec seeks_element = address != 0 and not is_end_pointer(saved, address, pointer.pointee)
 
   // The new address is that of the very element that the pointer meant, and not of another that
   // shared its old address.
@@ -47,18 +35,18 @@ pub fn translate(
   }
 
   // An end pointer never comes out pointing at anything, and no other pointer is taken for one.
-  claim (fails NullReason.past_end) == is_end_pointer(saved, address, pointee)
+  claim (fails NullReason.past_end) == is_end_pointer(saved, address, pointer.pointee)
 
   // A pointer whose element survives is kept, unless the target would read it as another type.
   claim every reference: Reference {
     if seeks_element and means(saved, address, wanted, reference) {
       new_type = new_shape(placed, reference)?.name
-      is_as_before = new_pointee == placed.pairing.renamed(pointee)
+      is_as_before = pointer.new_pointee == placed.pairing.renamed(pointer.pointee)
         and old_shape(saved, reference) is some(own)
         and new_type == placed.pairing.renamed(own.name)
       if not survives(saved, placed, reference) {
         fails NullReason.element_dropped
-      } else if new_pointee is :void or new_type == new_pointee or is_as_before {
+      } else if pointer.new_pointee is :void or new_type == pointer.new_pointee or is_as_before {
         succeeds and new_address(placed, reference) == result.address
       } else {
         fails NullReason.wrong_type
@@ -69,7 +57,6 @@ pub fn translate(
   // So a purge, which has to know before the blocks are placed, can tell which pointers need one.
   claim every number, block in saved.blocks {
     if address != 0 and block.has(address) and placed.blocks.get(number) is some(some(new)) {
-      pointer = Pointer { address, pointee, new_pointee }
       (succeeds or fails NullReason.wrong_type)
         == has_element(saved, placed.pairing, pointer, new.element)
     }
@@ -90,7 +77,7 @@ pub fn translate(
 
   // The caller is told of each guess, and of nothing else as one.
   claim if succeeds {
-    result.is_guess == is_guess(saved, placed, address, pointee, new_pointee, result.address)
+    result.is_guess == is_guess(saved, placed, pointer, result.address)
   }
 
   // Null stays null, and no other pointer becomes null unless the caller is told.
@@ -106,17 +93,17 @@ pub fn translate(
       and is_saved(saved, address)
       and every reference: Reference { old_address(saved, reference) != address })
 
-  if address == 0 { return Translated { address: 0, is_guess: false } }
+  if pointer.address == 0 { return Translated { address: 0, is_guess: false } }
 
   pairing = placed.pairing
-  (reference, part) = meant_element(saved, pairing, address, pointee, new_pointee)
+  (reference, part) = meant_element(saved, pairing, pointer)
   block = placed.blocks[reference.block] else fail NullReason.element_dropped
   new_part = kept_part(part.shape, block.element, reference.route, pairing)
 
   // A pointer that was cast is kept, as a guess, so long as neither type has changed.
-  is_allowed = new_pointee is :void
-    or new_pointee == new_part.shape.name
-    or (pairing.becomes(pointee, new_pointee)
+  is_allowed = pointer.new_pointee is :void
+    or pointer.new_pointee == new_part.shape.name
+    or (pairing.becomes(pointer.pointee, pointer.new_pointee)
       and pairing.becomes(part.shape.name, new_part.shape.name))
   if not is_allowed { fail NullReason.wrong_type }
 
@@ -124,16 +111,18 @@ pub fn translate(
   element = saved.blocks[reference.block].element
   prove every route: Route {
     meaning = Reference { ..reference, route }
-    if offset_along(element, route) == part.offset { old_address(saved, meaning) == address }
+    if offset_along(element, route) == part.offset {
+      old_address(saved, meaning) == pointer.address
+    }
   }
 
   Translated {
     address: u64(block.address + reference.index * block.element.size + new_part.offset),
-    is_guess: if pointee is :void {
-      new_pointee is :void
+    is_guess: if pointer.pointee is :void {
+      pointer.new_pointee is :void
         and not move_together(element, part.offset, block.element, new_part.offset, pairing)
     } else {
-      part.shape.name != pointee
+      part.shape.name != pointer.pointee
     },
   }
 }
@@ -143,9 +132,8 @@ pub fn translate(
 pub fn finds_element(saved: Scene, pairing: Pairing, pointer: Pointer, new_element: Shape) -> Bool {
   claim result == has_element(saved, pairing, pointer, new_element)
 
-  (pointee, new_pointee) = (pointer.pointee, pointer.new_pointee)
   {
-    (reference, part) = meant_element(saved, pairing, pointer.address, pointee, new_pointee)
+    (reference, part) = meant_element(saved, pairing, pointer)
     _ = kept_part(part.shape, new_element, reference.route, pairing)
     true
   } catch _ {
@@ -154,24 +142,18 @@ pub fn finds_element(saved: Scene, pairing: Pairing, pointer: Pointer, new_eleme
 }
 
 // Returns the saved element that a pointer means, and where that is in its block's element.
-inline fn meant_element(
-  saved: Scene,
-  pairing: Pairing,
-  address: u64,
-  pointee: TypeName,
-  new_pointee: TypeName,
-) -> (Reference, Part) {
+inline fn meant_element(saved: Scene, pairing: Pairing, pointer: Pointer) -> (Reference, Part) {
   from saved
 
   // Where the saved pointer has no type, the target's may still say which element is meant.
-  meant: Wanted = match (pointee, new_pointee) {
+  meant: Wanted = match (pointer.pointee, pointer.new_pointee) {
     (:void, :void) => :anything
-    (:void, _) => :becoming(new_pointee, pairing)
-    else => :of_type(pointee)
+    (:void, _) => :becoming(pointer.new_pointee, pairing)
+    else => :of_type(pointer.pointee)
   }
 
-  reference = references.resolve(saved, address, meant) catch miss {
-    if references.is_at_end(saved, address, pointee) { fail NullReason.past_end }
+  reference = references.resolve(saved, pointer.address, meant) catch miss {
+    if references.is_at_end(saved, pointer.address, pointer.pointee) { fail NullReason.past_end }
     match miss {
       :nothing_saved => fail NullReason.nothing_saved
       :no_element => fail NullReason.no_element
@@ -180,8 +162,11 @@ inline fn meant_element(
 
   part = routes.follow(saved.blocks[reference.block].element, reference.route)
     else panic("a reference's route was found in its block's element")
-  has_own_type = part.shape.name == pointee
-  if not has_own_type and references.is_at_end(saved, address, pointee) { fail NullReason.past_end }
+  has_own_type = part.shape.name == pointer.pointee
+  if not has_own_type and references.is_at_end(saved, pointer.address, pointer.pointee) {
+    fail NullReason.past_end
+  }
+
   (reference, part)
 }
 

@@ -12,13 +12,9 @@ fn translated(new_fields: Str, address: u64, pointee: Str, new_pointee: Str) -> 
 
   saved = scene.decode(file)
   target = catalog.parse(new_build(new_fields))
-  translate(
-    saved,
-    Placement(saved, target),
-    address,
-    of_text(pointee),
-    of_text(new_pointee),
-  ).address
+  (name, new_name) = (of_text(pointee), of_text(new_pointee))
+  pointer = Pointer { address, pointee: name, new_pointee: new_name }
+  translate(saved, Placement(saved, target), pointer).address
 }
 
 const reordered = `struct Point { y: [2]u8  x: u64 }`

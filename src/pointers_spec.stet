@@ -22,18 +22,14 @@ spec fn survives(saved: Scene, placed: Placement, reference: Reference) -> Bool 
 
 // Whether the scene can't settle that `kept` is where a pointer should go. That's so if it was
 // cast, or if it has no type in either build and something that it may have meant isn't there.
-pub spec fn is_guess(
-  saved: Scene,
-  placed: Placement,
-  address: u64,
-  pointee: TypeName,
-  new_pointee: TypeName,
-  kept: u64,
-) -> Bool {
-  if address == 0 { return false }
-  if pointee is not :void { return not references.starts_there(saved, address, pointee) }
-  new_pointee is :void and any meaning: Reference {
-    old_address(saved, meaning) == address
+pub spec fn is_guess(saved: Scene, placed: Placement, pointer: Pointer, kept: u64) -> Bool {
+  if pointer.address == 0 { return false }
+  if pointer.pointee is not :void {
+    return not references.starts_there(saved, pointer.address, pointer.pointee)
+  }
+
+  pointer.new_pointee is :void and any meaning: Reference {
+    old_address(saved, meaning) == pointer.address
       and not (survives(saved, placed, meaning) and new_address(placed, meaning) == kept)
   }
 }
@@ -48,15 +44,8 @@ pub spec fn has_element(
 ) -> Bool {
   opaque
 
-  (pointee, new_pointee) = (pointer.pointee, pointer.new_pointee)
-  wanted = match (pointee, new_pointee) {
-    (:void, :void) => Wanted.anything
-    (:void, _) => Wanted.becoming(new_pointee, pairing)
-    else => Wanted.of_type(pointee)
-  }
-
-  not is_end_pointer(saved, pointer.address, pointee) and any reference: Reference {
-    means(saved, pointer.address, wanted, reference)
+  not is_end_pointer(saved, pointer.address, pointer.pointee) and any reference: Reference {
+    means(saved, pointer.address, wanted_by(pointer, pairing), reference)
       and old_shape(saved, reference) is some(own)
       and new_shape_along(new_element, reference.route, pairing) is some(new)
       and pairing.converts(own.name, new.name)
@@ -68,12 +57,7 @@ pub type Outcome = exact | guessed | nulled(NullReason)
 
 // Only claims call this. It isn't a spec function, since `translate` isn't proved to return.
 pub fn outcome(saved: Scene, placed: Placement, pointer: Pointer) -> Outcome {
-  translated = translate(
-    saved, placed, pointer.address, pointer.pointee, pointer.new_pointee,
-  ) catch reason {
-    return :nulled(reason)
-  }
-
+  translated = translate(saved, placed, pointer) catch reason { return :nulled(reason) }
   if translated.is_guess { :guessed } else { :exact }
 }
 

@@ -1,8 +1,8 @@
 // Finds the blocks of numbers that `purge` rules take along with the pointers that they drop.
 import ./pairing { Pairing, same_names }
 import ./pointers
-import ./references { Reference, address_in, is_end_pointer, old_address }
-import ./retyping { Pointer }
+import ./references { Pointer, Reference, address_in, is_end_pointer, old_address }
+import ./retyping
 import ./routes { Route, offset_along, pointee_along }
 import ./scene { Block, Scene }
 import ./shapes { Shape }

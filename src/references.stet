@@ -1,8 +1,13 @@
 // What a saved pointer means: an element of the scene, named without any address.
+import ./pairing { Pairing }
 import ./routes { Route, Wanted, offset_along, shape_along }
 import ./scene { Scene }
 import ./shapes { Shape }
 import ./type_names { TypeName }
+
+// `pointee` is the type that the saved pointer was declared to point to, and `new_pointee` is the
+// one that the target declares.
+pub data Pointer { address: u64, pointee: read TypeName, new_pointee: read TypeName }
 
 // The part that `route` leads to, in element `index` of a block.
 pub data Reference { block: Size, index: Size, route: Route }
@@ -46,6 +51,15 @@ spec fn old_end(saved: Scene, reference: Reference) -> Int? {
 // Whether `inner` is this element, or is a part of it.
 pub spec fn Reference.contains(self, inner: Reference) -> Bool {
   @block == inner.block and @index == inner.index and @route.contains(inner.route)
+}
+
+// Which of the elements at its address a pointer asks for.
+pub spec fn wanted_by(pointer: Pointer, pairing: Pairing) -> Wanted {
+  match (pointer.pointee, pointer.new_pointee) {
+    (:void, :void) => Wanted.anything
+    (:void, _) => Wanted.becoming(pointer.new_pointee, pairing)
+    else => Wanted.of_type(pointer.pointee)
+  }
 }
 
 // Whether `reference` is the element that a pointer means. Of all those that start at its address,

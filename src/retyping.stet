@@ -5,7 +5,7 @@
 // that it points to has to become one of u32s.
 import ./catalog { Catalog }
 import ./pairing { Pairing, same_names }
-import ./references { Reference, address_in }
+import ./references { Pointer, Reference, address_in }
 import ./routes { Route, offset_along, pointee_along }
 import ./scene { Scene }
 import ./shapes { Shape }
@@ -93,8 +93,6 @@ fn agree_from(level: Int, one: TypeName, other: TypeName) -> Bool {
 pub spec fn may_become(pairing: Pairing, name: TypeName, new: TypeName) -> Bool {
   new == pairing.renamed(name) or (not name.holds_structs() and pairing.converts(name, new))
 }
-
-pub data Pointer { address: u64, pointee: read TypeName, new_pointee: read TypeName }
 
 // Returns `name` with the part at the end of `route` changed as the pointer's own type changed, or
 // none if the pointer says nothing about that part.
