@@ -4,7 +4,7 @@ import ./placement { Placement }
 import ./references {
   Pointer, Reference, is_end_pointer, is_saved, means, old_address, old_shape, wanted_by,
 }
-import ./routes { Part, Route, Wanted, is_kept, new_offset_along, new_shape_along, offset_along }
+import ./routes { Part, Route, Wanted, new_offset_along, new_shape_along, offset_along }
 import ./scene { Scene }
 import ./shapes { Shape }
 
@@ -98,7 +98,8 @@ pub fn translate(saved: Scene, placed: Placement, pointer: Pointer) -> Translate
   pairing = placed.pairing
   (reference, part) = meant_element(saved, pairing, pointer)
   block = placed.blocks[reference.block] else fail NullReason.element_dropped
-  new_part = kept_part(part.shape, block.element, reference.route, pairing)
+  new_part = surviving_part(part.shape, block.element, reference.route, pairing)
+    else fail NullReason.element_dropped
 
   // A pointer that was cast is kept, as a guess, so long as neither type has changed.
   is_allowed = pointer.new_pointee is :void
@@ -132,13 +133,8 @@ pub fn translate(saved: Scene, placed: Placement, pointer: Pointer) -> Translate
 pub fn finds_element(saved: Scene, pairing: Pairing, pointer: Pointer, new_element: Shape) -> Bool {
   claim result == has_element(saved, pairing, pointer, new_element)
 
-  {
-    (reference, part) = meant_element(saved, pairing, pointer)
-    _ = kept_part(part.shape, new_element, reference.route, pairing)
-    true
-  } catch _ {
-    false
-  }
+  (reference, part) = meant_element(saved, pairing, pointer) catch _ { return false }
+  surviving_part(part.shape, new_element, reference.route, pairing) is not none
 }
 
 // Returns the saved element that a pointer means, and where that is in its block's element.
@@ -170,18 +166,22 @@ inline fn meant_element(saved: Scene, pairing: Pairing, pointer: Pointer) -> (Re
   (reference, part)
 }
 
-// Returns what the saved `shape` at the end of `route` becomes in its block's new element, or fails
+// Returns what the saved `shape` at the end of `route` becomes in its block's new element, or none
 // if it's dropped.
-inline fn kept_part(shape: Shape, new_element: Shape, route: Route, pairing: Pairing) -> Part {
+inline fn surviving_part(
+  shape: Shape,
+  new_element: Shape,
+  route: Route,
+  pairing: Pairing,
+) -> Part? {
   from new_element
 
-  new_part = routes.follow(new_element, route, pairing) else fail NullReason.element_dropped
-  if not pairing.converts(shape.name, new_part.shape.name) { fail NullReason.element_dropped }
-  new_part
+  new_part = try routes.follow(new_element, route, pairing)
+  if pairing.converts(shape.name, new_part.shape.name) { new_part } else { none }
 }
 
-// Whether all the parts that start at `offset` are kept, and start at `new_offset`, given that the
-// outermost is and does. The others lie between it and the innermost, so that one settles it.
+// Whether all the parts that start at `offset` survive, and start at `new_offset`, given that the
+// outermost does. The others lie between it and the innermost, so that one settles it.
 fn move_together(
   shape: Shape,
   offset: Size,
@@ -191,7 +191,7 @@ fn move_together(
 ) -> Bool {
   claim result or any stray: Route {
     offset_along(shape, stray) == offset
-      and not (is_kept(shape, new, pairing, stray)
+      and not (routes.survives(shape, new, pairing, stray)
         and new_offset_along(new, stray, pairing) == new_offset)
   }
 
@@ -200,18 +200,17 @@ fn move_together(
         and new_offset_along(new, outer, pairing) == new_offset
         and outer.contains(other)
         and offset_along(shape, other) == offset {
-      is_kept(shape, new, pairing, other) and new_offset_along(new, other, pairing) == new_offset
+      routes.survives(shape, new, pairing, other)
+        and new_offset_along(new, other, pairing) == new_offset
     }
   } by {
-    routes.outer_is_kept_if_inner_is(shape, new, pairing, outer, other)
+    routes.outer_survives_if_inner_does(shape, new, pairing, outer, other)
     if routes.innermost(shape, offset) is some(inner) {
-      routes.outer_is_kept_if_inner_is(shape, new, pairing, other, inner)
+      routes.outer_survives_if_inner_does(shape, new, pairing, other, inner)
     }
   }
 
   route = routes.innermost(shape, offset) else panic("a part starts at this offset")
   part = routes.follow(shape, route) else panic("the route was found in this shape")
-  routes.follow(new, route, pairing) is some(new_part)
-    and new_part.offset == new_offset
-    and pairing.converts(part.shape.name, new_part.shape.name)
+  surviving_part(part.shape, new, route, pairing)?.offset == new_offset
 }

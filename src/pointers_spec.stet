@@ -13,11 +13,21 @@ spec fn new_shape(placed: Placement, reference: Reference) -> Shape? {
   new_shape_along(block.element, reference.route, placed.pairing)
 }
 
-// Whether the target still has an element, as the same kind of value.
+// Whether the target still has an element, if the elements of its block become `new_element`s.
+spec fn survives_in(
+  saved: Scene,
+  pairing: Pairing,
+  reference: Reference,
+  new_element: Shape,
+) -> Bool {
+  saved.blocks.get(reference.block) is some(block)
+    and routes.survives(block.element, new_element, pairing, reference.route)
+}
+
+// The same, once the blocks have been placed.
 spec fn survives(saved: Scene, placed: Placement, reference: Reference) -> Bool {
-  old_shape(saved, reference) is some(shape)
-    and new_shape(placed, reference) is some(new)
-    and placed.pairing.converts(shape.name, new.name)
+  placed.blocks.get(reference.block) is some(some(block))
+    and survives_in(saved, placed.pairing, reference, block.element)
 }
 
 // Whether the scene can't settle that `kept` is where a pointer should go. That's so if it was
@@ -46,9 +56,7 @@ pub spec fn has_element(
 
   not is_end_pointer(saved, pointer.address, pointer.pointee) and any reference: Reference {
     means(saved, pointer.address, wanted_by(pointer, pairing), reference)
-      and old_shape(saved, reference) is some(own)
-      and new_shape_along(new_element, reference.route, pairing) is some(new)
-      and pairing.converts(own.name, new.name)
+      and survives_in(saved, pairing, reference, new_element)
   }
 }
 

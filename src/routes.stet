@@ -125,22 +125,22 @@ pub proof fn whole_converts_if_part_does(shape: Shape, new: Shape, pairing: Pair
 }
 
 // Whether `new` still has the part that a route leads to, as the same kind of value.
-pub spec fn is_kept(shape: Shape, new: Shape, pairing: Pairing, route: Route) -> Bool {
+pub spec fn survives(shape: Shape, new: Shape, pairing: Pairing, route: Route) -> Bool {
   shape_along(shape, route) is some(part)
     and new_shape_along(new, route, pairing) is some(new_part)
     and pairing.converts(part.name, new_part.name)
 }
 
-// If a part is kept, so is each that it's inside, and none of those starts after it.
-pub proof fn outer_is_kept_if_inner_is(
+// If a part survives, so does each that it's inside, and none of those starts after it.
+pub proof fn outer_survives_if_inner_does(
   shape: Shape,
   new: Shape,
   pairing: Pairing,
   outer: Route,
   inner: Route,
 ) {
-  claim if outer.contains(inner) and is_kept(shape, new, pairing, inner) {
-    is_kept(shape, new, pairing, outer)
+  claim if outer.contains(inner) and survives(shape, new, pairing, inner) {
+    survives(shape, new, pairing, outer)
       and new_offset_along(new, outer, pairing) is some(start)
       and new_offset_along(new, inner, pairing) is some(inner_start)
       and start <= inner_start
@@ -151,7 +151,7 @@ pub proof fn outer_is_kept_if_inner_is(
       and new.parts is :array(_, new_item)
       and outer is :item(_, rest)
       and inner is :item(_, inner_rest) {
-    outer_is_kept_if_inner_is(item, new_item, pairing, rest, inner_rest)
+    outer_survives_if_inner_does(item, new_item, pairing, rest, inner_rest)
   }
 
   if shape.parts is :record(record)
@@ -160,7 +160,7 @@ pub proof fn outer_is_kept_if_inner_is(
       and inner is :field(_, _, inner_rest) {
     if record.field_named(name) is some(field)
         and pairing.partner(owner, name, new_record) is some(partner) {
-      outer_is_kept_if_inner_is(field.shape, partner.shape, pairing, rest, inner_rest)
+      outer_survives_if_inner_does(field.shape, partner.shape, pairing, rest, inner_rest)
     }
   }
 }
