@@ -1,10 +1,9 @@
 // A scene as text, for a person to read. Pointers are shown by what they reach, so the listings of
 // a scene before and after a conversion can be compared.
 import codec
-import ./references
+import ./references { Pointer }
 import ./scene { Block, Scene }
 import ./shapes { Shape }
-import ./type_names { TypeName }
 
 // Passes the listing to `add`, a few lines at a time.
 pub fn write<E>(saved: Scene, add: fn([u8]) fails E) {
@@ -31,8 +30,10 @@ fn add_value(edit line: Text, saved: Scene, shape: Shape, memory: [u8]) {
   machine = saved.catalog.machine
   match shape.parts {
     :number(number) => line.add(number.show(machine.order.load(memory, 0, number.width)))
-    :pointer(pointee) =>
-      line.add(pointer_text(saved, machine.order.load(memory, 0, machine.pointer), pointee))
+    :pointer(pointee) => {
+      address = machine.order.load(memory, 0, machine.pointer)
+      line.add(pointer_text(saved, Pointer.as_saved(address, pointee)))
+    }
     :array(length, item) if item.parts is :number(:char) => line.add(quoted(memory[..length]))
     :array(length, item) => {
       line.add("[")
@@ -55,11 +56,13 @@ fn add_value(edit line: Text, saved: Scene, shape: Shape, memory: [u8]) {
   }
 }
 
-fn pointer_text(saved: Scene, address: u64, pointee: TypeName) -> Text {
-  if address == 0 { return "null" }
-  reference =
-    references.referent(saved, address, pointee) else return "dangling(0x{address.hex(1)})"
-  "&{reference.spelling()}"
+fn pointer_text(saved: Scene, pointer: Pointer) -> Text {
+  if pointer.address == 0 { return "null" }
+  found = references.referent(saved, pointer) catch _ {
+    return "dangling(0x{pointer.address.hex(1)})"
+  }
+
+  "&{found.reference.spelling()}"
 }
 
 // Only the zeros at the end are left out, so that anything after a text's terminator is shown too.

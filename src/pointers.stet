@@ -2,15 +2,16 @@
 import ./pairing { Pairing }
 import ./placement { Placement }
 import ./references {
-  Pointer, Reference, is_end_pointer, is_saved, means, old_address, old_shape, wanted_by,
+  Dangling, Pointer, Reference, Referent, is_end_pointer, is_saved, means, old_address, old_shape,
+  wanted_by,
 }
-import ./routes { Part, Route, Wanted, new_offset_along, new_shape_along, offset_along }
+import ./routes { Part, Route, new_offset_along, new_shape_along, offset_along }
 import ./scene { Scene }
 import ./shapes { Shape }
 
 part pointers_spec
 
-// Why a pointer has to become null.
+// Why a pointer has to become null. With the first three, it was already dangling.
 pub table NullReason | explanation: Str {
   nothing_saved      | "points to nothing saved"
   past_end           | "points just past the end of an array or a block"
@@ -96,7 +97,10 @@ pub fn translate(saved: Scene, placed: Placement, pointer: Pointer) -> Translate
   if pointer.address == 0 { return Translated { address: 0, is_guess: false } }
 
   pairing = placed.pairing
-  (reference, part) = meant_element(saved, pairing, pointer)
+  Referent { reference, part } = references.referent(saved, pointer, pairing) catch dangling {
+    fail reason_to_report(saved, pointer, dangling)
+  }
+
   block = placed.blocks[reference.block] else fail NullReason.element_dropped
   new_part = surviving_part(part.shape, block.element, reference.route, pairing)
     else fail NullReason.element_dropped
@@ -133,37 +137,18 @@ pub fn translate(saved: Scene, placed: Placement, pointer: Pointer) -> Translate
 pub fn finds_element(saved: Scene, pairing: Pairing, pointer: Pointer, new_element: Shape) -> Bool {
   claim result == has_element(saved, pairing, pointer, new_element)
 
-  (reference, part) = meant_element(saved, pairing, pointer) catch _ { return false }
-  surviving_part(part.shape, new_element, reference.route, pairing) is not none
+  found = references.referent(saved, pointer, pairing) catch _ { return false }
+  surviving_part(found.part.shape, new_element, found.reference.route, pairing) is not none
 }
 
-// Returns the saved element that a pointer means, and where that is in its block's element.
-inline fn meant_element(saved: Scene, pairing: Pairing, pointer: Pointer) -> (Reference, Part) {
-  from saved
-
-  // Where the saved pointer has no type, the target's may still say which element is meant.
-  meant: Wanted = match (pointer.pointee, pointer.new_pointee) {
-    (:void, :void) => :anything
-    (:void, _) => :becoming(pointer.new_pointee, pairing)
-    else => :of_type(pointer.pointee)
+// An end pointer is reported as one even if it's also in padding or in no block. That takes another
+// search, which `referent` leaves to the one caller that needs a reason.
+inline fn reason_to_report(saved: Scene, pointer: Pointer, dangling: Dangling) -> NullReason {
+  if dangling is :past_end or references.is_at_end(saved, pointer.address, pointer.pointee) {
+    return :past_end
   }
 
-  reference = references.resolve(saved, pointer.address, meant) catch miss {
-    if references.is_at_end(saved, pointer.address, pointer.pointee) { fail NullReason.past_end }
-    match miss {
-      :nothing_saved => fail NullReason.nothing_saved
-      :no_element => fail NullReason.no_element
-    }
-  }
-
-  part = routes.follow(saved.blocks[reference.block].element, reference.route)
-    else panic("a reference's route was found in its block's element")
-  has_own_type = part.shape.name == pointer.pointee
-  if not has_own_type and references.is_at_end(saved, pointer.address, pointer.pointee) {
-    fail NullReason.past_end
-  }
-
-  (reference, part)
+  if dangling is :nothing_saved { :nothing_saved } else { :no_element }
 }
 
 // Returns what the saved `shape` at the end of `route` becomes in its block's new element, or none

@@ -193,7 +193,8 @@ fn block_pointed_into(saved: Scene, address: u64, pointee: TypeName) -> Size? {
     (result == home) == points_into(saved, address, pointee, home)
   }
 
-  references.referent(saved, address, pointee)?.block
+  found = references.referent(saved, Pointer.as_saved(address, pointee)) catch _ { return none }
+  found.reference.block
 }
 
 // A place in an element that holds a purged pointer.

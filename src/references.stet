@@ -1,6 +1,6 @@
 // What a saved pointer means: an element of the scene, named without any address.
-import ./pairing { Pairing }
-import ./routes { Route, Wanted, offset_along, shape_along }
+import ./pairing { Pairing, same_names }
+import ./routes { Part, Route, Wanted, offset_along, shape_along }
 import ./scene { Scene }
 import ./shapes { Shape }
 import ./type_names { TypeName }
@@ -9,10 +9,21 @@ import ./type_names { TypeName }
 // one that the target declares.
 pub data Pointer { address: u64, pointee: read TypeName, new_pointee: read TypeName }
 
+// A pointer by itself, with no target to change its type.
+pub fn Pointer.as_saved(address: u64, pointee: TypeName) -> Pointer {
+  from pointee
+
+  Pointer { address, pointee, new_pointee: pointee }
+}
+
 // The part that `route` leads to, in element `index` of a block.
 pub data Reference { block: Size, index: Size, route: Route }
 
-pub type Miss = nothing_saved | no_element
+// The element that a pointer means, and where that is in its block's element.
+pub data Referent { reference: Reference, part: Part }
+
+// Why a pointer means no element.
+pub type Dangling = nothing_saved | past_end | no_element
 
 // Returns the address of a reference's element in the editor that saved the scene.
 pub spec fn old_address(saved: Scene, reference: Reference) -> Int? {
@@ -137,9 +148,10 @@ pub fn resolve(saved: Scene, address: u64, wanted: Wanted) -> Reference {
     every other: Reference { old_address(saved, other) != address }
   }
 
-  claim (fails Miss.nothing_saved) == not is_saved(saved, address)
+  claim (fails Dangling.nothing_saved) == not is_saved(saved, address)
+  claim never fails Dangling.past_end
 
-  spot = saved.addresses.find(address) else fail Miss.nothing_saved
+  spot = saved.addresses.find(address) else fail Dangling.nothing_saved
   element = saved.blocks[spot.block].element
   (index, offset) = (Size(spot.offset) / element.size, Size(spot.offset) % element.size)
   prove every other: Reference {
@@ -148,7 +160,7 @@ pub fn resolve(saved: Scene, address: u64, wanted: Wanted) -> Reference {
 
   route = routes.locate(element, offset, wanted)
     else routes.locate(element, offset, :anything)
-    else fail Miss.no_element
+    else fail Dangling.no_element
   Reference { block: spot.block, index, route }
 }
 
@@ -172,24 +184,33 @@ pub fn is_at_end(saved: Scene, address: u64, item: TypeName) -> Bool {
   true
 }
 
-// Returns the element that a pointer means, or none if it dangles, as an end pointer does.
-pub fn referent(saved: Scene, address: u64, pointee: TypeName) -> Reference? {
+// Returns the element that a pointer means, or fails if it dangles, as an end pointer does.
+pub inline fn referent(saved: Scene, pointer: Pointer, pairing: Pairing = same_names) -> Referent {
   from saved
 
-  claim match result {
-    some(reference) => means(saved, address, :of_type(pointee), reference)
-      and not is_end_pointer(saved, address, pointee)
-    none => is_end_pointer(saved, address, pointee)
-      or every other: Reference { old_address(saved, other) != address }
+  claim if succeeds {
+    means(saved, pointer.address, wanted_by(pointer, pairing), result.reference)
   }
 
-  reference = resolve(saved, address, :of_type(pointee)) catch _ { return none }
-  if pointee is :void { return reference }
+  claim fails
+    == (is_end_pointer(saved, pointer.address, pointer.pointee)
+      or every other: Reference { old_address(saved, other) != pointer.address })
 
+  // Where the saved pointer has no type, the target's may still say which element is meant.
+  wanted: Wanted = match (pointer.pointee, pointer.new_pointee) {
+    (:void, :void) => :anything
+    (:void, _) => :becoming(pointer.new_pointee, pairing)
+    else => :of_type(pointer.pointee)
+  }
+
+  reference = resolve(saved, pointer.address, wanted)
   part = routes.follow(saved.blocks[reference.block].element, reference.route)
     else panic("a reference's route was found in its block's element")
-  if part.shape.name != pointee and is_at_end(saved, address, pointee) { return none }
-  reference
+  if part.shape.name != pointer.pointee and is_at_end(saved, pointer.address, pointer.pointee) {
+    fail Dangling.past_end
+  }
+
+  Referent { reference, part }
 }
 
 pub fn Reference.spelling(self) -> Text { "#{@block}[{@index}]{@route.spelling()}" }
