@@ -8,6 +8,7 @@ import ./references { Pointer, Reference }
 import ./retyping
 import ./scene { Block, Scene }
 import ./shapes { Shape }
+import ./slots
 
 pub data NewBlock { address: Size, count: Size, element: Frozen<Shape> }
 
@@ -152,7 +153,7 @@ pub proof fn purge_reports_as_drop_does(
       and identical(dropped.pairing, pairing)
       and dropped.has_layouts(new_elements(saved, target, pairing))
       and purged.blocks.get(place.block) is some(some(holder))
-      and retyping.is_pointer_at(saved, place, holder.element, pairing, pointer)
+      and slots.is_pointer_at(saved, place, :paired_with(holder.element), pairing, pointer)
       and pointers.outcome(saved, purged, pointer) returns after_purge
       and pointers.outcome(saved, dropped, pointer) returns after_drop {
     after_purge == after_drop
@@ -162,7 +163,7 @@ pub proof fn purge_reports_as_drop_does(
       and identical(dropped.pairing, pairing)
       and dropped.has_layouts(new_elements(saved, target, pairing))
       and purged.blocks.get(place.block) is some(some(holder))
-      and retyping.is_pointer_at(saved, place, holder.element, pairing, pointer) {
+      and slots.is_pointer_at(saved, place, :paired_with(holder.element), pairing, pointer) {
     elements = new_elements(saved, target, pairing)
     prove identical(elements[place.block], some(holder.element))
     prove every home: Size {

@@ -14,28 +14,24 @@ spec fn is_purged_pointer_into(
   place: Reference,
   home: Int,
 ) -> Bool {
-  saved.blocks.get(place.block) is some(block)
-    and (pairing.purges_blocks_of(block.element.name) or has_purged_field(pairing, place.route))
-    and pointee_along(block.element, place.route, same_names) is some(pointee)
-    and address_in(saved, place) is some(address)
-    and points_into(saved, address, pointee, home)
-}
-
-// An end pointer doesn't count, and nor does one where no element starts.
-spec fn points_into(saved: Scene, address: u64, pointee: TypeName, home: Int) -> Bool {
-  opaque
-
-  not is_end_pointer(saved, address, pointee) and any element: Reference {
-    element.block == home and old_address(saved, element) == address
+  any pointer: Pointer {
+    is_purged_at(saved, pairing, place, pointer) and points_into(saved, pointer, home)
   }
 }
 
-spec fn has_purged_field(pairing: Pairing, route: Route) -> Bool {
-  match route {
-    :here => false
-    :item(_, rest) => has_purged_field(pairing, rest)
-    :field(owner, name, rest) =>
-      pairing.purges_field(owner, name) or has_purged_field(pairing, rest)
+// Whether the saved scene has this pointer at `place`, and a rule purges it.
+spec fn is_purged_at(saved: Scene, pairing: Pairing, place: Reference, pointer: Pointer) -> Bool {
+  saved.blocks.get(place.block) is some(block)
+    and (pairing.purges_blocks_of(block.element.name) or has_purged_field(pairing, place.route))
+    and slots.is_pointer_at(saved, place, :all, pairing, pointer)
+}
+
+// An end pointer doesn't count, and nor does one where no element starts.
+spec fn points_into(saved: Scene, pointer: Pointer, home: Int) -> Bool {
+  opaque
+
+  not is_end_pointer(saved, pointer.address, pointer.pointee) and any element: Reference {
+    element.block == home and old_address(saved, element) == pointer.address
   }
 }
 
@@ -59,7 +55,7 @@ spec fn is_shared_by(
 ) -> Bool {
   elements.get(number) is some(some(element)) and any place: Reference, pointer: Pointer {
     place.block == number
-      and retyping.is_pointer_at(saved, place, element, pairing, pointer)
+      and slots.is_pointer_at(saved, place, :paired_with(element), pairing, pointer)
       and has_element_in(saved, elements, pairing, pointer, home)
   }
 }

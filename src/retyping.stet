@@ -5,10 +5,10 @@
 // that it points to has to become one of u32s.
 import ./catalog { Catalog }
 import ./pairing { Pairing, same_names }
-import ./references { Pointer, Reference, address_in }
-import ./routes { Route, offset_along, pointee_along }
+import ./references { Pointer }
+import ./routes { Route }
 import ./scene { Scene }
-import ./shapes { Shape }
+import ./slots
 import ./type_names { TypeName, max_nesting }
 
 // A loose block follows the first pointer that names its type, and keeps its type if none does. A
@@ -47,7 +47,7 @@ pub fn element_types(
     // The pointers in a block that's dropped decide nothing.
     if pairing.drops_blocks_of(saved.blocks[number].element.name) { continue }
     new_element = target.shape_of(types[number]) catch _ { continue }
-    for pointer in paired_pointers(saved, number, new_element, pairing) {
+    for pointer in slots.pointers_in(saved, number, :paired_with(new_element), pairing) {
       reference = references.resolve(saved, pointer.address, :of_type(pointer.pointee)) catch _ {
         continue
       }
@@ -112,181 +112,4 @@ fn retyped(
   if name != pointer.pointee or not pairing.converts(name, pointer.new_pointee) { return none }
   if depth + pointer.new_pointee.depth() > max_nesting { return none }
   copy pointer.new_pointee
-}
-
-// Whether the saved scene has this pointer at `place`, and its block's new element has it too.
-pub spec fn is_pointer_at(
-  saved: Scene,
-  place: Reference,
-  new_element: Shape,
-  pairing: Pairing,
-  pointer: Pointer,
-) -> Bool {
-  opaque
-
-  saved.blocks.get(place.block) is some(block)
-    and address_in(saved, place) == pointer.address
-    and pointee_along(block.element, place.route, same_names) == pointer.pointee
-    and pointee_along(new_element, place.route, pairing) == pointer.new_pointee
-}
-
-// Returns the pointers in a block that aren't null, and that the target still has a place for.
-pub fn paired_pointers(
-  saved: Scene,
-  number: Size,
-  new_element: Shape,
-  pairing: Pairing,
-) -> List<Pointer> {
-  claim every pointer in result {
-    pointer.address != 0 and any place: Reference {
-      place.block == number and is_pointer_at(saved, place, new_element, pairing, pointer)
-    }
-  }
-
-  claim every place: Reference, pointer: Pointer {
-    if place.block == number and is_pointer_at(saved, place, new_element, pairing, pointer) {
-      pointer.address == 0 or result.has(pointer)
-    }
-  }
-
-  block = saved.blocks[number]
-  machine = saved.catalog.machine
-  var slots = List<Slot>(), found = List<Pointer>()
-  add_slots(edit slots, block.element, new_element, pairing, 0)
-  for index in 0..block.count() {
-    invariant every pointer in found {
-      pointer.address != 0 and any place: Reference {
-        place.block == number and is_pointer_at(saved, place, new_element, pairing, pointer)
-      }
-    }
-
-    invariant every place: Reference, pointer: Pointer {
-      if place.block == number
-          and place.index < index
-          and is_pointer_at(saved, place, new_element, pairing, pointer) {
-        pointer.address == 0 or found.has(pointer)
-      }
-    }
-
-    spec before = found
-    for done, slot in slots {
-      invariant every pointer in found {
-        pointer.address != 0 and any place: Reference {
-          place.block == number and is_pointer_at(saved, place, new_element, pairing, pointer)
-        }
-      }
-
-      invariant every pointer in before { found.has(pointer) }
-      invariant every each in slots[..done] {
-        if block.address_at(machine, index * block.element.size + each.offset) is some(held) {
-          held == 0 or found.has(Pointer {
-            address: held,
-            pointee: each.pointee,
-            new_pointee: each.new_pointee,
-          })
-        }
-      }
-
-      at = index * block.element.size + slot.offset
-      address = machine.order.load(block.bytes, at, machine.pointer)
-      if address == 0 { continue }
-      pointer = Pointer { address, pointee: slot.pointee, new_pointee: slot.new_pointee }
-      prove every route: Route {
-        if leads_to(block.element, new_element, pairing, 0, route, slot) {
-          is_pointer_at(
-            saved,
-            Reference { block: number, index, route },
-            new_element,
-            pairing,
-            pointer,
-          )
-        }
-      }
-
-      found.push(pointer)
-    }
-
-    prove every place: Reference, pointer: Pointer {
-      if place.block == number and is_pointer_at(saved, place, new_element, pairing, pointer) {
-        offset_along(block.element, place.route) is some(offset)
-          and slots.has(Slot { offset, pointee: pointer.pointee, new_pointee: pointer.new_pointee })
-      }
-    }
-  }
-
-  found
-}
-
-// A place in an element that holds a pointer in both builds.
-data Slot { offset: Size, pointee: read TypeName, new_pointee: read TypeName }
-
-// Whether a route leads to this slot, in a value that starts at `offset`.
-spec fn leads_to(
-  shape: Shape,
-  new: Shape,
-  pairing: Pairing,
-  offset: Int,
-  route: Route,
-  slot: Slot,
-) -> Bool {
-  offset_along(shape, route) == slot.offset - offset
-    and pointee_along(shape, route, same_names) == slot.pointee
-    and pointee_along(new, route, pairing) == slot.new_pointee
-}
-
-fn add_slots(edit slots: List<Slot>, shape: Shape, new: Shape, pairing: Pairing, offset: Size) {
-  from shape, new
-
-  claim every slot: Slot {
-    slots.has(slot)
-      == ((old slots).has(slot)
-        or any route: Route { leads_to(shape, new, pairing, offset, route, slot) })
-  }
-
-  match (shape.parts, new.parts) {
-    (:pointer(pointee), :pointer(new_pointee)) => {
-      slot = Slot { offset, pointee, new_pointee }
-      prove leads_to(shape, new, pairing, offset, :here, slot)
-      slots.push(slot)
-    }
-    (:array(length, item), :array(new_length, new_item)) => for index in 0..min(
-      length, new_length,
-    ) {
-      invariant every slot: Slot {
-        slots.has(slot)
-          == ((old slots).has(slot) or any route: Route {
-            leads_to(shape, new, pairing, offset, route, slot)
-              and route is :item(i, _)
-              and i < index
-          })
-      }
-
-      prove every rest: Route, slot: Slot {
-        leads_to(item, new_item, pairing, offset + index * item.size, rest, slot)
-          == leads_to(shape, new, pairing, offset, :item(index, rest), slot)
-      }
-
-      add_slots(edit slots, item, new_item, pairing, offset + index * item.size)
-    }
-    (:record(record), :record(new_record)) if pairing.converts(shape.name, new.name) => {
-      for done, field in record.fields {
-        invariant every slot: Slot {
-          slots.has(slot)
-            == ((old slots).has(slot) or any route: Route {
-              leads_to(shape, new, pairing, offset, route, slot)
-                and route.enters(record.fields[..done])
-            })
-        }
-
-        partner = pairing.partner(record.name, field.name, new_record) else continue
-        prove every rest: Route, slot: Slot {
-          leads_to(field.shape, partner.shape, pairing, offset + field.offset, rest, slot)
-            == leads_to(shape, new, pairing, offset, :field(record.name, field.name, rest), slot)
-        }
-
-        add_slots(edit slots, field.shape, partner.shape, pairing, offset + field.offset)
-      }
-    }
-    else => {}
-  }
 }

@@ -11,7 +11,7 @@ pub const signature = "SDSCENE1"
 
 // One allocation, as it was in the editor's memory. It holds one or more elements of one type.
 pub data Block { address: u64, element: Frozen<Shape>, bytes: [u8] }
-  where bytes.size % element.size == 0
+  where address > 0, bytes.size % element.size == 0
 
 pub fn Block.count(self) -> Size {
   claim result * @element.size == @bytes.size
