@@ -6,7 +6,6 @@ import ./routes { Route }
 import ./scene { Scene }
 import ./shapes { Shape }
 import ./slots { has_purged_field }
-import ./type_names { TypeName }
 
 part purging_spec
 
@@ -24,10 +23,7 @@ pub fn purged_blocks(saved: Scene, elements: [Frozen<Shape>?], pairing: Pairing)
   if not pairing.has_purges() {
     prove every home: Size { not is_reached(saved, pairing, home) } by {
       prove every place: Reference { not is_purged_pointer_into(saved, pairing, place, home) } by {
-        if saved.blocks.get(place.block) is some(block) {
-          no_struct_is_purged(pairing, block.element.name)
-          no_field_is_purged(pairing, place.route)
-        }
+        no_field_is_purged(pairing, place.route)
       }
     }
 

@@ -75,14 +75,6 @@ pub spec fn has_element_in(
     and pointers.has_element(saved, pairing, pointer, new_element)
 }
 
-proof fn no_struct_is_purged(pairing: Pairing, name: TypeName) {
-  require not pairing.has_purges()
-
-  claim not pairing.purges_blocks_of(name)
-
-  if name is :array(_, item) { no_struct_is_purged(pairing, item) }
-}
-
 proof fn no_field_is_purged(pairing: Pairing, route: Route) {
   require not pairing.has_purges()
 

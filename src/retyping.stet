@@ -38,8 +38,10 @@ pub fn element_types(
   }
 
   while open_count > 0 and queue.pop_front() is some(number) {
-    // No decision changes a block's kind, since only a loose block is ever open.
+    // No decision changes a block's kind.
     invariant every i, block in saved.blocks { may_become(pairing, block.element.name, types[i]) }
+
+    // That's because only a loose block is ever open.
     invariant every i, block in saved.blocks {
       if open_levels[i] > 0 { not block.element.name.holds_structs() }
     }
